@@ -1,0 +1,72 @@
+// Decides how many groups a round has, how large they are, and how many people sit out.
+
+// A group of one would meet nobody.
+pub type GroupSize = Int where it >= 2
+
+// What happens to the people who are left over when the group size doesn't divide the roster.
+// - sit_out: They sit out, and every group has exactly the size that was asked for.
+// - join_groups: Each group takes up to one of them, and any others sit out.
+// - smaller_groups: There's one more group, and people are spread evenly over all of them. Someone
+//   only sits out if they'd otherwise be alone.
+pub type Leftovers = sit_out | join_groups | smaller_groups
+
+// The first `larger_count` groups have one more person than `base_size`.
+pub data Layout { sitting_out: Size, group_count: Size, base_size: Size, larger_count: Size }
+  where larger_count < group_count and base_size >= 2
+
+// Returns none if there are too few people for even one group.
+pub fn plan(people: Size, size: GroupSize, leftovers: Leftovers) -> Layout? {
+  claim (result is none) == (people < if leftovers is :smaller_groups { 2 } else { size })
+  claim if result is some(layout) {
+    layout.people() == people
+      and allows_size(leftovers, size, layout.base_size)
+      and (layout.larger_count == 0 or allows_size(leftovers, size, layout.base_size + 1))
+      and layout.sitting_out == fewest_sitting_out(people, size, leftovers)
+  }
+
+  if leftovers is :smaller_groups and size > 2 {
+    if people < 2 { return none }
+    group_count = people.ceil_div(size)
+    return Layout {
+      sitting_out: 0,
+      group_count,
+      base_size: people / group_count,
+      larger_count: people % group_count,
+    }
+  }
+
+  group_count = people / size
+  if group_count == 0 { return none }
+  extra = people % size
+  joining = if leftovers is :join_groups { min(extra, group_count) } else { 0 }
+  Layout {
+    sitting_out: extra - joining,
+    group_count,
+    base_size: size + joining / group_count,
+    larger_count: joining % group_count,
+  }
+}
+
+pub fn Layout.size_of(self, group: Size) -> Size {
+  if group < @larger_count { @base_size + 1 } else { @base_size }
+}
+
+pub spec fn Layout.people(self) -> Int { @sitting_out + @group_count * @base_size + @larger_count }
+
+// Says whether a host who asked for groups of `size` may be given one of `actual`.
+pub spec fn allows_size(leftovers: Leftovers, size: Int, actual: Int) -> Bool {
+  match leftovers {
+    :sit_out => actual == size
+    :join_groups => size <= actual <= size + 1
+    :smaller_groups => 2 <= actual <= size
+  }
+}
+
+// The number of people for whom groups of the allowed sizes have no room.
+pub spec fn fewest_sitting_out(people: Int, size: GroupSize, leftovers: Leftovers) -> Int {
+  match leftovers {
+    :sit_out => people % size
+    :join_groups => max(people % size - people / size, 0)
+    :smaller_groups => if size == 2 { people % 2 } else { 0 }
+  }
+}
