@@ -5,6 +5,11 @@ import json { Json }
 
 pub data Round { groups: List<List<Text>>, sitting_out: List<Text> }
 
+// Counts every place where a round lists this name.
+pub spec fn Round.places_of(self, name: Text) -> Int {
+  @sitting_out.count_of(name) + @groups.sum(group => group.count_of(name))
+}
+
 // The oldest round comes first. The field has no default, so that JSON of some other kind isn't
 // read as an empty history.
 pub data History { rounds: List<Round> }

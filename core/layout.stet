@@ -51,6 +51,11 @@ pub fn Layout.size_of(self, group: Size) -> Size {
   if group < @larger_count { @base_size + 1 } else { @base_size }
 }
 
+// Seats are numbered from the bench, where people sit out, and then through each group in turn.
+pub fn Layout.first_seat(self, group: Size) -> Size {
+  @sitting_out + group * @base_size + min(group, @larger_count)
+}
+
 pub spec fn Layout.people(self) -> Int { @sitting_out + @group_count * @base_size + @larger_count }
 
 // Says whether a host who asked for groups of `size` may be given one of `actual`.
