@@ -8,14 +8,16 @@ pub module
 import random
 import ./core/history as records
 import ./core/layout { GroupSize, plan }
-import ./core/seating { Seating }
+import ./core/meetings
+import ./core/seating { Person, Seating }
 
 pub type History = records.History
 pub type Round = records.Round
+pub type Repeat = meetings.Repeat
 pub type Leftovers = layout.Leftovers
 
 // `history` is the one that was passed in, with `round` added at its end.
-pub data Draw { round: Round, history: History }
+pub data Draw { round: Round, repeats: List<Repeat>, history: History }
 
 pub type Problem = group_size_below_two | listed_twice(Text) | too_few_people
 
@@ -70,24 +72,32 @@ pub fn draw(
   claim if succeeds { result.history.rounds == history.rounds + [result.round] }
 
   size = GroupSize.of(group_size) else fail :group_size_below_two
-  check_distinct(roster)
+  people = positions(roster)
   shape = plan(roster.size, size, leftovers) else fail :too_few_people
+  known = meetings.acquaintances(people, history)
 
   // Each round has its own stream, so a host who keeps to one seed still gets a new shuffle.
   var rng = random.stream(seed, history.rounds.size)
   seats = Seating.random(shape, roster.map(name => history.times_sat_out(name)), edit rng)
   round = seats.round(roster)
-  Draw { round, history: History { rounds: history.rounds + [round] } }
+  Draw {
+    round,
+    repeats: meetings.repeats(seats, known, roster),
+    history: History { rounds: history.rounds + [round] },
+  }
 }
 
-fn check_distinct(roster: [Text]) fails Problem {
+// Returns each name's position in the roster.
+fn positions(roster: [Text]) -> Map<Text, Person> fails Problem {
   claim succeeds == every name: Text { roster.count_of(name) <= 1 }
 
-  var seen = Set<Text>()
+  var people = Map<Text, Person>()
   for at, name in roster {
-    invariant every other: Text { roster[..at].count_of(other) == Int(seen.has(other)) }
+    invariant every other: Text { roster[..at].count_of(other) == Int(people.has(other)) }
 
-    if seen.has(name) { fail :listed_twice(name) }
-    seen.add(name)
+    if people.has(name) { fail :listed_twice(name) }
+    people[name] = at
   }
+
+  people
 }

@@ -52,3 +52,57 @@ test "a request that makes no sense is refused" {
   expect draw(["Ann", "Bo", "Ann"], 2, History.new(), 0) fails :listed_twice("Ann")
   expect draw(people(each(0..4)), each(4, Int.max_value()), History.new(), 0) fails :too_few_people
 }
+
+test "a repeat says how often and how lately the pair met" {
+  together = Round { groups: [["Bo", "Ann", "Zoe"]], sitting_out: [] }
+  separate = Round { groups: [["Ann", "Zoe"]], sitting_out: ["Bo", "Cy"] }
+  history = History { rounds: [together, together, separate] }
+  expect draw(["Ann", "Bo", "Cy"], 3, history, 0).repeats
+    == [Repeat { first: "Ann", second: "Bo", times_met: 2, rounds_ago: 2 }]
+}
+
+// There are few names, so that generated rounds overlap. They also list people twice, have empty
+// groups and name people who are away.
+type Guest = Int where 0 <= it < 10
+data PastRound { groups: List<List<Guest>>, sitting_out: List<Guest> }
+type Attendance = Int where 4 <= it <= 8
+type SmallSize = Int where 2 <= it <= 4
+
+fn names(guests: [Guest]) -> List<Text> { guests.map(guest => "{guest}") }
+
+fn history_of(past: [PastRound]) -> History {
+  History {
+    rounds: past.map(round => Round {
+      groups: round.groups.map(group => names(group)),
+      sitting_out: names(round.sitting_out),
+    }),
+  }
+}
+
+fn share_group(groups: [List<Text>], first: Text, second: Text) -> Bool {
+  groups.any(group => group.has(first) and group.has(second))
+}
+
+test "the repeats are just those that a plain reading of the history finds" (
+  past: List<PastRound>,
+  count: Attendance,
+  size: SmallSize,
+  leftovers: Leftovers,
+  seed: Int,
+) {
+  roster = people(count)
+  history = history_of(past)
+  drawn = draw(roster, size, history, seed, leftovers: leftovers)
+  var expected = List<Repeat>()
+  for at, first in roster {
+    for second in roster[at + 1..] {
+      if not share_group(drawn.round.groups, first, second) { continue }
+      last = history.rounds.find_last_where(round => share_group(round.groups, first, second))
+        else continue
+      times_met = history.times_met(first, second)
+      expected.push(Repeat { first, second, times_met, rounds_ago: history.rounds.size - last })
+    }
+  }
+
+  expect drawn.repeats == expected
+}

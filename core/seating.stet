@@ -43,6 +43,20 @@ pub fn Seating.random(layout: Layout, turns: [Size], edit rng: random.Rng) -> Se
   Seating { layout, order, turns }
 }
 
+pub fn Seating.members(self, group: Size) -> [Person] {
+  @order[@layout.first_seat(group)..@layout.first_seat(group + 1)]
+}
+
+// Returns each person's group, or none for those who sit out.
+pub fn Seating.group_of_each(self) -> List<Size?> {
+  var group_of: List<Size?> = List.filled(@order.size, none)
+  for group in 0..@layout.group_count {
+    for person in @members(group) { group_of[person] = group }
+  }
+
+  group_of
+}
+
 // Puts names to the seats.
 pub fn Seating.round(self, roster: [Text]) -> Round {
   proved require roster.size == @turns.size
