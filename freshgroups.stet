@@ -10,6 +10,7 @@ import ./core/history as records
 import ./core/layout { GroupSize, plan }
 import ./core/meetings
 import ./core/seating { Person, Seating }
+import ./core/swaps { Link }
 
 pub type History = records.History
 pub type Round = records.Round
@@ -32,13 +33,14 @@ pub Problem is Shown {
 }
 
 // Draws the next round. The same arguments always give the same draw, so pass a new random seed to
-// get another.
+// get another. `max_steps` sets how hard it searches.
 pub fn draw(
   roster: [Text],
   group_size: Int,
   history: History,
   seed: Int,
   leftovers: Leftovers = :sit_out,
+  max_steps: Size = 20_000_000,
 ) -> Draw fails Problem {
   // Everyone present has exactly one place, and nobody else has any.
   claim if succeeds {
@@ -78,7 +80,9 @@ pub fn draw(
 
   // Each round has its own stream, so a host who keeps to one seed still gets a new shuffle.
   var rng = random.stream(seed, history.rounds.size)
-  seats = Seating.random(shape, roster.map(name => history.times_sat_out(name)), edit rng)
+  start = Seating.random(shape, roster.map(name => history.times_sat_out(name)), edit rng)
+  penalties = known.map(own => own.map(met => Link { other: met.other, cost: met.penalty }))
+  seats = swaps.improve(start, penalties, max_steps, edit rng)
   round = seats.round(roster)
   Draw {
     round,

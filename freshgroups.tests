@@ -106,3 +106,84 @@ test "the repeats are just those that a plain reading of the history finds" (
 
   expect drawn.repeats == expected
 }
+
+fn only_groups(groups: List<List<Text>>) -> Round { Round { groups, sitting_out: [] } }
+
+test "four people meet in all three ways, and then go back to the oldest" {
+  seed = each(0..10)
+  var history = History.new()
+  for _ in 0..3 {
+    drawn = draw(people(4), 2, history, seed)
+    expect drawn.repeats.is_empty()
+    history = drawn.history
+  }
+
+  expect draw(people(4), 2, history, seed).repeats.map(repeat => repeat.rounds_ago) == [3, 3]
+}
+
+test "nine people in threes each meet everyone in four rounds" {
+  seed = each(0..10)
+  var history = History.new()
+  for _ in 0..4 {
+    drawn = draw(people(9), 3, history, seed)
+    expect drawn.repeats.is_empty()
+    history = drawn.history
+  }
+}
+
+test "a stranger is preferred to someone met thousands of rounds ago" {
+  rounds = [only_groups([["0", "1"], ["0", "2"]])] + List.filled(5_000, only_groups([]))
+  expect draw(people(4), 2, History { rounds }, each(0..5)).repeats.is_empty()
+}
+
+test "when turns are level, the bench is chosen to avoid a repeat" {
+  history = History { rounds: [only_groups([["0", "1"], ["0", "2"]])] }
+  expect draw(people(3), 2, history, each(0..10)).round.sitting_out == ["0"]
+}
+
+// The cost of some groups, worked out from the words of README.md.
+fn staleness(groups: [List<Text>], history: History) -> Int {
+  var total = 0
+  for group in groups {
+    for at, first in group {
+      for second in group[..at] {
+        for index, round in history.rounds {
+          if share_group(round.groups, first, second) {
+            total += 1_000 + 4_000 / (history.rounds.size - index)
+          }
+        }
+      }
+    }
+  }
+
+  total
+}
+
+fn traded(name: Text, first: Text, second: Text) -> Text {
+  if name == first { second } else if name == second { first } else { name }
+}
+
+test "no fair swap would make a round fresher, however short the search" (
+  past: List<PastRound>,
+  count: Attendance,
+  size: SmallSize,
+  leftovers: Leftovers,
+  max_steps: u8,
+  seed: Int,
+) {
+  roster = people(count)
+  history = history_of(past)
+  round = draw(roster, size, history, seed, leftovers, max_steps).round
+  cost = staleness(round.groups, history)
+  for at, first in roster {
+    for second in roster[..at] {
+      changes_bench = round.sitting_out.has(first) != round.sitting_out.has(second)
+      if changes_bench and history.times_sat_out(first) != history.times_sat_out(second) {
+        continue
+      }
+
+      groups = round.groups.map(group => group.map(name => traded(name, first, second)))
+      expect staleness(groups, history) >= cost
+    }
+  }
+}

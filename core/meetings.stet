@@ -4,7 +4,7 @@ import ./history { History }
 import ./seating { Person, Seating }
 
 // What one person's past meetings with another add up to. The last round was 1 round ago.
-pub data Acquaintance { other: Person, times_met: Size, rounds_ago: Size }
+pub data Acquaintance { other: Person, times_met: Size, rounds_ago: Size, penalty: Int }
 
 // Two people in this round who have shared a group before. `first` is earlier in the roster.
 // `times_met` leaves out this round, and `rounds_ago` is 1 if they met in the round just before it.
@@ -12,6 +12,10 @@ pub data Repeat { first: Text, second: Text, times_met: Size, rounds_ago: Size }
 
 // A past group, without the people who are away today.
 type PastGroup { rounds_ago: Size, members: List<Person> }
+
+// What one past meeting adds to the cost of meeting again. It fades from 5,000 toward 1,000, and
+// not toward 0, so that a stranger is always the better choice.
+fn penalty(rounds_ago: Size) -> Int { 1_000 + 4_000 / rounds_ago }
 
 // Returns each person's acquaintances. `people` has everyone's position in the roster.
 pub fn acquaintances(people: Map<Text, Person>, history: History) -> List<List<Acquaintance>> {
@@ -31,12 +35,18 @@ pub fn acquaintances(people: Map<Text, Person>, history: History) -> List<List<A
       rounds_ago = past_groups[group].rounds_ago
       for other in past_groups[group].members {
         if other == person { continue }
-        edit met = known.get_or_insert(other, Acquaintance { other, times_met: 0, rounds_ago: 0 })
+        edit met = known.get_or_insert(other, Acquaintance {
+          other,
+          times_met: 0,
+          rounds_ago: 0,
+          penalty: 0,
+        })
 
         // A round that was written by hand may list someone twice, but it's still one meeting.
         if met.rounds_ago == rounds_ago { continue }
         met.times_met += 1
         met.rounds_ago = rounds_ago
+        met.penalty += penalty(rounds_ago)
       }
     }
 

@@ -43,6 +43,19 @@ pub fn Seating.random(layout: Layout, turns: [Size], edit rng: random.Rng) -> Se
   Seating { layout, order, turns }
 }
 
+// Someone on the bench may only trade with a person in a group who has sat out equally often.
+pub fn Seating.can_swap(self, first: Size, second: Size) -> Bool {
+  (first < @layout.sitting_out) == (second < @layout.sitting_out)
+    or @turns[@order[first]] == @turns[@order[second]]
+}
+
+// Swaps the people in two seats.
+pub fn Seating.swap(edit self, first: Size, second: Size) {
+  require first < @order.size, second < @order.size, @can_swap(first, second)
+
+  @order.swap(first, second)
+}
+
 pub fn Seating.members(self, group: Size) -> [Person] {
   @order[@layout.first_seat(group)..@layout.first_seat(group + 1)]
 }
