@@ -6,28 +6,38 @@
 pub module
 
 import random
+import ./core/apart
 import ./core/history as records
 import ./core/layout { GroupSize, plan }
-import ./core/meetings
+import ./core/meetings { Acquaintance }
 import ./core/seating { Person, Seating }
 import ./core/swaps { Link }
 
 pub type History = records.History
 pub type Round = records.Round
+pub type Pair = apart.Pair
 pub type Repeat = meetings.Repeat
 pub type Leftovers = layout.Leftovers
 
 // `history` is the one that was passed in, with `round` added at its end.
 pub data Draw { round: Round, repeats: List<Repeat>, history: History }
 
-pub type Problem = group_size_below_two | listed_twice(Text) | too_few_people
+// `gave_up` means that the search ran out of steps before it had kept every pair apart.
+pub type Problem =
+  | group_size_below_two
+  | listed_twice(Text)
+  | apart_from_self(Text)
+  | too_few_people
+  | gave_up
 
 pub Problem is Shown {
   fn text(self) -> Text {
     match self {
       :group_size_below_two => "the group size has to be at least 2"
       :listed_twice(name) => "{name} is on the roster twice"
+      :apart_from_self(name) => "a pair to keep apart names {name} twice"
       :too_few_people => "there are too few people to make a group"
+      :gave_up => "no way to keep every pair apart was found within max_steps"
     }
   }
 }
@@ -37,6 +47,7 @@ pub Problem is Shown {
 pub fn draw(
   roster: [Text],
   group_size: Int,
+  keep_apart: [Pair],
   history: History,
   seed: Int,
   leftovers: Leftovers = :sit_out,
@@ -54,6 +65,8 @@ pub fn draw(
         and every other in result.round.groups { group.size <= other.size + 1 }
     }
   }
+
+  claim if succeeds { apart.are_kept_apart(result.round.groups, keep_apart) }
 
   // No more people sit out than have to, and nobody does so ahead of their turn.
   claim if succeeds {
@@ -75,20 +88,67 @@ pub fn draw(
 
   size = GroupSize.of(group_size) else fail :group_size_below_two
   people = positions(roster)
+
+  // This is likely a slip for someone else's name, and that pair would then go unprotected.
+  if keep_apart.first_where(pair => pair.0 == pair.1) is some(pair) {
+    fail :apart_from_self(pair.0)
+  }
+
   shape = plan(roster.size, size, leftovers) else fail :too_few_people
+  avoids = apart.avoided(people, keep_apart)
   known = meetings.acquaintances(people, history)
 
   // Each round has its own stream, so a host who keeps to one seed still gets a new shuffle.
   var rng = random.stream(seed, history.rounds.size)
   start = Seating.random(shape, roster.map(name => history.times_sat_out(name)), edit rng)
-  penalties = known.map(own => own.map(met => Link { other: met.other, cost: met.penalty }))
-  seats = swaps.improve(start, penalties, max_steps, edit rng)
+  separated = separate(start, avoids, max_steps, edit rng)
+  seats = freshen(separated, known, avoids, max_steps, edit rng)
   round = seats.round(roster)
+  if not apart.passes_check(round.groups, keep_apart) {
+    panic("the search let a forbidden pair meet")
+  }
+
   Draw {
     round,
     repeats: meetings.repeats(seats, known, roster),
     history: History { rounds: history.rounds + [round] },
   }
+}
+
+// Splits up the forbidden pairs. Repeats are left for later, since they'd get in the search's way.
+fn separate(
+  start: Seating,
+  avoids: [List<Person>],
+  max_steps: Size,
+  edit rng: random.Rng,
+) -> Seating fails Problem {
+  claim if succeeds { result.rearranges(start) }
+
+  clashes = avoids.map(others => others.map(other => Link { other, cost: 1 }))
+  seats = swaps.improve(start, clashes, max_steps, edit rng)
+  if swaps.cost(seats, clashes) > 0 { fail :gave_up }
+  seats
+}
+
+// Lowers the cost of repeats, in a seating whose forbidden pairs are already apart.
+fn freshen(
+  start: Seating,
+  known: [List<Acquaintance>],
+  avoids: [List<Person>],
+  max_steps: Size,
+  edit rng: random.Rng,
+) -> Seating {
+  claim result.rearranges(start)
+
+  var links = known.map(own => own.map(met => Link { other: met.other, cost: met.penalty }))
+
+  // One forbidden pair costs more than the whole start does, so it's never part of an improvement.
+  cost = swaps.cost(start, links) + 1
+  for person, others in avoids {
+    for other in others { links[person].push(Link { other, cost }) }
+  }
+
+  swaps.improve(start, links, max_steps, edit rng)
 }
 
 // Returns each name's position in the roster.

@@ -6,41 +6,41 @@ fn people(count: Size) -> List<Text> { List.filled_by(count, number => "{number}
 fn sizes(round: Round) -> List<Int> { round.groups.map(group => Int(group.size)) }
 
 test "everyone gets one place" {
-  round = draw(people(11), 4, History.new(), each(0..5)).round
+  round = draw(people(11), 4, [], History.new(), each(0..5)).round
   expect sizes(round) == [4, 4]
   expect (round.groups.flat_map(group => copy group) + round.sitting_out).sorted()
     == people(11).sorted()
 }
 
 test "the host chooses what happens to the leftovers" {
-  expect sizes(draw(people(14), 4, History.new(), 1, :join_groups).round) == [5, 5, 4]
-  expect sizes(draw(people(14), 4, History.new(), 1, :smaller_groups).round) == [4, 4, 3, 3]
+  expect sizes(draw(people(14), 4, [], History.new(), 1, :join_groups).round) == [5, 5, 4]
+  expect sizes(draw(people(14), 4, [], History.new(), 1, :smaller_groups).round) == [4, 4, 3, 3]
 }
 
 test "everyone sits out once before anyone does twice" {
   roster = people(7)
   var history = History.new()
-  for seed in 0..7 { history = draw(roster, 5, history, seed).history }
+  for seed in 0..7 { history = draw(roster, 5, [], history, seed).history }
   expect roster.all(name => history.times_sat_out(name) == 2)
 }
 
 test "a turn is remembered while its owner is away" {
   var history = History { rounds: [Round { groups: [["Bo", "Cy"]], sitting_out: ["Ann"] }] }
-  history = draw(["Bo", "Cy"], 2, history, 0).history
-  expect draw(["Ann", "Bo", "Cy"], 2, history, each(0..20)).round.sitting_out != ["Ann"]
+  history = draw(["Bo", "Cy"], 2, [], history, 0).history
+  expect draw(["Ann", "Bo", "Cy"], 2, [], history, each(0..20)).round.sitting_out != ["Ann"]
 }
 
 test "a seed repeats its draw, even from a history that was saved" (seed: Int) {
-  history = draw(people(9), 2, History.new(), seed).history
+  history = draw(people(9), 2, [], History.new(), seed).history
   saved = json.decode<History>(json.encode(history))
-  expect draw(people(9), 2, saved, seed) == draw(people(9), 2, history, seed)
+  expect draw(people(9), 2, [], saved, seed) == draw(people(9), 2, [], history, seed)
 }
 
 test "the first round is an even lottery" {
   // Five people can be split into two pairs and a spare in 15 ways.
   var counts = Map<List<List<Text>>, Int>()
   for seed in 0..3_000 {
-    round = draw(people(5), 2, History.new(), seed).round
+    round = draw(people(5), 2, [], History.new(), seed).round
     counts.increment(round.groups.map(group => group.sorted()).sorted())
   }
 
@@ -48,16 +48,29 @@ test "the first round is an even lottery" {
 }
 
 test "a request that makes no sense is refused" {
-  expect draw(people(4), each(Int.min_value(), 0, 1), History.new(), 0) fails :group_size_below_two
-  expect draw(["Ann", "Bo", "Ann"], 2, History.new(), 0) fails :listed_twice("Ann")
-  expect draw(people(each(0..4)), each(4, Int.max_value()), History.new(), 0) fails :too_few_people
+  expect draw(
+    people(4),
+    each(Int.min_value(), 0, 1),
+    [],
+    History.new(),
+    0,
+  ) fails :group_size_below_two
+  expect draw(["Ann", "Bo", "Ann"], 2, [], History.new(), 0) fails :listed_twice("Ann")
+  expect draw(people(4), 2, [("1", "1")], History.new(), 0) fails :apart_from_self("1")
+  expect draw(
+    people(each(0..4)),
+    each(4, Int.max_value()),
+    [],
+    History.new(),
+    0,
+  ) fails :too_few_people
 }
 
 test "a repeat says how often and how lately the pair met" {
   together = Round { groups: [["Bo", "Ann", "Zoe"]], sitting_out: [] }
   separate = Round { groups: [["Ann", "Zoe"]], sitting_out: ["Bo", "Cy"] }
   history = History { rounds: [together, together, separate] }
-  expect draw(["Ann", "Bo", "Cy"], 3, history, 0).repeats
+  expect draw(["Ann", "Bo", "Cy"], 3, [], history, 0).repeats
     == [Repeat { first: "Ann", second: "Bo", times_met: 2, rounds_ago: 2 }]
 }
 
@@ -92,7 +105,7 @@ test "the repeats are just those that a plain reading of the history finds" (
 ) {
   roster = people(count)
   history = history_of(past)
-  drawn = draw(roster, size, history, seed, leftovers: leftovers)
+  drawn = draw(roster, size, [], history, seed, leftovers: leftovers)
   var expected = List<Repeat>()
   for at, first in roster {
     for second in roster[at + 1..] {
@@ -113,19 +126,19 @@ test "four people meet in all three ways, and then go back to the oldest" {
   seed = each(0..10)
   var history = History.new()
   for _ in 0..3 {
-    drawn = draw(people(4), 2, history, seed)
+    drawn = draw(people(4), 2, [], history, seed)
     expect drawn.repeats.is_empty()
     history = drawn.history
   }
 
-  expect draw(people(4), 2, history, seed).repeats.map(repeat => repeat.rounds_ago) == [3, 3]
+  expect draw(people(4), 2, [], history, seed).repeats.map(repeat => repeat.rounds_ago) == [3, 3]
 }
 
 test "nine people in threes each meet everyone in four rounds" {
   seed = each(0..10)
   var history = History.new()
   for _ in 0..4 {
-    drawn = draw(people(9), 3, history, seed)
+    drawn = draw(people(9), 3, [], history, seed)
     expect drawn.repeats.is_empty()
     history = drawn.history
   }
@@ -133,12 +146,12 @@ test "nine people in threes each meet everyone in four rounds" {
 
 test "a stranger is preferred to someone met thousands of rounds ago" {
   rounds = [only_groups([["0", "1"], ["0", "2"]])] + List.filled(5_000, only_groups([]))
-  expect draw(people(4), 2, History { rounds }, each(0..5)).repeats.is_empty()
+  expect draw(people(4), 2, [], History { rounds }, each(0..5)).repeats.is_empty()
 }
 
 test "when turns are level, the bench is chosen to avoid a repeat" {
   history = History { rounds: [only_groups([["0", "1"], ["0", "2"]])] }
-  expect draw(people(3), 2, history, each(0..10)).round.sitting_out == ["0"]
+  expect draw(people(3), 2, [], history, each(0..10)).round.sitting_out == ["0"]
 }
 
 // The cost of some groups, worked out from the words of README.md.
@@ -173,7 +186,7 @@ test "no fair swap would make a round fresher, however short the search" (
 ) {
   roster = people(count)
   history = history_of(past)
-  round = draw(roster, size, history, seed, leftovers, max_steps).round
+  round = draw(roster, size, [], history, seed, leftovers, max_steps).round
   cost = staleness(round.groups, history)
   for at, first in roster {
     for second in roster[..at] {
@@ -185,5 +198,49 @@ test "no fair swap would make a round fresher, however short the search" (
       groups = round.groups.map(group => group.map(name => traded(name, first, second)))
       expect staleness(groups, history) >= cost
     }
+  }
+}
+
+test "a forbidden pair stays apart, even when they're the only strangers left" {
+  var history = History.new()
+  for seed in 0..30 {
+    history = draw(people(6), 3, [("0", "1"), ("2", "an absentee")], history, seed).history
+  }
+
+  expect history.times_met("0", "1") == 0
+  expect people(6)[2..].all(name => history.times_met("0", name) > 0)
+}
+
+// Pairs one person with each of the others.
+fn loner(name: Text, roster: [Text]) -> List<Pair> {
+  roster.filter(other => other != name).map(other => (copy name, copy other))
+}
+
+test "someone who can't join any group sits out, if it may be their turn" {
+  roster = people(9)
+  expect draw(roster, 4, loner("3", roster), History.new(), each(0..10)).round.sitting_out == ["3"]
+}
+
+test "a draw fails rather than make someone sit out ahead of their turn" {
+  roster = people(9)
+  history = History { rounds: [Round { groups: [], sitting_out: ["3"] }] }
+  expect draw(roster, 4, loner("3", roster), history, 0) fails :gave_up
+}
+
+test "every table gets one person from each team" {
+  roster = people(48)
+  var teammates = List<Pair>()
+  for first in 0..48 {
+    for second in 0..first {
+      if first % 6 == second % 6 { teammates.push(("{first}", "{second}")) }
+    }
+  }
+
+  var history = History.new()
+  for seed in 0..3 {
+    drawn = draw(roster, 6, teammates, history, seed)
+    expect teammates.all(pair => not share_group(drawn.round.groups, pair.0, pair.1))
+    expect drawn.repeats.is_empty()
+    history = drawn.history
   }
 }

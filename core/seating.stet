@@ -43,6 +43,11 @@ pub fn Seating.random(layout: Layout, turns: [Size], edit rng: random.Rng) -> Se
   Seating { layout, order, turns }
 }
 
+// True if two seatings differ only in who sits where.
+pub spec fn Seating.rearranges(self, other: Seating) -> Bool {
+  @layout == other.layout and @turns == other.turns
+}
+
 // Someone on the bench may only trade with a person in a group who has sat out equally often.
 pub fn Seating.can_swap(self, first: Size, second: Size) -> Bool {
   (first < @layout.sitting_out) == (second < @layout.sitting_out)
@@ -52,6 +57,7 @@ pub fn Seating.can_swap(self, first: Size, second: Size) -> Bool {
 // Swaps the people in two seats.
 pub fn Seating.swap(edit self, first: Size, second: Size) {
   require first < @order.size, second < @order.size, @can_swap(first, second)
+  claim @rearranges(old self)
 
   @order.swap(first, second)
 }
@@ -75,6 +81,7 @@ pub fn Seating.round(self, roster: [Text]) -> Round {
   proved require roster.size == @turns.size
   claim every name: Text { result.places_of(name) == roster.count_of(name) }
   claim result.sitting_out.size == @layout.sitting_out
+  claim every seat, name in result.sitting_out { name == roster[@order[seat]] }
   claim result.groups.size == @layout.group_count
   claim every at, group in result.groups { group.size == @layout.size_of(at) }
 

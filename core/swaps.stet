@@ -4,7 +4,7 @@ import random
 import ./seating { Person, Seating }
 
 // What it costs for one person to share a group with another. If A has a link to B, then B has to
-// have one to A with the same cost. Costs are positive.
+// have one to A with the same cost. Costs are positive, and two links to one person add up.
 pub data Link { other: Person, cost: Int }
 
 // A seating with running totals. `own_cost` has the cost of each person's links within their group,
@@ -20,6 +20,8 @@ pub fn improve(
   max_steps: Int,
   edit rng: random.Rng,
 ) -> Seating {
+  claim result.rearranges(start)
+
   var current = Scored.new(start, links), steps = 0
   var best = copy current
 
@@ -27,6 +29,8 @@ pub fn improve(
   patience = 4 * links.size * links.size
   var dead_ends = 0
   while best.total > 0 and steps < max_steps and dead_ends < patience {
+    invariant current.seating.rearranges(start) and best.seating.rearranges(start)
+
     before = current.total
     steps += current.sweep(links, :also_even, edit rng)
     if current.total < best.total { dead_ends = 0 }
@@ -39,6 +43,8 @@ pub fn improve(
   }
 
   loop {
+    invariant best.seating.rearranges(start)
+
     before = best.total
     _ = best.sweep(links, :only_gains, edit rng)
     if best.total == before { return best.seating }
@@ -65,6 +71,8 @@ type Accept = only_gains | also_even
 
 // Makes the best swap for each person who has a cost, and returns the number of steps that took.
 fn Scored.sweep(edit self, links: [List<Link>], accept: Accept, edit rng: random.Rng) -> Int {
+  claim @seating.rearranges(old @seating)
+
   layout = @seating.layout
   var steps = links.size
   for group in 0..layout.group_count {
@@ -107,7 +115,7 @@ fn Scored.best_swap(
   person = @seating.order[seat]
   var cost_with = List.filled(links.size, 0), cost_in = List.filled(@seating.layout.group_count, 0)
   for link in links[person] {
-    cost_with[link.other] = link.cost
+    cost_with[link.other] += link.cost
     if @group_of[link.other] is some(group) { cost_in[group] += link.cost }
   }
 
@@ -128,6 +136,8 @@ fn Scored.best_swap(
 
 // Tries a few swaps at random, whatever they cost, to get out of a dead end.
 fn Scored.shake(edit self, links: [List<Link>], edit rng: random.Rng) {
+  claim @seating.rearranges(old @seating)
+
   for _ in 0..rng.between(1, 4) {
     first = rng.below(links.size)
     second = rng.below(links.size)
