@@ -7,6 +7,7 @@ pub module
 
 import random
 import ./core/apart
+import ./core/exhaustive
 import ./core/history as records
 import ./core/layout { GroupSize, plan }
 import ./core/meetings { Acquaintance }
@@ -22,12 +23,14 @@ pub type Leftovers = layout.Leftovers
 // `history` is the one that was passed in, with `round` added at its end.
 pub data Draw { round: Round, repeats: List<Repeat>, history: History }
 
-// `gave_up` means that the search ran out of steps before it had kept every pair apart.
+// `impossible` means that no fair round keeps every pair apart. `gave_up` means that the search ran
+// out of steps first, so another seed or a larger `max_steps` may still find one.
 pub type Problem =
   | group_size_below_two
   | listed_twice(Text)
   | apart_from_self(Text)
   | too_few_people
+  | impossible
   | gave_up
 
 pub Problem is Shown {
@@ -37,6 +40,7 @@ pub Problem is Shown {
       :listed_twice(name) => "{name} is on the roster twice"
       :apart_from_self(name) => "a pair to keep apart names {name} twice"
       :too_few_people => "there are too few people to make a group"
+      :impossible => "the pairs can't all be kept apart in groups of this size"
       :gave_up => "no way to keep every pair apart was found within max_steps"
     }
   }
@@ -126,8 +130,12 @@ fn separate(
 
   clashes = avoids.map(others => others.map(other => Link { other, cost: 1 }))
   seats = swaps.improve(start, clashes, max_steps, edit rng)
-  if swaps.cost(seats, clashes) > 0 { fail :gave_up }
-  seats
+  if swaps.cost(seats, clashes) == 0 { return seats }
+  match exhaustive.search(seats, avoids, max_steps) {
+    :found(found) => found
+    :impossible => fail :impossible
+    :out_of_steps => fail :gave_up
+  }
 }
 
 // Lowers the cost of repeats, in a seating whose forbidden pairs are already apart.

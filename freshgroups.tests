@@ -224,7 +224,7 @@ test "someone who can't join any group sits out, if it may be their turn" {
 test "a draw fails rather than make someone sit out ahead of their turn" {
   roster = people(9)
   history = History { rounds: [Round { groups: [], sitting_out: ["3"] }] }
-  expect draw(roster, 4, loner("3", roster), history, 0) fails :gave_up
+  expect draw(roster, 4, loner("3", roster), history, 0) fails :impossible
 }
 
 test "every table gets one person from each team" {
@@ -243,4 +243,21 @@ test "every table gets one person from each team" {
     expect drawn.repeats.is_empty()
     history = drawn.history
   }
+}
+
+test "five rivals can't be spread over four tables" {
+  roster = people(40)
+  rivals = roster[..5].flat_map(name => loner(name, roster[..5]))
+  expect draw(roster, 10, rivals, History.new(), 0, max_steps: 100_000) fails :impossible
+  expect draw(roster, 8, rivals, History.new(), 0).round.groups.size == 5
+}
+
+test "someone who avoids everyone makes a full round impossible" {
+  roster = people(40)
+  expect draw(roster, 2, loner("7", roster), History.new(), 0, max_steps: 100_000) fails :impossible
+}
+
+test "a search that's cut short doesn't call the round impossible" {
+  roster = people(40)
+  expect draw(roster, 2, loner("7", roster), History.new(), 0, max_steps: 0) fails :gave_up
 }
