@@ -90,6 +90,15 @@ pub fn draw(
 
   claim if succeeds { result.history.rounds == history.rounds + [result.round] }
 
+  // A request that makes sense is only ever refused because of its forbidden pairs.
+  spec makes_sense = group_size >= 2
+    and roster.size >= (if leftovers is :smaller_groups { 2 } else { group_size })
+    and (every name: Text { roster.count_of(name) <= 1 })
+    and (every pair in keep_apart { pair.0 != pair.1 })
+
+  claim makes_sense == (succeeds or fails :impossible or fails :gave_up)
+  claim if makes_sense and keep_apart.is_empty() { succeeds }
+
   size = GroupSize.of(group_size) else fail :group_size_below_two
   people = positions(roster)
 
@@ -126,8 +135,10 @@ fn separate(
   max_steps: Size,
   edit rng: random.Rng,
 ) -> Seating fails Problem {
-  claim if succeeds { result.rearranges(start) }
+  claim if succeeds { result.rearranges(start) } else { fails :impossible or fails :gave_up }
+  claim if avoids.all(others => others.is_empty()) { succeeds }
 
+  if avoids.all(others => others.is_empty()) { return start }
   clashes = avoids.map(others => others.map(other => Link { other, cost: 1 }))
   seats = swaps.improve(start, clashes, max_steps, edit rng)
   if swaps.cost(seats, clashes) == 0 { return seats }
@@ -162,6 +173,7 @@ fn freshen(
 // Returns each name's position in the roster.
 fn positions(roster: [Text]) -> Map<Text, Person> fails Problem {
   claim succeeds == every name: Text { roster.count_of(name) <= 1 }
+  claim succeeds or fails :listed_twice(_)
 
   var people = Map<Text, Person>()
   for at, name in roster {

@@ -8,6 +8,8 @@ pub type Pair = (Text, Text)
 // Returns the people whom each person has to be kept from. A pair only counts if both are here, so
 // a host can pass the same list whoever turns up.
 pub fn avoided(people: Map<Text, Person>, pairs: [Pair]) -> List<List<Person>> {
+  claim if pairs.is_empty() { result.all(others => others.is_empty()) }
+
   var avoids = List.filled(people.size, Set<Person>())
   for (first_name, second_name) in pairs {
     first = people.get(first_name) else continue
