@@ -1,4 +1,5 @@
 import json
+import random
 
 // Returns the names "0", "1" and so on.
 fn people(count: Size) -> List<Text> { List.filled_by(count, number => "{number}") }
@@ -176,6 +177,28 @@ fn traded(name: Text, first: Text, second: Text) -> Text {
   if name == first { second } else if name == second { first } else { name }
 }
 
+fn splits_all(groups: [List<Text>], pairs: [Pair]) -> Bool {
+  pairs.all(pair => not share_group(groups, pair.0, pair.1))
+}
+
+// Says whether any swap that the rules allow would lower a round's cost.
+fn has_better_swap(round: Round, roster: [Text], pairs: [Pair], history: History) -> Bool {
+  cost = staleness(round.groups, history)
+  for at, first in roster {
+    for second in roster[..at] {
+      changes_bench = round.sitting_out.has(first) != round.sitting_out.has(second)
+      if changes_bench and history.times_sat_out(first) != history.times_sat_out(second) {
+        continue
+      }
+
+      groups = round.groups.map(group => group.map(name => traded(name, first, second)))
+      if splits_all(groups, pairs) and staleness(groups, history) < cost { return true }
+    }
+  }
+
+  false
+}
+
 test "no fair swap would make a round fresher, however short the search" (
   past: List<PastRound>,
   count: Attendance,
@@ -187,18 +210,7 @@ test "no fair swap would make a round fresher, however short the search" (
   roster = people(count)
   history = history_of(past)
   round = draw(roster, size, [], history, seed, leftovers, max_steps).round
-  cost = staleness(round.groups, history)
-  for at, first in roster {
-    for second in roster[..at] {
-      changes_bench = round.sitting_out.has(first) != round.sitting_out.has(second)
-      if changes_bench and history.times_sat_out(first) != history.times_sat_out(second) {
-        continue
-      }
-
-      groups = round.groups.map(group => group.map(name => traded(name, first, second)))
-      expect staleness(groups, history) >= cost
-    }
-  }
+  expect not has_better_swap(round, roster, [], history)
 }
 
 test "a forbidden pair stays apart, even when they're the only strangers left" {
@@ -239,7 +251,7 @@ test "every table gets one person from each team" {
   var history = History.new()
   for seed in 0..3 {
     drawn = draw(roster, 6, teammates, history, seed)
-    expect teammates.all(pair => not share_group(drawn.round.groups, pair.0, pair.1))
+    expect splits_all(drawn.round.groups, teammates)
     expect drawn.repeats.is_empty()
     history = drawn.history
   }
@@ -260,4 +272,79 @@ test "someone who avoids everyone makes a full round impossible" {
 test "a search that's cut short doesn't call the round impossible" {
   roster = people(40)
   expect draw(roster, 2, loner("7", roster), History.new(), 0, max_steps: 0) fails :gave_up
+}
+
+// Forbids each pair with this chance, unless both are in the same run of `spared` people.
+fn random_pairs(count: Size, chance: F64, spared: Int, edit rng: random.Rng) -> List<Pair> {
+  var pairs = List<Pair>()
+  for first in 0..count {
+    for second in 0..first {
+      if first / spared != second / spared and rng.chance(chance) {
+        pairs.push(("{first}", "{second}"))
+      }
+    }
+  }
+
+  pairs
+}
+
+test "a round is found when half of all pairs are forbidden" {
+  seed = each(0..5)
+  var rng = random.new(seed)
+  pairs = random_pairs(60, 0.5, 5, edit rng)
+  expect splits_all(draw(people(60), 5, pairs, History.new(), seed).round.groups, pairs)
+}
+
+test "the rules hold through a workshop whose attendance changes" {
+  leftovers = each(Leftovers.all)
+  size = each(2, 3, 4)
+
+  // A short search often leaves the forbidden pairs to the exhaustive one, or gives up.
+  max_steps = each(40, 20_000)
+  var rng = random.new(size), history = History.new()
+  pairs = random_pairs(14, 0.15, 1, edit rng)
+  for seed in 0..25 {
+    roster = rng.sample(people(14), rng.between(8, 14))
+    drawn = draw(roster, size, pairs, history, seed, leftovers, max_steps) catch e {
+      expect e is :impossible or (e is :gave_up and max_steps == 40)
+      continue
+    }
+
+    round = drawn.round
+    playing = round.groups.flat_map(group => copy group)
+    expect (playing + round.sitting_out).sorted() == roster.sorted()
+    expect splits_all(round.groups, pairs)
+    expect not has_better_swap(round, roster, pairs, history)
+    for benched in round.sitting_out {
+      expect playing.all(name => history.times_sat_out(benched) <= history.times_sat_out(name))
+      expect drawn.history.times_sat_out(benched) == history.times_sat_out(benched) + 1
+    }
+
+    history = drawn.history
+  }
+
+  expect history.rounds.size >= 15
+}
+
+// Tries every way to pair people off, and returns the lowest cost.
+fn freshest_pairing(roster: [Text], history: History) -> Int {
+  max_depth 10
+
+  first = roster.first() else return 0
+  costs = roster[1..].map(partner => {
+    rest = roster[1..].filter(name => name != partner)
+    staleness([[first, partner]], history) + freshest_pairing(rest, history)
+  })
+
+  costs.min() else panic("the roster's size is even")
+}
+
+test "ten people get the best pairing there is, round after round" {
+  roster = people(10)
+  var history = History.new()
+  for seed in 0..25 {
+    drawn = draw(roster, 2, [], history, seed)
+    expect staleness(drawn.round.groups, history) == freshest_pairing(roster, history)
+    history = drawn.history
+  }
 }
