@@ -13,3 +13,12 @@
 5. The history gains this round and forgets nothing, even about people who are away.
 6. I'm told of every pair who meet again, and no single swap that the rules allow would have made the round fresher.
 7. I'm only told that a round is impossible when it is.
+
+## Other rules
+- Among people who have sat out equally often, the bench goes to whoever leaves the freshest groups, and then by chance. So someone can sit out twice running when one cycle of turns ends and the next begins.
+- Being away isn't a turn sitting out, and people who sit out together haven't met.
+- Being in a larger or a smaller group isn't counted as a turn.
+- A meeting's age counts every round since, including those that the pair missed.
+- One seed can be used for every round, and gives a different shuffle each time the history grows.
+- A history that was edited by hand is taken as it is. If a round lists someone twice, it's still at most one turn, and one meeting with each other person.
+- Repeats are listed in the roster's order.

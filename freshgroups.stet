@@ -40,7 +40,7 @@ pub Problem is Shown {
       :listed_twice(name) => "{name} is on the roster twice"
       :apart_from_self(name) => "a pair to keep apart names {name} twice"
       :too_few_people => "there are too few people to make a group"
-      :impossible => "the pairs can't all be kept apart in groups of this size"
+      :impossible => "no fair round with groups of this size keeps every pair apart"
       :gave_up => "no way to keep every pair apart was found within max_steps"
     }
   }
