@@ -34,10 +34,6 @@ pub fn passes_check(groups: [List<Text>], pairs: [Pair]) -> Bool {
 
   var group_of = Map<Text, Size>()
   for at, group in groups {
-    invariant every done in 0..at {
-      every name in groups[done] { group_of.get(name) == done }
-    }
-
     for place, name in group {
       invariant every done in 0..at {
         every earlier in groups[done] { group_of.get(earlier) == done }

@@ -150,8 +150,6 @@ fn Partial.applied_to(self, start: Seating) -> Seating {
 
   var seating = copy start
   for seat, place in wanted {
-    invariant seating.rearranges(start)
-
     if @place_of[seating.order[seat]] == place { continue }
     other_seat = seating.order.find_last_where(person => @place_of[person] == place)
     seating.swap(seat, other_seat else panic("each place has as many people as seats"))

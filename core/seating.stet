@@ -37,8 +37,6 @@ pub fn Seating.random(layout: Layout, turns: [Size], edit rng: random.Rng) -> Se
   spec sorted = order
   prove is_permutation(sorted, range_list(0, turns.size))
   rng.shuffle(edit order[layout.sitting_out..])
-  prove order == sorted[..layout.sitting_out] + order[layout.sitting_out..]
-  prove sorted == sorted[..layout.sitting_out] + sorted[layout.sitting_out..]
   prove is_permutation(order, sorted)
   Seating { layout, order, turns }
 }
@@ -92,8 +90,6 @@ pub fn Seating.round(self, roster: [Text]) -> Round {
 
   var groups = List<List<Text>>()
   for group in 0..@layout.group_count {
-    invariant groups.size == group
-    invariant every at, members in groups { members.size == @layout.size_of(at) }
     invariant every name: Text {
       names[..@layout.sitting_out].count_of(name) + groups.sum(members => members.count_of(name))
         == names[..@layout.first_seat(group)].count_of(name)

@@ -29,8 +29,6 @@ pub fn improve(
   patience = 4 * links.size * links.size
   var dead_ends = 0
   while best.total > 0 and steps < max_steps and dead_ends < patience {
-    invariant current.seating.rearranges(start) and best.seating.rearranges(start)
-
     before = current.total
     steps += current.sweep(links, :also_even, edit rng)
     if current.total < best.total { dead_ends = 0 }
@@ -43,8 +41,6 @@ pub fn improve(
   }
 
   loop {
-    invariant best.seating.rearranges(start)
-
     before = best.total
     _ = best.sweep(links, :only_gains, edit rng)
     if best.total == before { return best.seating }
