@@ -33,7 +33,7 @@ demo/main.stet runs a longer workshop, with absences and a saved history. Build 
 | `history` | `History.new()`, or the history from the last draw that you used. |
 | `seed` | A random number, from which all of the draw's choices come. |
 | `leftovers` | Optional. What to do when the size doesn't divide the roster, as below. |
-| `max_steps` | Optional. How hard each stage of the search tries. The default of 20 million takes up to about a tenth of a second. |
+| `max_steps` | Optional. How hard each stage of the search tries. The default of 20 million takes about a tenth of a second at most. Reading the history and a last pass of swaps don't count toward it. |
 
 | `leftovers` | The groups | 11 people in fours |
 |-|-|-|
@@ -66,7 +66,7 @@ It plans one round at a time, and doesn't promise the best round there is. A sch
 For every round that `draw` returns:
 - Everyone on the roster is in exactly one group or sits out, and nobody else is listed.
 - Group sizes differ by at most one, and are within what `leftovers` allows.
-- Nobody who sits out has done so more often than someone in a group, and only those for whom the chosen `leftovers` has no room sit out.
+- Nobody who sits out has done so more often than someone in a group, as `times_sat_out` counts it, and only those for whom the chosen `leftovers` has no room sit out.
 - The new history is the old one with this round at its end.
 
 It's also proved that a request with a mistake or too few people is refused, and that any other is only refused as `:impossible` or `:gave_up`, and not at all if it has no forbidden pairs. The proofs are about calls that end without a panic.
@@ -77,5 +77,6 @@ It's also proved that a request with a mistake or too few people is refused, and
 - `repeats` lists just the pairs who have met, compared with a plain reading of the history.
 - No single swap that the rules allow would lower the round's cost.
 - `:impossible` is right, compared with trying every seating of up to seven people.
-- The first round is an even lottery, and a history reads back from JSON.
+- `times_sat_out` and `times_met` count correctly, and a history reads back from JSON.
+- The first round is an even lottery.
 - Draws end, and don't panic, for up to 10,000 people.
