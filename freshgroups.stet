@@ -82,13 +82,20 @@ pub fn draw(
   claim if succeeds {
     every benched in result.round.sitting_out {
       every name in roster {
-        result.round.sitting_out.has(name)
-          or history.times_sat_out(benched) <= history.times_sat_out(name)
+        result.round.sitting_out.has(name) or history.turns_of(benched) <= history.turns_of(name)
       }
     }
   }
 
   claim if succeeds { result.history.rounds == history.rounds + [result.round] }
+
+  // Nobody's turns are forgotten, even if they're away, and sitting out is always credited.
+  claim if succeeds {
+    every name: Text {
+      result.history.turns_of(name)
+        == history.turns_of(name) + Int(result.round.sitting_out.has(name))
+    }
+  }
 
   // A request that makes sense is only ever refused because of its forbidden pairs.
   spec makes_sense = group_size >= 2

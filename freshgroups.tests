@@ -31,6 +31,24 @@ test "a turn is remembered while its owner is away" {
   expect draw(["Ann", "Bo", "Cy"], 2, [], history, each(0..20)).round.sitting_out != ["Ann"]
 }
 
+test "the turns stay level through a long workshop, by the host's own tally" {
+  roster = people(7)
+  var history = History.new(), tally = Map.of(roster, name => (copy name, 0))
+  for seed in 0..140 {
+    drawn = draw(roster, 3, [], history, seed, max_steps: 100)
+    for name in drawn.round.sitting_out { tally.increment(name) }
+    rounds = seed + 1
+    expect tally.all((_, turns) => rounds / 7 <= turns <= rounds.ceil_div(7))
+    history = drawn.history
+  }
+}
+
+test "a turn from thousands of rounds ago still spares its owner" {
+  turn = Round { groups: [], sitting_out: ["Ann", "Cy"] }
+  history = History { rounds: [turn] + List.filled(5_000, only_groups([["Di", "Ed"]])) }
+  expect draw(["Ann", "Bo", "Cy"], 2, [], history, each(0..10)).round.sitting_out == ["Bo"]
+}
+
 test "a seed repeats its draw, even from a history that was saved" (seed: Int) {
   history = draw(people(9), 2, [], History.new(), seed).history
   saved = json.decode<History>(json.encode(history))

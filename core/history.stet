@@ -10,6 +10,11 @@ pub spec fn Round.places_of(self, name: Text) -> Int {
   @sitting_out.count_of(name) + @groups.sum(group => group.count_of(name))
 }
 
+// True if a round has both of these names in one group.
+pub spec fn Round.joins(self, first: Text, second: Text) -> Bool {
+  any group in @groups { group.has(first) and group.has(second) }
+}
+
 // The oldest round comes first. The field has no default, so that JSON of some other kind isn't
 // read as an empty history.
 pub data History { rounds: List<Round> }
@@ -18,12 +23,27 @@ pub History is Json
 
 pub fn History.new() -> History { History { rounds: [] } }
 
+// Each round that has this person on the bench is one turn, however long ago it was. The rule about
+// fair turns is stated with this, and not with the code that the draw itself counts by.
+pub spec fn History.turns_of(self, name: Text) -> Int {
+  @rounds.sum(round => Int(round.sitting_out.has(name)))
+}
+
+// Each round that has both people in one group is one meeting, however long ago it was.
+pub spec fn History.meetings_of(self, first: Text, second: Text) -> Int {
+  @rounds.sum(round => Int(round.joins(first, second)))
+}
+
 // Counts the rounds that this person sat out. Being away isn't sitting out.
 pub fn History.times_sat_out(self, name: Text) -> Size {
+  claim result == @turns_of(name)
+
   @rounds.count(round => round.sitting_out.has(name))
 }
 
 // Counts the rounds in which two different people shared a group.
 pub fn History.times_met(self, first: Text, second: Text) -> Size {
+  claim result == @meetings_of(first, second)
+
   @rounds.count(round => round.groups.any(group => group.has(first) and group.has(second)))
 }

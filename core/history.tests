@@ -22,6 +22,13 @@ test "people meet in a group, and not by sitting out together" {
   expect history.times_met("Cy", "Di") == 0
 }
 
+test "turns and meetings are still counted thousands of rounds later" {
+  quiet = Round { groups: [["Ed", "Flo"]], sitting_out: ["Gus"] }
+  history = History { rounds: three_rounds().rounds + List.filled(5_000, quiet) }
+  expect history.times_sat_out("Cy") == 2 and history.times_sat_out("Gus") == 5_000
+  expect history.times_met("Ann", "Bo") == 2 and history.times_met("Ed", "Flo") == 5_000
+}
+
 test "a saved history reads back the same" (history: History) {
   expect json.decode<History>(json.encode(history)) == history
 }
