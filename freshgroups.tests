@@ -55,15 +55,77 @@ test "a seed repeats its draw, even from a history that was saved" (seed: Int) {
   expect draw(people(9), 2, [], saved, seed) == draw(people(9), 2, [], history, seed)
 }
 
-test "the first round is an even lottery" {
-  // Five people can be split into two pairs and a spare in 15 ways.
+// Says whether there are `ways` different groupings, and each is within a quarter of its share.
+fn is_even_lottery(rounds: [Round], ways: Int) -> Bool {
   var counts = Map<List<List<Text>>, Int>()
-  for seed in 0..3_000 {
-    round = draw(people(5), 2, [], History.new(), seed).round
+  for round in rounds {
     counts.increment(round.groups.map(group => group.sorted()).sorted())
   }
 
-  expect counts.size == 15 and counts.all((_, count) => 150 <= count <= 250)
+  share = rounds.size / ways
+  counts.size == ways and counts.all((_, count) => (count - share).abs() <= share / 4)
+}
+
+// Draws five people into two pairs and a spare, once for each of many seeds.
+fn many_draws(pairs: [Pair], history: History) -> List<Round> {
+  List.filled_by(3_000, seed => draw(people(5), 2, pairs, history, seed).round)
+}
+
+test "the first round is an even lottery" {
+  // There are 5 choices of a spare, and 3 ways to pair off the rest.
+  expect is_even_lottery(many_draws([], History.new()), 15)
+}
+
+test "a later round is an even lottery among those whose turn it may be" {
+  // Those who have sat out are no likelier to be paired with each other than with anyone else.
+  spared = each(1..5)
+  history = History { rounds: [Round { groups: [], sitting_out: people(spared) }] }
+  expect is_even_lottery(many_draws([], history), (5 - spared) * 3)
+}
+
+test "the lottery is open to everyone again when a cycle of turns ends" {
+  history = History {
+    rounds: List.filled(each(1, 40), Round { groups: [], sitting_out: people(5) }),
+  }
+
+  expect is_even_lottery(many_draws([], history), 15)
+}
+
+test "equally fresh rounds are equally likely" {
+  // Any of four people may be the spare, and one of the 3 ways to pair off the rest has a repeat.
+  history = History { rounds: [Round { groups: [["0", "1"], ["2", "3"]], sitting_out: ["4"] }] }
+  expect is_even_lottery(many_draws([], history), 8)
+}
+
+test "the bench goes by chance when pairs are kept apart" {
+  // Everyone avoids both neighbors in a ring, which leaves one round for each spare.
+  ring: List<Pair> = List.filled_by(5, at => ("{at}", "{(at + 1) % 5}"))
+  expect is_even_lottery(many_draws(ring, History.new()), 5)
+}
+
+test "one seed gives a new shuffle each time the history grows" {
+  // These rounds have nobody in them, so only their number can change the draw.
+  seed = each(0, 7, -1)
+  var history = History.new(), rounds = List<Round>()
+  for _ in 0..100 {
+    rounds.push(draw(people(20), 4, [], history, seed).round)
+    history.rounds.push(only_groups([]))
+  }
+
+  expect Set.of(rounds.map(round => round.groups.map(group => group.sorted()).sorted())).size == 100
+}
+
+test "one seed's shuffles aren't another seed's, a round later" {
+  var history = History.new(), seen = Set<List<List<Text>>>()
+  for _ in 0..10 {
+    for seed in 0..10 {
+      seen.add(draw(people(20), 4, [], history, seed).round.groups)
+    }
+
+    history.rounds.push(only_groups([]))
+  }
+
+  expect seen.size == 100
 }
 
 test "a request that makes no sense is refused" {
