@@ -1,5 +1,8 @@
 // The pairs who must never share a group.
 
+part proofs/apart
+
+import ./history { Round }
 import ./seating { Person }
 
 // The order of the two names doesn't matter.
@@ -9,9 +12,22 @@ pub type Pair = (Text, Text)
 // a host can pass the same list whoever turns up.
 pub fn avoided(people: Map<Text, Person>, pairs: [Pair]) -> List<List<Person>> {
   claim if pairs.is_empty() { result.all(others => others.is_empty()) }
+  claim result.size == people.size
+  claim every others in result { others.all_distinct(other => other) }
+  claim every person, others in result {
+    every other: Person {
+      others.has(other) == are_paired(people, pairs, person, other)
+    }
+  }
 
   var avoids = List.filled(people.size, Set<Person>())
-  for (first_name, second_name) in pairs {
+  for at, (first_name, second_name) in pairs {
+    invariant every person, others in avoids {
+      every other: Person {
+        others.has(other) == are_paired(people, pairs[..at], person, other)
+      }
+    }
+
     first = people.get(first_name) else continue
     second = people.get(second_name) else continue
     avoids[first].add(second)
@@ -19,6 +35,42 @@ pub fn avoided(people: Map<Text, Person>, pairs: [Pair]) -> List<List<Person>> {
   }
 
   avoids.map(others => others.keys())
+}
+
+// True if some pair names these two people, in either order.
+spec fn are_paired(people: Map<Text, Person>, pairs: [Pair], first: Int, second: Int) -> Bool {
+  any pair in pairs {
+    (people.get(pair.0) == first and people.get(pair.1) == second)
+      or (people.get(pair.0) == second and people.get(pair.1) == first)
+  }
+}
+
+// True if everyone who is avoided returns it, and is listed once. Nobody avoids themselves.
+pub spec fn are_mutual(avoids: [List<Person>]) -> Bool {
+  every person, others in avoids {
+    others.all_distinct(other => other) and every other in others {
+      other < avoids.size and other != person and avoids[other].has(person)
+    }
+  }
+}
+
+// True if nobody shares a group with anyone whom they avoid.
+pub spec fn separates(groups: [Size?], avoids: [List<Person>]) -> Bool {
+  every person, others in avoids {
+    every other in others { not seating.are_together(groups, person, other) }
+  }
+}
+
+// True if `avoids` says by position just what `pairs` says by name, of those on the roster.
+pub spec fn says_same(avoids: [List<Person>], pairs: [Pair], roster: [Text]) -> Bool {
+  avoids.size == roster.size and every first, others in avoids {
+    every second in 0..roster.size {
+      others.has(second) == any pair in pairs {
+        (pair.0 == roster[first] and pair.1 == roster[second])
+          or (pair.0 == roster[second] and pair.1 == roster[first])
+      }
+    }
+  }
 }
 
 pub spec fn are_kept_apart(groups: [List<Text>], pairs: [Pair]) -> Bool {
@@ -31,6 +83,10 @@ pub spec fn are_kept_apart(groups: [List<Text>], pairs: [Pair]) -> Bool {
 // also rejects groups that list someone twice.
 pub fn passes_check(groups: [List<Text>], pairs: [Pair]) -> Bool {
   claim if result { are_kept_apart(groups, pairs) }
+  claim if are_kept_apart(groups, pairs)
+      and every name: Text { groups.sum(group => group.count_of(name)) <= 1 } {
+    result
+  }
 
   var group_of = Map<Text, Size>()
   for at, group in groups {
@@ -40,6 +96,11 @@ pub fn passes_check(groups: [List<Text>], pairs: [Pair]) -> Bool {
       }
 
       invariant every earlier in group[..place] { group_of.get(earlier) == at }
+      invariant every earlier, done in group_of { done < groups.size and groups[done].has(earlier) }
+      invariant every other: Text {
+        Int(group_of.has(other))
+          == groups[..at].sum(each => each.count_of(other)) + group[..place].count_of(other)
+      }
 
       if group_of.has(name) { return false }
       group_of[name] = at

@@ -53,7 +53,28 @@ pub fn Layout.size_of(self, group: Size) -> Size {
 
 // Seats are numbered from the bench, where people sit out, and then through each group in turn.
 pub fn Layout.first_seat(self, group: Size) -> Size {
+  claim result == @seats_before(group)
+
   @sitting_out + group * @base_size + min(group, @larger_count)
+}
+
+pub spec fn Layout.seats_before(self, group: Int) -> Int {
+  @sitting_out + group * @base_size + min(group, @larger_count)
+}
+
+// The group that a seat belongs to, or none for the bench.
+pub spec fn Layout.group_at(self, seat: Int) -> Size? {
+  opaque
+
+  claim (result is not none) == (@sitting_out <= seat < @people())
+  claim if result is some(group) { group < @group_count }
+  claim every group in 0..@group_count {
+    (result == group) == (@seats_before(group) <= seat < @seats_before(group + 1))
+  }
+
+  if not (@sitting_out <= seat < @people()) { return none }
+  if seat < @seats_before(@larger_count) { return Size((seat - @sitting_out) / (@base_size + 1)) }
+  Size((seat - @sitting_out - @larger_count) / @base_size)
 }
 
 pub spec fn Layout.people(self) -> Int { @sitting_out + @group_count * @base_size + @larger_count }

@@ -46,16 +46,60 @@ pub spec fn Seating.rearranges(self, other: Seating) -> Bool {
   @layout == other.layout and @turns == other.turns
 }
 
+// The seat that a person has.
+pub spec fn Seating.seat_of(self, person: Int) -> Int {
+  opaque
+
+  claim if 0 <= person < @order.size { 0 <= result < @order.size and @order[result] == person }
+  claim every seat, seated in @order {
+    if seated == person { result == seat }
+  }
+
+  proof permutation_distinct(@order, range_list(0, @turns.size), each => each)
+  proof permutation_has_same_items(@order, range_list(0, @turns.size))
+
+  @order.find_where(seated => seated == person) else 0
+}
+
+// Each person's group, or none for those who sit out.
+pub spec fn Seating.groups(self) -> [Size?] {
+  opaque
+
+  claim result.size == @order.size
+  claim every person, group in result { group == @layout.group_at(@seat_of(person)) }
+  claim every seat, person in @order { result[person] == @layout.group_at(seat) }
+
+  range_list(0, @order.size).map(person => @layout.group_at(@seat_of(person)))
+}
+
+// True if two people are in the same group. Those who sit out aren't in one.
+pub spec fn are_together(groups: [Size?], first: Int, second: Int) -> Bool {
+  groups.get(first) is some(some(group))
+    and groups.get(second) is some(some(other))
+    and group == other
+}
+
 // Someone on the bench may only trade with a person in a group who has sat out equally often.
 pub fn Seating.can_swap(self, first: Size, second: Size) -> Bool {
   (first < @layout.sitting_out) == (second < @layout.sitting_out)
     or @turns[@order[first]] == @turns[@order[second]]
 }
 
+// Each person's group after two of them have traded places.
+pub spec fn traded(groups: [Size?], first: Int, second: Int) -> [Size?] {
+  require 0 <= first < groups.size, 0 <= second < groups.size
+
+  groups.with_item_at(first, groups[second]).with_item_at(second, groups[first])
+}
+
 // Swaps the people in two seats.
 pub fn Seating.swap(edit self, first: Size, second: Size) {
   require first < @order.size, second < @order.size, @can_swap(first, second)
   claim @rearranges(old self)
+  claim @order == (old @order)
+    .with_item_at(first, (old @order)[second])
+    .with_item_at(second, (old @order)[first])
+  claim @groups() == traded((old self).groups(), (old @order)[first], (old @order)[second])
 
   @order.swap(first, second)
 }
@@ -66,12 +110,42 @@ pub fn Seating.members(self, group: Size) -> [Person] {
 
 // Returns each person's group, or none for those who sit out.
 pub fn Seating.group_of_each(self) -> List<Size?> {
+  claim result == @groups()
+
   var group_of: List<Size?> = List.filled(@order.size, none)
   for group in 0..@layout.group_count {
-    for person in @members(group) { group_of[person] = group }
+    for at, person in @members(group) {
+      invariant every seat, seated in @order {
+        group_of[seated]
+          == if seat < @layout.seats_before(group) + at { @layout.group_at(seat) } else { none }
+      }
+
+      group_of[person] = group
+    }
   }
 
   group_of
+}
+
+// True if `people` has each name's position in the roster, and nothing else.
+pub spec fn is_index(people: Map<Text, Person>, roster: [Text]) -> Bool {
+  people.size == roster.size
+    and (every person, name in roster { people.get(name) == person })
+    and every name, person in people { person < roster.size and roster[person] == name }
+}
+
+// True if a round has just the people whom `groups` puts in each group.
+pub spec fn is_named(round: Round, groups: [Size?], roster: [Text]) -> Bool {
+  groups.size == roster.size
+    and (every group in groups {
+      if group is some(at) { at < round.groups.size }
+    })
+    and (every names in round.groups {
+      every name in names { roster.has(name) }
+    })
+    and every at, names in round.groups {
+      every person, name in roster { names.has(name) == (groups[person] == at) }
+    }
 }
 
 // Puts names to the seats.
@@ -82,6 +156,7 @@ pub fn Seating.round(self, roster: [Text]) -> Round {
   claim every seat, name in result.sitting_out { name == roster[@order[seat]] }
   claim result.groups.size == @layout.group_count
   claim every at, group in result.groups { group.size == @layout.size_of(at) }
+  claim if roster.all_distinct(name => name) { is_named(result, @groups(), roster) }
 
   names = @order.map(person => roster[person])
   proof permutation_map(@order, range_list(0, roster.size), person => roster[person])
@@ -96,6 +171,16 @@ pub fn Seating.round(self, roster: [Text]) -> Round {
     }
 
     groups.push(names[@layout.first_seat(group)..@layout.first_seat(group + 1)])
+  }
+
+  prove every at, group in groups {
+    group == names[@layout.seats_before(at)..@layout.seats_before(at + 1)]
+  }
+
+  prove every at, group in groups {
+    every person, name in roster {
+      if @groups()[person] == at { group[@seat_of(person) - @layout.seats_before(at)] == name }
+    }
   }
 
   Round { groups, sitting_out: names[..@layout.sitting_out] }
