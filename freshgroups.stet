@@ -116,6 +116,7 @@ pub fn draw(
 
   shape = plan(roster.size, size, leftovers) else fail :too_few_people
   avoids = apart.avoided(people, keep_apart)
+  proof apart.avoided_is_right(people, roster, keep_apart)
   known = meetings.acquaintances(people, history)
 
   // Each round has its own stream, so a host who keeps to one seed still gets a new shuffle.
@@ -142,6 +143,7 @@ fn separate(
   max_steps: Size,
   edit rng: random.Rng,
 ) -> Seating fails Problem {
+  proved require avoids.size == start.order.size and apart.are_mutual(avoids)
   claim if succeeds { result.rearranges(start) } else { fails :impossible or fails :gave_up }
   claim if avoids.all(others => others.is_empty()) { succeeds }
 

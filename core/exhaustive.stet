@@ -1,6 +1,10 @@
 // Tries every way to keep the forbidden pairs apart. Swaps are quicker to find one, but only this
 // can tell that there's none.
 
+part proofs/exhaustive
+
+import ./apart { are_mutual, separates }
+import ./layout { Layout }
 import ./seating { Person, Seating }
 
 pub type Outcome = found(Seating) | impossible | out_of_steps
@@ -18,11 +22,29 @@ type Partial {
   place_of: List<Size?>,
   optional_players: Size,
 }
+  claim @duties.size == @place_of.size and @sizes.size == @bench + 1 and @room.size == @bench + 1
+  claim every person, place in @place_of {
+    if place is some(at) { at <= @bench and allows(@duties[person], at == @bench) }
+  }
+
+  // The running counts agree with where people are.
+  claim every place, size in @sizes { @room[place] + @place_of.count(at => at == place) == size }
+  claim @room.sum() == @place_of.count(at => at is none)
+  claim @optional_players + @room[@bench] == waiting_for_bench(@duties, @place_of)
+
+spec fn allows(duty: Duty, sits_out: Bool) -> Bool {
+  if sits_out { duty is not :must_play } else { duty is not :must_sit_out }
+}
 
 // Looks for a fair rearrangement in which nobody shares a group with anyone whom they avoid. Each
 // list in `avoids` has no duplicates.
 pub fn search(start: Seating, avoids: [List<Person>], max_steps: Size) -> Outcome {
-  claim if result is :found(seating) { seating.rearranges(start) }
+  proved require avoids.size == start.order.size and are_mutual(avoids)
+  claim never panics
+  claim terminates
+  claim if result is :found(seating) {
+    seating.rearranges(start) and separates(seating.groups(), avoids)
+  }
 
   var partial = Partial.new(start)
 
@@ -32,8 +54,28 @@ pub fn search(start: Seating, avoids: [List<Person>], max_steps: Size) -> Outcom
     .filter(person => not avoids[person].is_empty() and partial.place_of[person] is none)
     .sorted_by(person => -avoids[person].size)
 
+  proof queue_is_right(
+    queue,
+    start.order.filter(
+      person => not avoids[person].is_empty() and partial.place_of[person] is none
+    ),
+    start,
+    avoids,
+    partial.place_of,
+  )
   var placed = 0, steps = 0
   while placed < queue.size {
+    decreases max(max_steps - steps, 0)
+    invariant partial.is_for(start) and partial.is_apart(avoids)
+    invariant 0 <= placed <= queue.size
+    invariant every at, person in queue {
+      if at != placed { (partial.place_of[person] is not none) == (at < placed) }
+    }
+
+    invariant every person, place in partial.place_of {
+      queue.has(person) or (place is not none) == (partial.duties[person] is :must_sit_out)
+    }
+
     if steps >= max_steps { return :out_of_steps }
     person = queue[placed]
     steps += partial.sizes.size + avoids[person].size
@@ -56,7 +98,11 @@ pub fn search(start: Seating, avoids: [List<Person>], max_steps: Size) -> Outcom
 
 // Returns what fairness allows each person, given any one fair seating.
 fn duties(seating: Seating) -> List<Duty> {
+  claim never panics
+  claim are_duties(result, seating.turns, seating.layout.sitting_out)
+
   cutoff = seating.order[..seating.layout.sitting_out].map(person => seating.turns[person]).max()
+  proof cutoff_is_right(seating, cutoff)
   seating.turns.map(turns => match cutoff {
     some(most) if turns < most => Duty.must_sit_out
     some(most) if turns == most => Duty.may_sit_out
@@ -66,9 +112,17 @@ fn duties(seating: Seating) -> List<Duty> {
 
 // Starts with only those who must sit out.
 fn Partial.new(start: Seating) -> Partial {
+  claim never panics
+  claim result.is_for(start)
+  claim every person, place in result.place_of {
+    (place is not none) == (result.duties[person] is :must_sit_out)
+  }
+
   layout = start.layout
   all_duties = duties(start)
   sizes = List.filled_by(layout.group_count, group => layout.size_of(group)) + [layout.sitting_out]
+  proof sizes_add_up(layout, sizes, layout.group_count)
+  prove range_list(0, all_duties.size).map(person => all_duties[person]) == all_duties
   var partial = Partial {
     duties: all_duties,
     sizes,
@@ -79,6 +133,14 @@ fn Partial.new(start: Seating) -> Partial {
   }
 
   for person, duty in all_duties {
+    invariant partial.is_for(start) and partial.duties == all_duties
+    invariant partial.room[partial.bench]
+        + all_duties[..person].count(each => each is :must_sit_out)
+      == layout.sitting_out
+    invariant every other, place in partial.place_of {
+      (place is not none) == (other < person and all_duties[other] is :must_sit_out)
+    }
+
     if duty is :must_sit_out { partial.add(person, partial.bench) }
   }
 
@@ -86,6 +148,12 @@ fn Partial.new(start: Seating) -> Partial {
 }
 
 fn Partial.add(edit self, person: Person, place: Size) {
+  proved require person < @place_of.size and @place_of[person] is none and @has_room(person, place)
+  claim never panics
+  claim @is_like(old self) and @place_of == (old @place_of).with_item_at(person, some(place))
+  claim @room == (old @room).with_item_at(place, (old @room)[place] - 1)
+
+  proof one_is_placed(@duties, @place_of, person, place)
   @place_of[person] = place
   @room[place] -= 1
   if place != @bench and @duties[person] is :may_sit_out { @optional_players -= 1 }
@@ -93,7 +161,14 @@ fn Partial.add(edit self, person: Person, place: Size) {
 
 // Returns the place that the person had, if any.
 fn Partial.remove(edit self, person: Person) -> Size? {
+  proved require person < @place_of.size and @duties[person] is not :must_sit_out
+  claim never panics
+  claim result == (old @place_of)[person]
+  claim @is_like(old self) and @place_of == (old @place_of).with_item_at(person, none)
+
   place = try @place_of[person].take()
+  proof one_is_placed(@duties, @place_of, person, place)
+  prove @place_of.with_item_at(person, some(place)) == old @place_of
   @room[place] += 1
   if place != @bench and @duties[person] is :may_sit_out { @optional_players += 1 }
   place
@@ -101,10 +176,19 @@ fn Partial.remove(edit self, person: Person) -> Size? {
 
 // Returns the first place that's worth trying for this person, starting at `from`.
 fn Partial.next_place(self, person: Person, avoids: [Person], from: Size) -> Size? {
+  proved require person < @place_of.size and @duties[person] is not :must_sit_out
+  proved require every other in avoids { other < @place_of.size }
+  claim never panics
+  claim if result is some(place) { place >= from and @is_open(person, avoids, place) }
+
   may_sit_out = @duties[person] is :may_sit_out
   if not may_sit_out or @optional_players > 0 {
     var is_barred = List.filled(@sizes.size, false)
-    for other in avoids {
+    for at, other in avoids {
+      invariant every place, barred in is_barred {
+        barred == any earlier in avoids[..at] { @place_of[earlier] == place }
+      }
+
       if @place_of[other] is some(place) { is_barred[place] = true }
     }
 
@@ -128,13 +212,34 @@ fn Partial.is_like_previous(self, group: Size) -> Bool {
 
 // Gives the remaining places to the people who avoid nobody.
 fn Partial.fill(edit self, people: [Person]) {
+  proved require every person in people { person < @place_of.size }
+  proved require every person, place in @place_of {
+    place is not none or @duties[person] is not :must_sit_out
+  }
+
+  claim never panics
+  claim @is_like(old self)
+  claim every person in people { @place_of[person] is not none }
+  claim every person, place in old @place_of { place is none or @place_of[person] == place }
+
   var group = 0
-  for person in people {
+  for at, person in people {
+    invariant @is_like(old self) and 0 <= group <= @bench
+    invariant every full in 0..group { @room[full] == 0 }
+    invariant every done in people[..at] { @place_of[done] is not none }
+    invariant every other, place in old @place_of { place is none or @place_of[other] == place }
+
     if @place_of[person] is not none { continue }
     if @duties[person] is :may_sit_out and @room[@bench] > 0 {
       @add(person, @bench)
     } else {
-      while @room[group] == 0 { group += 1 }
+      proof some_group_has_room(self, person)
+      while @room[group] == 0 {
+        invariant 0 <= group < @bench and every full in 0..group { @room[full] == 0 }
+
+        group += 1
+      }
+
       @add(person, group)
     }
   }
@@ -143,14 +248,29 @@ fn Partial.fill(edit self, people: [Person]) {
 // Swaps everyone into their places. The bench is settled first, so that each swap across its edge
 // is between two people who may sit out.
 fn Partial.applied_to(self, start: Seating) -> Seating {
+  proved require @is_for(start) and every place in @place_of { place is not none }
+  claim never panics
   claim result.rearranges(start)
+  claim every person, group in result.groups() { @place_of[person] == (group else @bench) }
 
   var wanted = List.filled(@sizes[@bench], @bench)
-  for group in 0..@bench { wanted.grow_by(@sizes[group], group) }
+  for group in 0..@bench {
+    invariant wanted.size == start.layout.seats_before(group)
+    invariant every seat, place in wanted { place == (start.layout.group_at(seat) else @bench) }
+    invariant every place, size in @sizes {
+      wanted.count(at => at == place) == if place < group or place == @bench { size } else { 0 }
+    }
+
+    wanted.grow_by(@sizes[group], group)
+  }
 
   var seating = copy start
   for seat, place in wanted {
+    invariant seating.rearranges(start)
+    invariant every done in 0..seat { @place_of[seating.order[done]] == wanted[done] }
+
     if @place_of[seating.order[seat]] == place { continue }
+    proof someone_later_belongs(self, seating, wanted, seat)
     other_seat = seating.order.find_last_where(person => @place_of[person] == place)
     seating.swap(seat, other_seat else panic("each place has as many people as seats"))
   }

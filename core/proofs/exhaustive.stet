@@ -1,0 +1,180 @@
+part of exhaustive
+
+// Counts those who have no place yet, and could be given one on the bench.
+spec fn waiting_for_bench(duties: [Duty], place_of: [Size?]) -> Int {
+  require duties.size == place_of.size
+
+  range_list(0, duties.size)
+    .count(person => place_of[person] is none and duties[person] is not :must_play)
+}
+
+// True if these duties fill a bench of this size with those who have had the fewest turns.
+spec fn are_duties(duties: [Duty], turns: [Size], sitting_out: Int) -> Bool {
+  duties.size == turns.size
+    and duties.count(duty => duty is :must_sit_out) <= sitting_out
+    and sitting_out <= duties.count(duty => duty is not :must_play)
+    and every first, duty in duties {
+      every second, other in duties {
+        if allows(duty, true) and allows(other, false) { turns[first] <= turns[second] }
+      }
+    }
+}
+
+// True if two Partials differ only in who has been placed.
+spec fn Partial.is_like(self, other: Partial) -> Bool {
+  @duties == other.duties and @sizes == other.sizes and @bench == other.bench
+}
+
+// True if the places and the duties are those of this seating.
+spec fn Partial.is_for(self, start: Seating) -> Bool {
+  @bench == start.layout.group_count
+    and are_sizes(@sizes, start.layout)
+    and are_duties(@duties, start.turns, start.layout.sitting_out)
+}
+
+spec fn are_sizes(sizes: [Size], layout: Layout) -> Bool {
+  sizes.size == layout.group_count + 1
+    and sizes[layout.group_count] == layout.sitting_out
+    and every group in 0..layout.group_count {
+      sizes[group] == layout.base_size + Int(group < layout.larger_count)
+    }
+}
+
+spec fn Partial.is_apart(self, avoids: [List<Person>]) -> Bool {
+  avoids.size == @place_of.size and every person, others in avoids {
+    if @place_of[person] is some(place) and place != @bench {
+      every other in others { other < avoids.size and @place_of[other] != place }
+    }
+  }
+}
+
+// True if a person can be given this place, and the bench can still be filled fairly.
+spec fn Partial.has_room(self, person: Person, place: Size) -> Bool {
+  require person < @place_of.size
+
+  place <= @bench
+    and @room[place] > 0
+    and allows(@duties[person], place == @bench)
+    and (place == @bench or @duties[person] is :must_play or @optional_players > 0)
+}
+
+spec fn Partial.is_open(self, person: Person, avoids: [Person], place: Size) -> Bool {
+  require person < @place_of.size, every other in avoids { other < @place_of.size }
+
+  @has_room(person, place)
+    and (place == @bench or every other in avoids { @place_of[other] != place })
+}
+
+proof fn sizes_add_up(layout: Layout, sizes: [Size], groups: Int) {
+  require are_sizes(sizes, layout), 0 <= groups <= layout.group_count
+  claim layout.sitting_out + sizes[..groups].sum() == layout.seats_before(groups)
+
+  if groups > 0 { sizes_add_up(layout, sizes, groups - 1) }
+}
+
+// Counting people seat by seat gives the same answer as counting them in the roster's order.
+proof fn count_by_seat<T: Exact>(seating: Seating, values: [T], test: fn(T) -> Bool) {
+  require values.size == seating.order.size
+  claim seating.order.map(person => values[person]).count(test) == values.count(test)
+
+  permutation_map(seating.order, range_list(0, values.size), person => values[person])
+  prove range_list(0, values.size).map(person => values[person]) == values
+}
+
+proof fn cutoff_is_right(seating: Seating, cutoff: Size?) {
+  require (cutoff is none) == (seating.layout.sitting_out == 0)
+  require if cutoff is some(most) {
+    (every seat in 0..seating.layout.sitting_out { seating.turns[seating.order[seat]] <= most })
+      and any seat in 0..seating.layout.sitting_out { seating.turns[seating.order[seat]] == most }
+  }
+
+  claim if cutoff is some(most) {
+    seating.turns.count(turns => turns < most) < seating.layout.sitting_out
+      and seating.layout.sitting_out <= seating.turns.count(turns => turns <= most)
+  }
+
+  if cutoff is some(most) {
+    count_by_seat(seating, seating.turns, turns => turns < most)
+    count_by_seat(seating, seating.turns, turns => turns <= most)
+    seated = seating.order.map(person => seating.turns[person])
+    benched = seating.layout.sitting_out
+    prove seated[benched..].count(turns => turns < most) == 0
+    prove seated[..benched].count(turns => turns < most) < benched
+    prove seated[..benched].count(turns => turns <= most) == benched
+  }
+}
+
+proof fn one_is_placed(duties: [Duty], place_of: [Size?], person: Person, place: Size) {
+  require duties.size == place_of.size, person < duties.size, place_of[person] is none
+  claim waiting_for_bench(duties, place_of.with_item_at(person, some(place)))
+    == waiting_for_bench(duties, place_of) - Int(duties[person] is not :must_play)
+
+  after = place_of.with_item_at(person, some(place))
+  count_differs_at(
+    range_list(0, duties.size),
+    person,
+    each => place_of[each] is none and duties[each] is not :must_play,
+    each => after[each] is none and duties[each] is not :must_play,
+  )
+}
+
+// `waiting` has those who avoid someone and have no place, in the order of their seats.
+proof fn queue_is_right(
+  queue: [Person],
+  waiting: [Person],
+  start: Seating,
+  avoids: [List<Person>],
+  place_of: [Size?],
+) {
+  require avoids.size == start.order.size, place_of.size == start.order.size
+  require waiting
+    == start.order.filter(person => not avoids[person].is_empty() and place_of[person] is none)
+  require is_permutation(queue, waiting)
+  claim queue.all_distinct(person => person)
+  claim every person in queue { person < avoids.size and place_of[person] is none }
+  claim every person, others in avoids {
+    others.is_empty() or place_of[person] is not none or queue.has(person)
+  }
+
+  permutation_distinct(start.order, range_list(0, avoids.size), person => person)
+  permutation_distinct(queue, waiting, person => person)
+  permutation_has_same_items(queue, waiting)
+  prove every person in 0..avoids.size { start.order[start.seat_of(person)] == person }
+}
+
+// Someone who isn't needed on the bench can always be given a place in a group.
+proof fn some_group_has_room(partial: Partial, person: Person) {
+  require person < partial.place_of.size, partial.place_of[person] is none
+  require partial.duties[person] is :must_play or partial.room[partial.bench] == 0
+  claim any group in 0..partial.bench { partial.room[group] > 0 }
+  claim partial.duties[person] is :must_play or partial.optional_players > 0
+
+  people = range_list(0, partial.duties.size)
+  prove people.map(each => partial.place_of[each]) == partial.place_of
+  prove people.count(each => partial.place_of[each] is none) == partial.room.sum()
+  prove people[person] == person
+  prove partial.room.sum() > partial.room[partial.bench]
+  prove partial.room[..partial.bench].sum() > 0
+}
+
+// Each place has as many people as seats. So if a seat has the wrong person, and those before it
+// are right, a later one has someone who belongs there.
+proof fn someone_later_belongs(partial: Partial, seating: Seating, wanted: [Size], seat: Int) {
+  require seating.order.size == partial.place_of.size,
+    wanted.size == seating.order.size,
+    0 <= seat < wanted.size
+  require wanted[seat] <= partial.bench, every place in partial.place_of { place is not none }
+  require every place, size in partial.sizes { wanted.count(at => at == place) == size }
+  require every done in 0..seat { partial.place_of[seating.order[done]] == wanted[done] }
+  claim any later in seat..wanted.size { partial.place_of[seating.order[later]] == wanted[seat] }
+
+  place = wanted[seat]
+  seated = seating.order.map(person => partial.place_of[person])
+  count_by_seat(seating, partial.place_of, at => at == place)
+  prove partial.room.sum() == 0
+  prove partial.room[place] == 0
+  prove seated[..seat] == wanted[..seat].map(at => some(at))
+  prove seated[..seat].count(at => at == place) == wanted[..seat].count(at => at == place)
+  prove wanted[seat..].count(at => at == place) > 0
+  prove seated[seat..].count(at => at == place) > 0
+}
