@@ -1,7 +1,7 @@
 // Tries every way to keep the forbidden pairs apart. Swaps are quicker to find one, but only this
 // can tell that there's none.
 
-part proofs/exhaustive
+part proofs/exhaustive, proofs/impossible
 
 import ./apart { are_mutual, separates }
 import ./layout { Layout }
@@ -36,8 +36,42 @@ spec fn allows(duty: Duty, sits_out: Bool) -> Bool {
   if sits_out { duty is not :must_play } else { duty is not :must_sit_out }
 }
 
-// Looks for a fair rearrangement in which nobody shares a group with anyone whom they avoid. Each
-// list in `avoids` has no duplicates.
+// True if every way to fill this layout either benches someone ahead of their turn or puts a
+// forbidden pair together. `places` has each person's group, or the next number for the bench.
+pub spec fn is_impossible(layout: Layout, turns: [Size], avoids: [List<Person>]) -> Bool {
+  every places: List<Size> { not is_answer(places, layout, turns, avoids) }
+}
+
+pub spec fn is_answer(
+  places: [Size],
+  layout: Layout,
+  turns: [Size],
+  avoids: [List<Person>],
+) -> Bool {
+  bench = layout.group_count
+  places.size == turns.size
+    and (every place in places { place <= bench })
+    and places.count(place => place == bench) == layout.sitting_out
+    and (every group in 0..bench {
+      places.count(place => place == group) == layout.base_size + Int(group < layout.larger_count)
+    })
+    and (every benched, place in places {
+      every player, other in places {
+        if place == bench and other != bench { turns[benched] <= turns[player] }
+      }
+    })
+    and keeps_apart(places, bench, avoids)
+}
+
+spec fn keeps_apart(places: [Size], bench: Int, avoids: [List<Person>]) -> Bool {
+  places.size == avoids.size and every person, others in avoids {
+    every other in others {
+      other < places.size and (places[person] == bench or places[person] != places[other])
+    }
+  }
+}
+
+// Looks for a fair rearrangement in which nobody shares a group with anyone whom they avoid.
 pub fn search(start: Seating, avoids: [List<Person>], max_steps: Size) -> Outcome {
   proved require avoids.size == start.order.size and are_mutual(avoids)
   claim never panics
@@ -45,6 +79,8 @@ pub fn search(start: Seating, avoids: [List<Person>], max_steps: Size) -> Outcom
   claim if result is :found(seating) {
     seating.rearranges(start) and separates(seating.groups(), avoids)
   }
+
+  claim if result is :impossible { is_impossible(start.layout, start.turns, avoids) }
 
   var partial = Partial.new(start)
 
@@ -63,6 +99,7 @@ pub fn search(start: Seating, avoids: [List<Person>], max_steps: Size) -> Outcom
     avoids,
     partial.place_of,
   )
+  spec task = partial.task(avoids)
   var placed = 0, steps = 0
   while placed < queue.size {
     decreases max(max_steps - steps, 0)
@@ -76,16 +113,23 @@ pub fn search(start: Seating, avoids: [List<Person>], max_steps: Size) -> Outcom
       queue.has(person) or (place is not none) == (partial.duties[person] is :must_sit_out)
     }
 
+    invariant partial.task(avoids) == task
+    invariant none_before(task, partial.place_of, queue, placed)
+
     if steps >= max_steps { return :out_of_steps }
     person = queue[placed]
     steps += partial.sizes.size + avoids[person].size
 
     // After a dead end, this person moves on from the place that led to it.
+    spec before = partial.place_of
     from = if partial.remove(person) is some(place) { place + 1 } else { 0 }
-    if partial.next_place(person, avoids[person], from) is some(place) {
+    next = partial.next_place(person, avoids[person], from)
+    proof step_skips_nothing(partial, avoids, before, queue, placed, from, next)
+    if next is some(place) {
       partial.add(person, place)
       placed += 1
     } else if placed == 0 {
+      proof no_plan_is_no_answer(partial, start, avoids)
       return :impossible
     } else {
       placed -= 1
@@ -180,6 +224,9 @@ fn Partial.next_place(self, person: Person, avoids: [Person], from: Size) -> Siz
   proved require every other in avoids { other < @place_of.size }
   claim never panics
   claim if result is some(place) { place >= from and @is_open(person, avoids, place) }
+  claim every skipped in from..(result else @bench + 1) {
+    not @is_worth_trying(person, avoids, skipped)
+  }
 
   may_sit_out = @duties[person] is :may_sit_out
   if not may_sit_out or @optional_players > 0 {

@@ -15,7 +15,8 @@ spec fn are_duties(duties: [Duty], turns: [Size], sitting_out: Int) -> Bool {
     and sitting_out <= duties.count(duty => duty is not :must_play)
     and every first, duty in duties {
       every second, other in duties {
-        if allows(duty, true) and allows(other, false) { turns[first] <= turns[second] }
+        (if allows(duty, true) and allows(other, false) { turns[first] <= turns[second] })
+          and (if turns[first] == turns[second] { duty == other })
       }
     }
 }
