@@ -5,11 +5,13 @@
 
 pub module
 
+part proofs/rounds
+
 import random
 import ./core/apart
 import ./core/exhaustive
 import ./core/history as records
-import ./core/layout { GroupSize, plan }
+import ./core/layout { GroupSize, Layout, plan }
 import ./core/meetings { Acquaintance }
 import ./core/seating { Person, Seating }
 import ./core/swaps { Link }
@@ -106,6 +108,22 @@ pub fn draw(
   claim makes_sense == (succeeds or fails :impossible or fails :gave_up)
   claim if makes_sense and keep_apart.is_empty() { succeeds }
 
+  // A round is only called impossible if every one with this many groups would break a rule.
+  claim if succeeds {
+    result.round.groups.size == layout.groups_needed(roster.size, group_size, leftovers)
+      and keeps_rules(result.round, roster, keep_apart, history)
+  }
+
+  claim if fails :impossible {
+    every round: Round {
+      if round.groups.size == layout.groups_needed(roster.size, group_size, leftovers)
+          and round.sitting_out.size
+            == layout.fewest_sitting_out(roster.size, group_size, leftovers) {
+        not keeps_rules(round, roster, keep_apart, history)
+      }
+    }
+  }
+
   size = GroupSize.of(group_size) else fail :group_size_below_two
   people = positions(roster)
 
@@ -122,6 +140,7 @@ pub fn draw(
   // Each round has its own stream, so a host who keeps to one seed still gets a new shuffle.
   var rng = random.stream(seed, history.rounds.size)
   start = Seating.random(shape, roster.map(name => history.times_sat_out(name)), edit rng)
+  proof impossible_by_name(shape, start.turns, avoids, roster, keep_apart, history)
   separated = separate(start, avoids, max_steps, edit rng)
   seats = freshen(separated, known, avoids, max_steps, edit rng)
   round = seats.round(roster)
@@ -136,6 +155,20 @@ pub fn draw(
   }
 }
 
+// True if a round places everyone once, in even groups, with the pairs apart and a fair bench.
+spec fn keeps_rules(round: Round, roster: [Text], keep_apart: [Pair], history: History) -> Bool {
+  (every name: Text { round.places_of(name) == Int(roster.has(name)) })
+    and (every group in round.groups {
+      every other in round.groups { group.size <= other.size + 1 }
+    })
+    and apart.are_kept_apart(round.groups, keep_apart)
+    and every benched in round.sitting_out {
+      every name in roster {
+        round.sitting_out.has(name) or history.turns_of(benched) <= history.turns_of(name)
+      }
+    }
+}
+
 // Splits up the forbidden pairs. Repeats are left for later, since they'd get in the search's way.
 fn separate(
   start: Seating,
@@ -146,6 +179,7 @@ fn separate(
   proved require avoids.size == start.order.size and apart.are_mutual(avoids)
   claim if succeeds { result.rearranges(start) } else { fails :impossible or fails :gave_up }
   claim if avoids.all(others => others.is_empty()) { succeeds }
+  claim if fails :impossible { exhaustive.is_impossible(start.layout, start.turns, avoids) }
 
   if avoids.all(others => others.is_empty()) { return start }
   clashes = avoids.map(others => others.map(other => Link { other, cost: 1 }))

@@ -22,6 +22,7 @@ pub fn plan(people: Size, size: GroupSize, leftovers: Leftovers) -> Layout? {
       and allows_size(leftovers, size, layout.base_size)
       and (layout.larger_count == 0 or allows_size(leftovers, size, layout.base_size + 1))
       and layout.sitting_out == fewest_sitting_out(people, size, leftovers)
+      and layout.group_count == groups_needed(people, size, leftovers)
   }
 
   if leftovers is :smaller_groups and size > 2 {
@@ -95,4 +96,9 @@ pub spec fn fewest_sitting_out(people: Int, size: GroupSize, leftovers: Leftover
     :join_groups => max(people % size - people / size, 0)
     :smaller_groups => if size == 2 { people % 2 } else { 0 }
   }
+}
+
+// How many groups a round has. Only `smaller_groups` adds one for the leftovers.
+pub spec fn groups_needed(people: Int, size: GroupSize, leftovers: Leftovers) -> Int {
+  people / size + Int(leftovers is :smaller_groups and size > 2 and people % size > 0)
 }

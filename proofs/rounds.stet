@@ -1,0 +1,175 @@
+// Carries what's proved about seats and positions over to rounds of names.
+
+part of freshgroups
+
+// Counting a list's names through a roster that has each of them once gives the list's size.
+proof fn count_through_roster(roster: [Text], names: [Text]) {
+  require every name in names { roster.count_of(name) == 1 }
+  claim roster.sum(name => names.count_of(name)) == names.size
+
+  if names.last() is some(last) {
+    rest = names[..names.size - 1]
+    count_through_roster(roster, rest)
+    prove roster.sum(name => names.count_of(name))
+      == roster.sum(name => rest.count_of(name)) + roster.count_of(last)
+  }
+}
+
+// If a name has one place at most, it's in one list at most.
+proof fn has_one_list(lists: [List<Text>], name: Text) {
+  require lists.sum(names => names.count_of(name)) <= 1
+  claim every at, names in lists {
+    names.count_of(name) == Int(lists.find_where(each => each.has(name)) == at)
+  }
+
+  claim (lists.find_where(each => each.has(name)) is none)
+    == (lists.sum(names => names.count_of(name)) == 0)
+
+  if lists.size > 0 { has_one_list(lists[..lists.size - 1], name) }
+}
+
+// Which list each person is in.
+spec fn places_in(lists: [List<Text>], roster: [Text]) -> [Size] {
+  require lists.size <= Size.largest()
+
+  roster.map(name => Size(lists.find_where(names => names.has(name)) else 0))
+}
+
+proof fn places_match_lists(lists: [List<Text>], roster: [Text]) {
+  require lists.size <= Size.largest(), every name: Text { roster.count_of(name) <= 1 }
+  require every name: Text {
+    lists.sum(names => names.count_of(name)) == Int(roster.has(name))
+  }
+
+  claim every person, place in places_in(lists, roster) {
+    place < lists.size and every at, names in lists { names.has(roster[person]) == (at == place) }
+  }
+
+  claim every at, names in lists {
+    places_in(lists, roster).count(place => place == at) == names.size
+  }
+
+  claim lists.sum(names => names.size) == roster.size
+
+  prove every name: Text {
+    every at, names in lists {
+      names.count_of(name) == Int(lists.find_where(each => each.has(name)) == at)
+    } and (lists.find_where(each => each.has(name)) is not none) == roster.has(name)
+  } by {
+    has_one_list(lists, name)
+  }
+
+  prove every names in lists {
+    every name in names { roster.count_of(name) == 1 }
+  }
+
+  prove every names in lists { roster.sum(name => names.count_of(name)) == names.size } by {
+    count_through_roster(roster, names)
+  }
+
+  prove every at, names in lists {
+    places_in(lists, roster).count(place => place == at) == roster.sum(name => names.count_of(name))
+  }
+
+  sum_by_rows_or_columns(
+    lists,
+    roster,
+    (names, name) => names.count_of(name),
+    names => names.size,
+    _ => 1,
+  )
+}
+
+// Even groups that hold the right number of people have the layout's sizes, if the larger are
+// first.
+proof fn even_sizes_match(groups: [List<Text>], shape: Layout) {
+  require groups.size == shape.group_count
+  require groups.sum(group => group.size)
+    == shape.group_count * shape.base_size + shape.larger_count
+  require every later, group in groups {
+    every at in 0..later { group.size <= groups[at].size <= group.size + 1 }
+  }
+
+  claim every at, group in groups { group.size == shape.base_size + Int(at < shape.larger_count) }
+
+  least = groups[groups.size - 1].size
+  larger = groups.find_where(group => group.size == least) else 0
+  prove every at, group in groups { group.size == least + Int(at < larger) }
+  sum_bounds(groups[..larger], group => group.size, least + 1, least + 1)
+  sum_bounds(groups[larger..], group => group.size, least, least)
+  prove groups.sum(group => group.size) == shape.group_count * least + larger
+  prove least == shape.base_size
+}
+
+// Any round that keeps the rules would be an answer for the exhaustive search.
+proof fn round_is_answer(
+  round: Round,
+  shape: Layout,
+  turns: [Size],
+  avoids: [List<Person>],
+  roster: [Text],
+  keep_apart: [Pair],
+  history: History,
+) {
+  require shape.people() == roster.size,
+    roster.size <= 1 << 48,
+    every name: Text { roster.count_of(name) <= 1 }
+  require turns.size == roster.size,
+    every person, name in roster { turns[person] == history.turns_of(name) }
+  require apart.are_mutual(avoids), apart.says_same(avoids, keep_apart, roster)
+  require round.groups.size == shape.group_count, round.sitting_out.size == shape.sitting_out
+  require keeps_rules(round, roster, keep_apart, history)
+  claim not exhaustive.is_impossible(shape, turns, avoids)
+
+  groups = round.groups.sorted_by(group => -group.size)
+  lists = groups + [round.sitting_out]
+  prove every name: Text {
+    lists.sum(names => names.count_of(name)) == round.places_of(name)
+  } by {
+    permutation_sum(groups, round.groups, names => names.count_of(name))
+  }
+
+  permutation_has_same_items(groups, round.groups)
+  places_match_lists(lists, roster)
+  even_sizes_match(groups, shape)
+  prove apart.are_kept_apart(groups, keep_apart)
+  places = places_in(lists, roster)
+  prove every person, place in places {
+    lists[place].has(roster[person])
+      and round.sitting_out.has(roster[person]) == (place == shape.group_count)
+  }
+
+  prove every group in 0..shape.group_count {
+    lists[group] == groups[group] and places.count(place => place == group) == lists[group].size
+  }
+
+  prove places.count(place => place == shape.group_count) == lists[shape.group_count].size
+  prove exhaustive.is_answer(places, shape, turns, avoids)
+}
+
+proof fn impossible_by_name(
+  shape: Layout,
+  turns: [Size],
+  avoids: [List<Person>],
+  roster: [Text],
+  keep_apart: [Pair],
+  history: History,
+) {
+  require shape.people() == roster.size,
+    roster.size <= 1 << 48,
+    every name: Text { roster.count_of(name) <= 1 }
+  require turns.size == roster.size,
+    every person, name in roster { turns[person] == history.turns_of(name) }
+  require apart.are_mutual(avoids), apart.says_same(avoids, keep_apart, roster)
+  claim every round: Round {
+    if exhaustive.is_impossible(shape, turns, avoids)
+        and round.groups.size == shape.group_count
+        and round.sitting_out.size == shape.sitting_out {
+      not keeps_rules(round, roster, keep_apart, history)
+    }
+  } by {
+    if keeps_rules(round, roster, keep_apart, history) {
+      round_is_answer(round, shape, turns, avoids, roster, keep_apart, history)
+    }
+  }
+}
