@@ -217,12 +217,12 @@ fn freshen(
 fn positions(roster: [Text]) -> Map<Text, Person> fails Problem {
   claim succeeds == every name: Text { roster.count_of(name) <= 1 }
   claim succeeds or fails :listed_twice(_)
-  claim if succeeds { seating.is_index(result, roster) }
+  claim if succeeds { seating.is_index(result, roster) and result.keys() == roster }
 
   var people = Map<Text, Person>()
   for at, name in roster {
     invariant every other: Text { roster[..at].count_of(other) == Int(people.has(other)) }
-    invariant seating.is_index(people, roster[..at])
+    invariant seating.is_index(people, roster[..at]) and people.keys() == roster[..at]
 
     if people.has(name) { fail :listed_twice(name) }
     people[name] = at

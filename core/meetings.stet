@@ -1,5 +1,7 @@
 // Works out from the history which of today's people have met before.
 
+part proofs/meetings
+
 import ./history { History }
 import ./seating { Person, Seating }
 
@@ -17,24 +19,126 @@ type PastGroup { rounds_ago: Size, members: List<Person> }
 // not toward 0, so that a stranger is always the better choice.
 fn penalty(rounds_ago: Size) -> Int { 1_000 + 4_000 / rounds_ago }
 
+// What it costs for two people to meet again, counting the history's first `rounds` rounds.
+pub spec fn cost_of_meeting(history: History, first: Text, second: Text, rounds: Int) -> Int {
+  claim result >= 0
+
+  if not (0 < rounds <= history.rounds.size) { return 0 }
+  rounds_ago = history.rounds.size - (rounds - 1)
+  cost_of_meeting(history, first, second, rounds - 1)
+    + if history.rounds[rounds - 1].joins(first, second) { 1_000 + 4_000 / rounds_ago } else { 0 }
+}
+
+// True if two people last shared a group this many rounds ago.
+pub spec fn last_met(history: History, first: Text, second: Text, rounds_ago: Int) -> Bool {
+  last = history.rounds.size - rounds_ago
+  0 <= last < history.rounds.size
+    and history.rounds[last].joins(first, second)
+    and every later in last + 1..history.rounds.size {
+      not history.rounds[later].joins(first, second)
+    }
+}
+
+// True if `own` lists, once each, just those on the roster whom this person has met, and is right
+// about their meetings.
+pub spec fn are_known(
+  own: [Acquaintance],
+  person: Person,
+  roster: [Text],
+  history: History,
+) -> Bool {
+  person < roster.size
+    and own.all_distinct(met => met.other)
+    and (every met in own {
+      met.other < roster.size
+        and met.other != person
+        and last_met(history, roster[person], roster[met.other], met.rounds_ago)
+        and met.times_met == history.meetings_of(roster[person], roster[met.other])
+        and met.penalty
+          == cost_of_meeting(history, roster[person], roster[met.other], history.rounds.size)
+    })
+    and every other, name in roster {
+      other == person
+        or (any met in own { met.other == other })
+        or every round in history.rounds { not round.joins(roster[person], name) }
+    }
+}
+
 // Returns each person's acquaintances. `people` has everyone's position in the roster.
 pub fn acquaintances(people: Map<Text, Person>, history: History) -> List<List<Acquaintance>> {
+  proved require seating.is_index(people, people.keys())
+  claim result.size == people.size
+  claim every person, own in result { are_known(own, person, people.keys(), history) }
+
+  spec roster = people.keys()
   var past_groups = List<PastGroup>(), groups_of = List.filled(people.size, List<Size>())
   for at, round in history.rounds {
-    for group in round.groups {
+    for number, group in round.groups {
+      invariant are_past_groups(past_groups, roster, history) and groups_of.size == roster.size
+      invariant every past in past_groups { past.rounds_ago >= history.rounds.size - at }
+      invariant every done in 0..at {
+        every names in history.rounds[done].groups {
+          is_listed(past_groups, names, history.rounds.size - done, roster)
+        }
+      }
+
+      invariant every names in round.groups[..number] {
+        is_listed(past_groups, names, history.rounds.size - at, roster)
+      }
+
+      invariant every person, own_groups in groups_of {
+        are_groups_of(own_groups, person, past_groups)
+      }
+
       members = group.filter_map(name => people.get(name))
-      for person in members { groups_of[person].push(past_groups.size) }
+      prove are_members(members, group, roster)
+      spec before = groups_of
+      for place, person in members {
+        invariant groups_of.size == before.size and every each, own_groups in groups_of {
+          own_groups.size == before[each].size + members[..place].count_of(each)
+            and before[each].is_prefix_of(own_groups)
+            and every added in before[each].size..own_groups.size {
+              own_groups[added] == past_groups.size
+            }
+        }
+
+        groups_of[person].push(past_groups.size)
+      }
+
+      proof one_more_group(past_groups, before, groups_of, PastGroup {
+        rounds_ago: history.rounds.size - at,
+        members,
+      })
+
       past_groups.push(PastGroup { rounds_ago: history.rounds.size - at, members })
     }
   }
 
   var all = List<List<Acquaintance>>()
   for person, own_groups in groups_of {
+    invariant all.size == person
+      and every done, own in all { are_known(own, done, roster, history) }
+
+    proof own_groups_are_meetings(past_groups, own_groups, person, roster, history)
     var known = Map<Person, Acquaintance>()
-    for group in own_groups {
+    for at, group in own_groups {
+      invariant are_summaries(known, person, roster, history)
+      invariant has_read(known, past_groups, own_groups[..at], person)
+      invariant every _, met in known {
+        every later in own_groups[at..] { met.rounds_ago >= past_groups[later].rounds_ago }
+      }
+
       rounds_ago = past_groups[group].rounds_ago
-      for other in past_groups[group].members {
+      for place, other in past_groups[group].members {
+        invariant are_summaries(known, person, roster, history)
+        invariant has_read(known, past_groups, own_groups[..at], person)
+        invariant every _, met in known { met.rounds_ago >= rounds_ago }
+        invariant every done in past_groups[group].members[..place] {
+          done == person or known.get(done)?.rounds_ago == rounds_ago
+        }
+
         if other == person { continue }
+        proof next_meeting(known, past_groups, own_groups, at, person, other, roster, history)
         edit met = known.get_or_insert(other, Acquaintance {
           other,
           times_met: 0,
@@ -50,6 +154,7 @@ pub fn acquaintances(people: Map<Text, Person>, history: History) -> List<List<A
       }
     }
 
+    proof all_are_known(known, past_groups, own_groups, person, roster, history)
     all.push(known.values())
   }
 
