@@ -99,6 +99,11 @@ pub fn draw(
     }
   }
 
+  // The host is told of every pair who meet again, and of no others.
+  claim if succeeds {
+    meetings.are_repeats(result.repeats, result.round, roster, history)
+  }
+
   // A request that makes sense is only ever refused because of its forbidden pairs.
   spec makes_sense = group_size >= 2
     and roster.size >= (if leftovers is :smaller_groups { 2 } else { group_size })
@@ -148,11 +153,9 @@ pub fn draw(
     panic("the search let a forbidden pair meet")
   }
 
-  Draw {
-    round,
-    repeats: meetings.repeats(seats, known, roster),
-    history: History { rounds: history.rounds + [round] },
-  }
+  repeats = meetings.repeats(seats, known, roster)
+  proof meetings.repeats_by_name(repeats, seats.groups(), known, round, roster, history)
+  Draw { round, repeats, history: History { rounds: history.rounds + [round] } }
 }
 
 // True if a round places everyone once, in even groups, with the pairs apart and a fair bench.

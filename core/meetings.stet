@@ -2,8 +2,8 @@
 
 part proofs/meetings
 
-import ./history { History }
-import ./seating { Person, Seating }
+import ./history { History, Round }
+import ./seating { Person, Seating, are_together }
 
 // What one person's past meetings with another add up to. The last round was 1 round ago.
 pub data Acquaintance { other: Person, times_met: Size, rounds_ago: Size, penalty: Int }
@@ -161,20 +161,53 @@ pub fn acquaintances(people: Map<Text, Person>, history: History) -> List<List<A
   all
 }
 
+// True if `found` has just the pairs in this round who have met before, with the right counts.
+pub spec fn are_repeats(found: [Repeat], round: Round, roster: [Text], history: History) -> Bool {
+  (every repeat in found {
+    repeat.first != repeat.second
+      and round.joins(repeat.first, repeat.second)
+      and repeat.times_met == history.meetings_of(repeat.first, repeat.second)
+      and last_met(history, repeat.first, repeat.second, repeat.rounds_ago)
+  })
+    and every later, second in roster {
+      every first in roster[..later] {
+        if round.joins(first, second) and history.meetings_of(first, second) > 0 {
+          any repeat in found { repeat.first == first and repeat.second == second }
+        }
+      }
+    }
+}
+
 // Lists the acquaintances who share a group, in the order of the roster.
 pub fn repeats(seating: Seating, known: [List<Acquaintance>], roster: [Text]) -> List<Repeat> {
+  claim are_reported(result, seating.groups(), known, roster, known.size)
+
   group_of = seating.group_of_each()
   var found = List<Repeat>()
   for person, own in known {
+    invariant are_reported(found, group_of, known, roster, person)
+
     group = group_of[person] else continue
-    again = own.filter(met => met.other > person and group_of[met.other] == group)
-    for met in again.sorted_by(each => each.other) {
+    again = own
+      .filter(met => met.other > person and group_of[met.other] == group)
+      .sorted_by(met => met.other)
+    spec before = found
+    for at, met in again {
+      invariant found.size == before.size + at and before.is_prefix_of(found)
+      invariant every done in 0..at {
+        reports(found[before.size + done], person, again[done], roster)
+      }
+
       found.push(Repeat {
         first: roster[person],
         second: roster[met.other],
         times_met: met.times_met,
         rounds_ago: met.rounds_ago,
       })
+    }
+
+    prove every at in before.size..found.size {
+      reports(found[at], person, again[at - before.size], roster)
     }
   }
 

@@ -148,6 +148,20 @@ pub spec fn is_named(round: Round, groups: [Size?], roster: [Text]) -> Bool {
     }
 }
 
+// Two people share a group by name just when they do by position.
+pub proof fn joined_by_name(round: Round, groups: [Size?], roster: [Text]) {
+  require is_named(round, groups, roster)
+  claim every first, name in roster {
+    every second, other in roster {
+      round.joins(name, other) == are_together(groups, first, second)
+    }
+  }
+
+  prove every person, name in roster {
+    if groups[person] is some(at) { round.groups[at].has(name) }
+  }
+}
+
 // Puts names to the seats.
 pub fn Seating.round(self, roster: [Text]) -> Round {
   proved require roster.size == @turns.size

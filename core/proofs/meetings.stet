@@ -241,3 +241,60 @@ proof fn all_are_known(
     quiet_rounds(history, roster[person], roster[other], size - met.rounds_ago + 1, size)
   }
 }
+
+spec fn reports(repeat: Repeat, person: Int, met: Acquaintance, roster: [Text]) -> Bool {
+  0 <= person < met.other < roster.size
+    and repeat.first == roster[person]
+    and repeat.second == roster[met.other]
+    and repeat.times_met == met.times_met
+    and repeat.rounds_ago == met.rounds_ago
+}
+
+// True if `found` has the acquaintances who share a group, for the first `done` people.
+pub spec fn are_reported(
+  found: [Repeat],
+  groups: [Size?],
+  known: [List<Acquaintance>],
+  roster: [Text],
+  done: Int,
+) -> Bool {
+  (every repeat in found {
+    any person, own in known {
+      any met in own {
+        are_together(groups, person, met.other) and reports(repeat, person, met, roster)
+      }
+    }
+  })
+    and every person, own in known {
+      every met in own {
+        if person < done and person < met.other and are_together(groups, person, met.other) {
+          any repeat in found { reports(repeat, person, met, roster) }
+        }
+      }
+    }
+}
+
+pub proof fn repeats_by_name(
+  found: [Repeat],
+  groups: [Size?],
+  known: [List<Acquaintance>],
+  round: Round,
+  roster: [Text],
+  history: History,
+) {
+  require known.size == roster.size,
+    roster.all_distinct(name => name),
+    seating.is_named(round, groups, roster)
+  require every person, own in known { are_known(own, person, roster, history) }
+  require are_reported(found, groups, known, roster, known.size)
+  claim are_repeats(found, round, roster, history)
+
+  seating.joined_by_name(round, groups, roster)
+  prove every second in 0..roster.size {
+    every first in 0..second {
+      if history.meetings_of(roster[first], roster[second]) > 0 {
+        any met in known[first] { met.other == second }
+      }
+    }
+  }
+}
