@@ -5,7 +5,7 @@
 
 pub module
 
-part proofs/rounds
+part proofs/links, proofs/rounds
 
 import random
 import ./core/apart
@@ -147,6 +147,7 @@ pub fn draw(
   start = Seating.random(shape, roster.map(name => history.times_sat_out(name)), edit rng)
   proof impossible_by_name(shape, start.turns, avoids, roster, keep_apart, history)
   separated = separate(start, avoids, max_steps, edit rng)
+  proof penalties_are_right(known, roster, history)
   seats = freshen(separated, known, avoids, max_steps, edit rng)
   round = seats.round(roster)
   if not apart.passes_check(round.groups, keep_apart) {
@@ -186,6 +187,7 @@ fn separate(
 
   if avoids.all(others => others.is_empty()) { return start }
   clashes = avoids.map(others => others.map(other => Link { other, cost: 1 }))
+  proof bars_are_right(clashes, no_links(avoids), avoids, 1)
   seats = swaps.improve(start, clashes, max_steps, edit rng)
   if swaps.cost(seats, clashes) == 0 { return seats }
   match exhaustive.search(seats, avoids, max_steps) {
@@ -203,6 +205,8 @@ fn freshen(
   max_steps: Size,
   edit rng: random.Rng,
 ) -> Seating {
+  proved require known.size == start.order.size and swaps.are_balanced(penalties(known))
+  proved require avoids.size == start.order.size and apart.are_mutual(avoids)
   claim result.rearranges(start)
 
   var links = known.map(own => own.map(met => Link { other: met.other, cost: met.penalty }))
@@ -210,9 +214,14 @@ fn freshen(
   // One forbidden pair costs more than the whole start does, so it's never part of an improvement.
   cost = swaps.cost(start, links) + 1
   for person, others in avoids {
-    for other in others { links[person].push(Link { other, cost }) }
+    invariant links.size == known.size and every each, own in links {
+      own == penalties(known)[each] + if each < person { bars(avoids[each], cost) } else { [] }
+    }
+
+    links[person].extend(others.map(other => Link { other, cost }))
   }
 
+  proof bars_are_right(links, penalties(known), avoids, cost)
   swaps.improve(start, links, max_steps, edit rng)
 }
 

@@ -1,11 +1,33 @@
 // Improves a seating by swapping people, so that costly pairs end up in different groups.
 
-import random
-import ./seating { Person, Seating }
+part proofs/swaps
 
-// What it costs for one person to share a group with another. If A has a link to B, then B has to
-// have one to A with the same cost. Costs are positive, and two links to one person add up.
+import random
+import ./seating { Person, Seating, traded }
+
+// What it costs for one person to share a group with another.
 pub data Link { other: Person, cost: Int }
+
+// Two links to one person add up.
+pub spec fn weight(own: [Link], other: Int) -> Int {
+  own.sum(link => if link.other == other { link.cost } else { 0 })
+}
+
+// True if each link is to someone else and isn't negative, and each pair costs the same both ways.
+pub spec fn are_balanced(links: [List<Link>]) -> Bool {
+  every person, own in links {
+    (every link in own {
+      link.other < links.size and link.other != person and link.cost >= 0
+    }) and every other, others in links { weight(own, other) == weight(others, person) }
+  }
+}
+
+// Adds up the links between people who share a group. Each pair is counted from both sides.
+pub spec fn double_cost(groups: [Size?], links: [List<Link>]) -> Int {
+  require groups.size == links.size
+
+  range_list(0, links.size).sum(person => weight_in(links[person], groups, groups[person]))
+}
 
 // A seating with running totals. `own_cost` has the cost of each person's links within their group,
 // and `total` counts each of those pairs once.
@@ -20,7 +42,9 @@ pub fn improve(
   max_steps: Int,
   edit rng: random.Rng,
 ) -> Seating {
+  proved require links.size == start.order.size and are_balanced(links)
   claim result.rearranges(start)
+  claim double_cost(result.groups(), links) <= double_cost(start.groups(), links)
 
   var current = Scored.new(start, links), steps = 0
   var best = copy current
@@ -29,6 +53,10 @@ pub fn improve(
   patience = 4 * links.size * links.size
   var dead_ends = 0
   while best.total > 0 and steps < max_steps and dead_ends < patience {
+    invariant current.is_right(links) and current.seating.rearranges(start)
+    invariant best.is_right(links) and best.seating.rearranges(start)
+    invariant 2 * best.total <= double_cost(start.groups(), links)
+
     before = current.total
     steps += current.sweep(links, :also_even, edit rng)
     if current.total < best.total { dead_ends = 0 }
@@ -41,6 +69,9 @@ pub fn improve(
   }
 
   loop {
+    invariant best.is_right(links) and best.seating.rearranges(start)
+    invariant 2 * best.total <= double_cost(start.groups(), links)
+
     before = best.total
     _ = best.sweep(links, :only_gains, edit rng)
     if best.total == before { return best.seating }
@@ -48,9 +79,17 @@ pub fn improve(
 }
 
 // Adds up the links between people who share a group.
-pub fn cost(seating: Seating, links: [List<Link>]) -> Int { Scored.new(seating, links).total }
+pub fn cost(seating: Seating, links: [List<Link>]) -> Int {
+  proved require links.size == seating.order.size and are_balanced(links)
+  claim 2 * result == double_cost(seating.groups(), links)
+
+  Scored.new(seating, links).total
+}
 
 fn Scored.new(seating: Seating, links: [List<Link>]) -> Scored {
+  proved require links.size == seating.order.size and are_balanced(links)
+  claim result.is_right(links) and result.seating == seating
+
   var scored = Scored {
     seating,
     group_of: List.filled(links.size, none),
@@ -58,7 +97,13 @@ fn Scored.new(seating: Seating, links: [List<Link>]) -> Scored {
     total: 0,
   }
 
-  for person, group in seating.group_of_each() { scored.move(links, person, group) }
+  for person, group in seating.group_of_each() {
+    invariant scored.has_right_totals(links) and scored.seating == seating
+    invariant every done in 0..person { scored.group_of[done] == seating.groups()[done] }
+
+    scored.move(links, person, group)
+  }
+
   scored
 }
 
@@ -67,34 +112,63 @@ type Accept = only_gains | also_even
 
 // Makes the best swap for each person who has a cost, and returns the number of steps that took.
 fn Scored.sweep(edit self, links: [List<Link>], accept: Accept, edit rng: random.Rng) -> Int {
-  claim @seating.rearranges(old @seating)
+  proved require are_balanced(links) and @is_right(links)
+  claim @is_right(links) and @seating.rearranges(old @seating)
+  claim @total <= old @total
 
   layout = @seating.layout
   var steps = links.size
   for group in 0..layout.group_count {
+    invariant @is_right(links) and @seating.rearranges(old @seating) and @total <= old @total
+
     if @seating.members(group).all(person => @own_cost[person] == 0) { continue }
 
     // This has what each person's links to this group's members cost.
     var cost_here = List.filled(links.size, 0)
-    for member in @seating.members(group) {
-      for link in links[member] { cost_here[link.other] += link.cost }
+    for at, member in @seating.members(group) {
+      invariant cost_here.size == links.size and every person, own in links {
+        cost_here[person] == weight_among(own, @seating.members(group)[..at])
+      }
+
+      proof one_more_member(links, @seating, group, at)
+      add_links(edit cost_here, links[member], 1)
       steps += links[member].size
     }
 
+    proof all_members(links, @seating, group)
+
     for seat in layout.first_seat(group)..layout.first_seat(group + 1) {
+      invariant @is_right(links) and @seating.rearranges(old @seating) and @total <= old @total
+      invariant are_costs_in(cost_here, links, @group_of, group)
+
       leaving = @seating.order[seat]
       if @own_cost[leaving] == 0 { continue }
       steps += links.size + links[leaving].size
       swap = @best_swap(links, seat, cost_here, edit rng) else continue
       if swap.change > 0 or (swap.change == 0 and accept is :only_gains) { continue }
 
-      for link in links[leaving] { cost_here[link.other] -= link.cost }
-      for link in links[@seating.order[swap.seat]] { cost_here[link.other] += link.cost }
+      proof trade_changes_group(links, @group_of, leaving, @seating.order[swap.seat], group)
+      add_links(edit cost_here, links[leaving], -1)
+      add_links(edit cost_here, links[@seating.order[swap.seat]], 1)
       @swap(links, seat, swap.seat)
     }
   }
 
   steps
+}
+
+// Adds each link's cost to the total of the person at its other end, or takes it off if `sign`
+// is -1.
+inline fn add_links(edit totals: [Int], own: [Link], sign: Int) {
+  claim every other, total in totals { total == (old totals)[other] + sign * weight(own, other) }
+
+  for at, link in own {
+    invariant every other, total in totals {
+      total == (old totals)[other] + sign * weight(own[..at], other)
+    }
+
+    totals[link.other] += sign * link.cost
+  }
 }
 
 // A seat to swap with, and what that would add to the total.
@@ -108,20 +182,33 @@ fn Scored.best_swap(
   cost_here: [Int],
   edit rng: random.Rng,
 ) -> Swap? {
+  proved require are_balanced(links) and @is_right(links) and seat < links.size
+  proved require @seating.layout.group_at(seat) is some(group)
+    and are_costs_in(cost_here, links, @group_of, group)
+  claim if result is some(swap) { @is_trade(links, seat, swap) }
+
   person = @seating.order[seat]
   var cost_with = List.filled(links.size, 0), cost_in = List.filled(@seating.layout.group_count, 0)
-  for link in links[person] {
+  for at, link in links[person] {
+    invariant every other, total in cost_with { total == weight(links[person][..at], other) }
+    invariant every group, total in cost_in {
+      total == weight_in(links[person][..at], @group_of, Size(group))
+    }
+
     cost_with[link.other] += link.cost
     if @group_of[link.other] is some(group) { cost_in[group] += link.cost }
   }
 
   var best: Swap? = none, ties = 0
   for other_seat, other in @seating.order {
+    invariant if best is some(swap) { @is_trade(links, seat, swap) }
+
     if @group_of[other] == @group_of[person] or not @seating.can_swap(seat, other_seat) { continue }
 
     // Each of the two joins a group that the other has just left.
     cost_there = if @group_of[other] is some(group) { cost_in[group] - cost_with[other] } else { 0 }
     change = cost_there + cost_here[other] - cost_with[other] - @own_cost[person] - @own_cost[other]
+    proof trade_changes_cost(links, @group_of, person, other)
     if best is some(swap) and change > swap.change { continue }
     ties = if best?.change == change { ties + 1 } else { 1 }
     if rng.below(ties) == 0 { best = Swap { seat: other_seat, change } }
@@ -132,7 +219,8 @@ fn Scored.best_swap(
 
 // Tries a few swaps at random, whatever they cost, to get out of a dead end.
 fn Scored.shake(edit self, links: [List<Link>], edit rng: random.Rng) {
-  claim @seating.rearranges(old @seating)
+  proved require are_balanced(links) and @is_right(links)
+  claim @is_right(links) and @seating.rearranges(old @seating)
 
   for _ in 0..rng.between(1, 4) {
     first = rng.below(links.size)
@@ -142,6 +230,14 @@ fn Scored.shake(edit self, links: [List<Link>], edit rng: random.Rng) {
 }
 
 fn Scored.swap(edit self, links: [List<Link>], first_seat: Size, second_seat: Size) {
+  proved require are_balanced(links) and @is_right(links)
+  proved require first_seat < links.size
+    and second_seat < links.size
+    and @seating.can_swap(first_seat, second_seat)
+  claim @is_right(links) and @seating.rearranges(old @seating)
+  claim @group_of
+    == traded(old @group_of, (old @seating).order[first_seat], (old @seating).order[second_seat])
+
   first = @seating.order[first_seat]
   second = @seating.order[second_seat]
   first_group = @group_of[first]
@@ -152,8 +248,25 @@ fn Scored.swap(edit self, links: [List<Link>], first_seat: Size, second_seat: Si
 
 // Updates the totals for a person who moves to a group, or to the bench if that's none.
 fn Scored.move(edit self, links: [List<Link>], person: Person, to: Size?) {
+  proved require are_balanced(links) and @has_right_totals(links) and person < links.size
+  claim @has_right_totals(links) and @seating == old @seating
+  claim @group_of == (old @group_of).with_item_at(person, to)
+
+  proof move_changes_costs(links, @group_of, person, to)
   from = @group_of[person]
-  for link in links[person] {
+  for at, link in links[person] {
+    spec gained = weight_in(links[person][..at], @group_of, to)
+      - weight_in(links[person][..at], @group_of, from)
+
+    invariant @total == old @total + gained
+      and @own_cost[person] == (old @own_cost)[person] + gained
+    invariant every other, own_cost in @own_cost {
+      other == person
+        or own_cost
+          == (old @own_cost)[other]
+            + shift(weight(links[person][..at], other), @group_of[other], from, to)
+    }
+
     group = @group_of[link.other] else continue
     change = link.cost * (Int(to == group) - Int(from == group))
     @own_cost[link.other] += change

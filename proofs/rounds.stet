@@ -101,6 +101,24 @@ proof fn even_sizes_match(groups: [List<Text>], shape: Layout) {
   prove least == shape.base_size
 }
 
+// True if `turns` and `avoids` say by position what the history and the pairs say by name.
+spec fn is_by_position(
+  turns: [Size],
+  avoids: [List<Person>],
+  roster: [Text],
+  keep_apart: [Pair],
+  history: History,
+) -> Bool {
+  opaque
+
+  roster.size <= 1 << 48
+    and (every name: Text { roster.count_of(name) <= 1 })
+    and turns.size == roster.size
+    and (every person, name in roster { turns[person] == history.turns_of(name) })
+    and apart.are_mutual(avoids)
+    and apart.says_same(avoids, keep_apart, roster)
+}
+
 // Any round that keeps the rules would be an answer for the exhaustive search.
 proof fn round_is_answer(
   round: Round,
@@ -111,12 +129,7 @@ proof fn round_is_answer(
   keep_apart: [Pair],
   history: History,
 ) {
-  require shape.people() == roster.size,
-    roster.size <= 1 << 48,
-    every name: Text { roster.count_of(name) <= 1 }
-  require turns.size == roster.size,
-    every person, name in roster { turns[person] == history.turns_of(name) }
-  require apart.are_mutual(avoids), apart.says_same(avoids, keep_apart, roster)
+  require shape.people() == roster.size, is_by_position(turns, avoids, roster, keep_apart, history)
   require round.groups.size == shape.group_count, round.sitting_out.size == shape.sitting_out
   require keeps_rules(round, roster, keep_apart, history)
   claim not exhaustive.is_impossible(shape, turns, avoids)
@@ -155,12 +168,7 @@ proof fn impossible_by_name(
   keep_apart: [Pair],
   history: History,
 ) {
-  require shape.people() == roster.size,
-    roster.size <= 1 << 48,
-    every name: Text { roster.count_of(name) <= 1 }
-  require turns.size == roster.size,
-    every person, name in roster { turns[person] == history.turns_of(name) }
-  require apart.are_mutual(avoids), apart.says_same(avoids, keep_apart, roster)
+  require shape.people() == roster.size, is_by_position(turns, avoids, roster, keep_apart, history)
   claim every round: Round {
     if exhaustive.is_impossible(shape, turns, avoids)
         and round.groups.size == shape.group_count

@@ -1,0 +1,251 @@
+part of swaps
+
+// Adds up one person's links to those in a group. The bench isn't a group, and costs nothing.
+pub spec fn weight_in(own: [Link], groups: [Size?], group: Size?) -> Int {
+  own.sum(
+    link => if group is not none and link.other < groups.size and groups[link.other] == group {
+      link.cost
+    } else {
+      0
+    }
+  )
+}
+
+spec fn weight_among(own: [Link], people: [Person]) -> Int {
+  own.sum(link => if people.has(link.other) { link.cost } else { 0 })
+}
+
+// What a group's total gains when a link of this cost moves from one group to another.
+spec fn shift(cost: Int, group: Size?, from: Size?, to: Size?) -> Int {
+  if group is none or from == to {
+    0
+  } else if group == to {
+    cost
+  } else if group == from {
+    -cost
+  } else {
+    0
+  }
+}
+
+spec fn Scored.has_right_totals(self, links: [List<Link>]) -> Bool {
+  @group_of.size == links.size
+    and @own_cost.size == links.size
+    and 2 * @total == double_cost(@group_of, links)
+    and every person, own in links {
+      @own_cost[person] == weight_in(own, @group_of, @group_of[person])
+    }
+}
+
+spec fn Scored.is_right(self, links: [List<Link>]) -> Bool {
+  @has_right_totals(links) and @group_of == @seating.groups()
+}
+
+// True if `costs` has what each person's links to this group add up to.
+spec fn are_costs_in(costs: [Int], links: [List<Link>], groups: [Size?], group: Size) -> Bool {
+  costs.size == links.size
+    and every person, own in links { costs[person] == weight_in(own, groups, group) }
+}
+
+// True if `swap` is a fair one out of this seat's group, and is right about what it would change.
+spec fn Scored.is_trade(self, links: [List<Link>], seat: Size, swap: Swap) -> Bool {
+  require @is_right(links), seat < links.size
+
+  swap.seat < links.size
+    and @seating.can_swap(seat, swap.seat)
+    and @group_of[@seating.order[seat]] != @group_of[@seating.order[swap.seat]]
+    and double_cost(traded(@group_of, @seating.order[seat], @seating.order[swap.seat]), links)
+      == 2 * (@total + swap.change)
+}
+
+proof fn among_one_more(own: [Link], people: [Person], next: Person) {
+  require not people.has(next)
+  claim weight_among(own, people + [next]) == weight_among(own, people) + weight(own, next)
+
+  if own.size > 0 { among_one_more(own[..own.size - 1], people, next) }
+}
+
+proof fn one_more_member(links: [List<Link>], seats: Seating, group: Size, at: Int) {
+  require group < seats.layout.group_count
+
+  spec members = seats.order[seats.layout.seats_before(group)..seats.layout.seats_before(group + 1)]
+
+  require 0 <= at < members.size
+
+  claim every own in links {
+    weight_among(own, members[..at + 1])
+      == weight_among(own, members[..at]) + weight(own, members[at])
+  } by {
+    prove seats.seat_of(members[at]) == seats.layout.seats_before(group) + at
+    among_one_more(own, members[..at], members[at])
+    prove members[..at] + [members[at]] == members[..at + 1]
+  }
+}
+
+proof fn all_members(links: [List<Link>], seats: Seating, group: Size) {
+  require group < seats.layout.group_count
+
+  spec members = seats.order[seats.layout.seats_before(group)..seats.layout.seats_before(group + 1)]
+  claim every own in links {
+    weight_among(own, members) == weight_in(own, seats.groups(), group)
+  }
+
+  prove every person, own_group in seats.groups() {
+    if own_group == group {
+      members[seats.seat_of(person) - seats.layout.seats_before(group)] == person
+    }
+  }
+
+  prove every person in members {
+    person < seats.order.size and seats.groups()[person] == group
+  }
+}
+
+proof fn move_changes_weight(
+  own: [Link],
+  groups: [Size?],
+  person: Person,
+  to: Size?,
+  group: Size?,
+) {
+  require person < groups.size
+  claim weight_in(own, groups.with_item_at(person, to), group)
+    == weight_in(own, groups, group) + shift(weight(own, person), group, groups[person], to)
+
+  if own.size > 0 {
+    move_changes_weight(own[..own.size - 1], groups, person, to, group)
+  }
+}
+
+// Links can be added up person by person, and not only link by link.
+pub proof fn weight_by_person(own: [Link], groups: [Size?], group: Size?) {
+  claim weight_in(own, groups, group)
+    == range_list(0, groups.size).sum(other => if group is not none and groups[other] == group {
+      weight(own, other)
+    } else {
+      0
+    })
+
+  if own.last() is some(last) {
+    rest = own[..own.size - 1]
+    weight_by_person(rest, groups, group)
+    prove every size in 0..=groups.size {
+      range_list(0, size).sum(other => if group is not none and groups[other] == group {
+        weight(own, other)
+      } else {
+        0
+      })
+        == range_list(0, size).sum(other => if group is not none and groups[other] == group {
+          weight(rest, other)
+        } else {
+          0
+        })
+          + if last.other < size and group is not none and groups[last.other] == group {
+            last.cost
+          } else {
+            0
+          }
+    }
+  }
+}
+
+// A move changes the cost by the same amount on both sides of the mover's links.
+proof fn move_changes_costs(links: [List<Link>], groups: [Size?], person: Person, to: Size?) {
+  require are_balanced(links), groups.size == links.size, person < links.size
+
+  spec moved = groups.with_item_at(person, to)
+  spec from = groups[person]
+  spec gained = weight_in(links[person], groups, to) - weight_in(links[person], groups, from)
+  claim weight_in(links[person], moved, to) == weight_in(links[person], groups, to)
+  claim every other, own in links {
+    other == person
+      or weight_in(own, moved, moved[other])
+        == weight_in(own, groups, groups[other])
+          + shift(weight(links[person], other), groups[other], from, to)
+  }
+
+  claim double_cost(moved, links) == double_cost(groups, links) + 2 * gained
+
+  prove weight(links[person], person) == 0
+  prove every other, own in links {
+    weight_in(own, moved, moved[other])
+      == weight_in(own, groups, moved[other])
+        + shift(weight(links[person], other), moved[other], from, to)
+  } by {
+    move_changes_weight(own, groups, person, to, moved[other])
+  }
+
+  weight_by_person(links[person], groups, to)
+  weight_by_person(links[person], groups, from)
+  prove every size in 0..=links.size {
+    range_list(0, size).sum(each => weight_in(links[each], moved, moved[each]))
+      == range_list(0, size).sum(each => weight_in(links[each], groups, groups[each]))
+        + range_list(0, size).sum(other => if to is not none and groups[other] == to {
+          weight(links[person], other)
+        } else {
+          0
+        })
+        - range_list(0, size).sum(other => if from is not none and groups[other] == from {
+          weight(links[person], other)
+        } else {
+          0
+        })
+        + if person < size { gained } else { 0 }
+  }
+}
+
+// What one of two people who trade places pays in the group that the other leaves.
+spec fn cost_in_place_of(
+  links: [List<Link>],
+  groups: [Size?],
+  person: Person,
+  other: Person,
+) -> Int {
+  require groups.size == links.size, person < links.size, other < links.size
+
+  if groups[other] is none {
+    0
+  } else {
+    weight_in(links[person], groups, groups[other]) - weight(links[person], other)
+  }
+}
+
+proof fn trade_changes_cost(links: [List<Link>], groups: [Size?], first: Person, second: Person) {
+  require are_balanced(links),
+    groups.size == links.size,
+    first < links.size,
+    second < links.size,
+    groups[first] != groups[second]
+  claim double_cost(traded(groups, first, second), links)
+    == double_cost(groups, links) + 2 * (
+      cost_in_place_of(links, groups, first, second)
+        + cost_in_place_of(links, groups, second, first)
+        - weight_in(links[first], groups, groups[first])
+        - weight_in(links[second], groups, groups[second])
+    )
+
+  move_changes_costs(links, groups, first, groups[second])
+  move_changes_costs(links, groups.with_item_at(first, groups[second]), second, groups[first])
+  move_changes_weight(links[second], groups, first, groups[second], groups[first])
+  move_changes_weight(links[second], groups, first, groups[second], groups[second])
+}
+
+proof fn trade_changes_group(
+  links: [List<Link>],
+  groups: [Size?],
+  leaving: Person,
+  joining: Person,
+  group: Size,
+) {
+  require are_balanced(links), groups.size == links.size, leaving < links.size, joining < links.size
+  require groups[leaving] == group, groups[joining] != group
+  claim every person, own in links {
+    weight_in(own, traded(groups, leaving, joining), group)
+      == weight_in(own, groups, group)
+        - weight(links[leaving], person)
+        + weight(links[joining], person)
+  } by {
+    move_changes_weight(own, groups, leaving, groups[joining], group)
+    move_changes_weight(own, groups.with_item_at(leaving, groups[joining]), joining, group, group)
+  }
+}
