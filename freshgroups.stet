@@ -150,9 +150,8 @@ pub fn draw(
   proof penalties_are_right(known, roster, history)
   seats = freshen(separated, known, avoids, max_steps, edit rng)
   round = seats.round(roster)
-  if not apart.passes_check(round.groups, keep_apart) {
-    panic("the search let a forbidden pair meet")
-  }
+  proof apart.apart_by_name(round, seats.groups(), avoids, keep_apart, roster)
+  apart.confirm(round, keep_apart)
 
   repeats = meetings.repeats(seats, known, roster)
   proof meetings.repeats_by_name(repeats, seats.groups(), known, round, roster, history)
@@ -183,12 +182,14 @@ fn separate(
   proved require avoids.size == start.order.size and apart.are_mutual(avoids)
   claim if succeeds { result.rearranges(start) } else { fails :impossible or fails :gave_up }
   claim if avoids.all(others => others.is_empty()) { succeeds }
+  claim if succeeds { apart.separates(result.groups(), avoids) }
   claim if fails :impossible { exhaustive.is_impossible(start.layout, start.turns, avoids) }
 
   if avoids.all(others => others.is_empty()) { return start }
   clashes = avoids.map(others => others.map(other => Link { other, cost: 1 }))
   proof bars_are_right(clashes, no_links(avoids), avoids, 1)
   seats = swaps.improve(start, clashes, max_steps, edit rng)
+  proof cheap_is_apart(seats.groups(), clashes, no_links(avoids), avoids, 1)
   if swaps.cost(seats, clashes) == 0 { return seats }
   match exhaustive.search(seats, avoids, max_steps) {
     :found(found) => found
@@ -207,7 +208,8 @@ fn freshen(
 ) -> Seating {
   proved require known.size == start.order.size and swaps.are_balanced(penalties(known))
   proved require avoids.size == start.order.size and apart.are_mutual(avoids)
-  claim result.rearranges(start)
+  proved require apart.separates(start.groups(), avoids)
+  claim result.rearranges(start) and apart.separates(result.groups(), avoids)
 
   var links = known.map(own => own.map(met => Link { other: met.other, cost: met.penalty }))
 
@@ -222,7 +224,10 @@ fn freshen(
   }
 
   proof bars_are_right(links, penalties(known), avoids, cost)
-  swaps.improve(start, links, max_steps, edit rng)
+  proof apart_pays_no_bars(start.groups(), links, penalties(known), avoids, cost)
+  seats = swaps.improve(start, links, max_steps, edit rng)
+  proof cheap_is_apart(seats.groups(), links, penalties(known), avoids, cost)
+  seats
 }
 
 // Returns each name's position in the roster.

@@ -79,9 +79,19 @@ pub spec fn are_kept_apart(groups: [List<Text>], pairs: [Pair]) -> Bool {
   }
 }
 
+// The last line of defense, which runs in every build. Its caller has to prove that the pairs are
+// apart without it, so it's also proved that it never costs a host her round.
+pub fn confirm(round: Round, pairs: [Pair]) {
+  proved require are_kept_apart(round.groups, pairs)
+  proved require every name: Text { round.places_of(name) <= 1 }
+  claim never panics
+
+  if not passes_check(round.groups, pairs) { panic("the search let a forbidden pair meet") }
+}
+
 // Checks a finished round by its names, and so relies on nothing that the search worked out. It
 // also rejects groups that list someone twice.
-pub fn passes_check(groups: [List<Text>], pairs: [Pair]) -> Bool {
+fn passes_check(groups: [List<Text>], pairs: [Pair]) -> Bool {
   claim if result { are_kept_apart(groups, pairs) }
   claim if are_kept_apart(groups, pairs)
       and every name: Text { groups.sum(group => group.count_of(name)) <= 1 } {

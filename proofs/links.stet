@@ -114,3 +114,49 @@ proof fn bars_are_right(
     weight_of_distinct(bars(others, cost), other)
   }
 }
+
+// A seating that costs less than one forbidden pair does has none.
+proof fn cheap_is_apart(
+  groups: [Size?],
+  links: [List<Link>],
+  base: [List<Link>],
+  avoids: [List<Person>],
+  cost: Int,
+) {
+  require groups.size == links.size, are_barred(links, base, avoids, cost)
+  require swaps.are_balanced(links), swaps.are_balanced(base), apart.are_mutual(avoids)
+  claim if swaps.double_cost(groups, links) < 2 * cost { apart.separates(groups, avoids) }
+
+  prove every person, others in avoids {
+    every other in others {
+      if seating.are_together(groups, person, other) {
+        swaps.double_cost(groups, links) >= 2 * cost
+      }
+    }
+  } by {
+    swaps.pair_is_paid_for(groups, links, person, other)
+    prove swaps.weight(base[person], other) >= 0
+  }
+}
+
+// The bars add nothing to a seating that keeps the pairs apart.
+proof fn apart_pays_no_bars(
+  groups: [Size?],
+  links: [List<Link>],
+  base: [List<Link>],
+  avoids: [List<Person>],
+  cost: Int,
+) {
+  require groups.size == links.size,
+    are_barred(links, base, avoids, cost),
+    apart.separates(groups, avoids)
+  claim swaps.double_cost(groups, links) == swaps.double_cost(groups, base)
+
+  prove every person, own in links {
+    swaps.weight_in(own, groups, groups[person])
+      == swaps.weight_in(base[person], groups, groups[person])
+  } by {
+    swaps.weight_by_person(own, groups, groups[person])
+    swaps.weight_by_person(base[person], groups, groups[person])
+  }
+}

@@ -249,3 +249,19 @@ proof fn trade_changes_group(
     move_changes_weight(own, groups.with_item_at(leaving, groups[joining]), joining, group, group)
   }
 }
+
+// Two people who share a group add all of their links to its cost.
+pub proof fn pair_is_paid_for(groups: [Size?], links: [List<Link>], first: Person, second: Person) {
+  require are_balanced(links), groups.size == links.size, first < links.size, second < links.size
+  require first != second, seating.are_together(groups, first, second)
+  claim double_cost(groups, links) >= 2 * weight(links[first], second)
+
+  prove every person, own in links { weight_in(own, groups, groups[person]) >= 0 }
+  prove weight_in(links[first], groups, groups[first]) >= weight(links[first], second)
+  prove weight_in(links[second], groups, groups[second]) >= weight(links[second], first)
+  prove every size in 0..=links.size {
+    range_list(0, size).sum(person => weight_in(links[person], groups, groups[person]))
+      >= (if first < size { weight(links[first], second) } else { 0 })
+        + if second < size { weight(links[first], second) } else { 0 }
+  }
+}
