@@ -104,6 +104,19 @@ pub fn draw(
     meetings.are_repeats(result.repeats, result.round, roster, history)
   }
 
+  // No swap of two people that keeps the rules would have made the round fresher.
+  claim if succeeds {
+    every first in roster {
+      every second in roster {
+        swapped = result.round.with_swap(first, second)
+        if keeps_rules(swapped, roster, keep_apart, history) {
+          meetings.staleness(swapped, roster, history)
+            >= meetings.staleness(result.round, roster, history)
+        }
+      }
+    }
+  }
+
   // A request that makes sense is only ever refused because of its forbidden pairs.
   spec makes_sense = group_size >= 2
     and roster.size >= (if leftovers is :smaller_groups { 2 } else { group_size })
@@ -153,6 +166,16 @@ pub fn draw(
   proof apart.apart_by_name(round, seats.groups(), avoids, keep_apart, roster)
   apart.confirm(round, keep_apart)
 
+  proof freshest_by_name(
+    round,
+    seats.groups(),
+    seats.turns,
+    penalties(known),
+    avoids,
+    roster,
+    keep_apart,
+    history,
+  )
   repeats = meetings.repeats(seats, known, roster)
   proof meetings.repeats_by_name(repeats, seats.groups(), known, round, roster, history)
   Draw { round, repeats, history: History { rounds: history.rounds + [round] } }
@@ -210,6 +233,7 @@ fn freshen(
   proved require avoids.size == start.order.size and apart.are_mutual(avoids)
   proved require apart.separates(start.groups(), avoids)
   claim result.rearranges(start) and apart.separates(result.groups(), avoids)
+  claim is_freshest_nearby(result.groups(), result.turns, penalties(known), avoids)
 
   var links = known.map(own => own.map(met => Link { other: met.other, cost: met.penalty }))
 
@@ -227,6 +251,7 @@ fn freshen(
   proof apart_pays_no_bars(start.groups(), links, penalties(known), avoids, cost)
   seats = swaps.improve(start, links, max_steps, edit rng)
   proof cheap_is_apart(seats.groups(), links, penalties(known), avoids, cost)
+  proof settled_is_freshest(seats.groups(), seats.turns, links, penalties(known), avoids, cost)
   seats
 }
 

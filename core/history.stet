@@ -15,6 +15,18 @@ pub spec fn Round.joins(self, first: Text, second: Text) -> Bool {
   any group in @groups { group.has(first) and group.has(second) }
 }
 
+// The round that there'd be if two people traded places.
+pub spec fn Round.with_swap(self, first: Text, second: Text) -> Round {
+  Round {
+    groups: @groups.map(group => swapped_names(group, first, second)),
+    sitting_out: swapped_names(@sitting_out, first, second),
+  }
+}
+
+pub spec fn swapped_names(names: [Text], first: Text, second: Text) -> [Text] {
+  names.map(name => if name == first { second } else if name == second { first } else { name })
+}
+
 // The oldest round comes first. The field has no default, so that JSON of some other kind isn't
 // read as an empty history.
 pub data History { rounds: List<Round> }

@@ -29,6 +29,15 @@ pub spec fn cost_of_meeting(history: History, first: Text, second: Text, rounds:
     + if history.rounds[rounds - 1].joins(first, second) { 1_000 + 4_000 / rounds_ago } else { 0 }
 }
 
+// Adds up what each person's meetings in this round cost, so each pair counts twice.
+pub spec fn staleness(round: Round, roster: [Text], history: History) -> Int {
+  roster.sum(name => roster.sum(other => if name != other and round.joins(name, other) {
+    cost_of_meeting(history, name, other, history.rounds.size)
+  } else {
+    0
+  }))
+}
+
 // True if two people last shared a group this many rounds ago.
 pub spec fn last_met(history: History, first: Text, second: Text, rounds_ago: Int) -> Bool {
   last = history.rounds.size - rounds_ago

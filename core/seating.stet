@@ -137,6 +137,7 @@ pub spec fn is_index(people: Map<Text, Person>, roster: [Text]) -> Bool {
 // True if a round has just the people whom `groups` puts in each group.
 pub spec fn is_named(round: Round, groups: [Size?], roster: [Text]) -> Bool {
   groups.size == roster.size
+    and (every person, name in roster { round.sitting_out.has(name) == (groups[person] is none) })
     and (every group in groups {
       if group is some(at) { at < round.groups.size }
     })
@@ -197,5 +198,6 @@ pub fn Seating.round(self, roster: [Text]) -> Round {
     }
   }
 
+  prove every person, name in roster { names[@seat_of(person)] == name }
   Round { groups, sitting_out: names[..@layout.sitting_out] }
 }

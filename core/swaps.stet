@@ -33,6 +33,23 @@ pub spec fn double_cost(groups: [Size?], links: [List<Link>]) -> Int {
 // and `total` counts each of those pairs once.
 type Scored { seating: Seating, group_of: List<Size?>, own_cost: List<Int>, total: Int }
 
+// True if no fair swap of two people would lower the cost.
+pub spec fn is_settled(groups: [Size?], turns: [Size], links: [List<Link>]) -> Bool {
+  groups.size == links.size and turns.size == links.size and every person in 0..links.size {
+    every other in 0..links.size {
+      if is_fair_trade(groups, turns, person, other) {
+        double_cost(traded(groups, person, other), links) >= double_cost(groups, links)
+      }
+    }
+  }
+}
+
+pub spec fn is_fair_trade(groups: [Size?], turns: [Size], first: Int, second: Int) -> Bool {
+  require turns.size == groups.size, 0 <= first < groups.size, 0 <= second < groups.size
+
+  (groups[first] is none) == (groups[second] is none) or turns[first] == turns[second]
+}
+
 // Returns a seating that costs no more than `start`, and that no single fair swap would improve.
 // Once it has looked at `max_steps` seats and links, it only takes the gains that are in plain
 // view.
@@ -45,6 +62,7 @@ pub fn improve(
   proved require links.size == start.order.size and are_balanced(links)
   claim result.rearranges(start)
   claim double_cost(result.groups(), links) <= double_cost(start.groups(), links)
+  claim is_settled(result.groups(), result.turns, links)
 
   var current = Scored.new(start, links), steps = 0
   var best = copy current
@@ -115,11 +133,17 @@ fn Scored.sweep(edit self, links: [List<Link>], accept: Accept, edit rng: random
   proved require are_balanced(links) and @is_right(links)
   claim @is_right(links) and @seating.rearranges(old @seating)
   claim @total <= old @total
+  claim if accept is :only_gains and @total == old @total {
+    is_settled(@group_of, @seating.turns, links)
+  }
 
   layout = @seating.layout
   var steps = links.size
   for group in 0..layout.group_count {
     invariant @is_right(links) and @seating.rearranges(old @seating) and @total <= old @total
+    invariant accept is :also_even
+      or @total < old @total
+      or @has_no_gain_before(layout.seats_before(group), links)
 
     if @seating.members(group).all(person => @own_cost[person] == 0) { continue }
 
@@ -140,6 +164,7 @@ fn Scored.sweep(edit self, links: [List<Link>], accept: Accept, edit rng: random
     for seat in layout.first_seat(group)..layout.first_seat(group + 1) {
       invariant @is_right(links) and @seating.rearranges(old @seating) and @total <= old @total
       invariant are_costs_in(cost_here, links, @group_of, group)
+      invariant accept is :also_even or @total < old @total or @has_no_gain_before(seat, links)
 
       leaving = @seating.order[seat]
       if @own_cost[leaving] == 0 { continue }
@@ -154,6 +179,7 @@ fn Scored.sweep(edit self, links: [List<Link>], accept: Accept, edit rng: random
     }
   }
 
+  proof no_gain_is_settled(self, links)
   steps
 }
 
@@ -186,6 +212,7 @@ fn Scored.best_swap(
   proved require @seating.layout.group_at(seat) is some(group)
     and are_costs_in(cost_here, links, @group_of, group)
   claim if result is some(swap) { @is_trade(links, seat, swap) }
+  claim every other in @seating.order { @is_no_better(links, @seating.order[seat], other, result) }
 
   person = @seating.order[seat]
   var cost_with = List.filled(links.size, 0), cost_in = List.filled(@seating.layout.group_count, 0)
@@ -202,6 +229,9 @@ fn Scored.best_swap(
   var best: Swap? = none, ties = 0
   for other_seat, other in @seating.order {
     invariant if best is some(swap) { @is_trade(links, seat, swap) }
+    invariant every done in 0..other_seat {
+      @is_no_better(links, person, @seating.order[done], best)
+    }
 
     if @group_of[other] == @group_of[person] or not @seating.can_swap(seat, other_seat) { continue }
 

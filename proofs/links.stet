@@ -160,3 +160,46 @@ proof fn apart_pays_no_bars(
     swaps.weight_by_person(base[person], groups, groups[person])
   }
 }
+
+// True if no fair swap that keeps the pairs apart would lower the cost.
+spec fn is_freshest_nearby(
+  groups: [Size?],
+  turns: [Size],
+  links: [List<Link>],
+  avoids: [List<Person>],
+) -> Bool {
+  groups.size == links.size and turns.size == links.size and every first in 0..links.size {
+    every second in 0..links.size {
+      swapped = seating.traded(groups, first, second)
+      if swaps.is_fair_trade(groups, turns, first, second) and apart.separates(swapped, avoids) {
+        swaps.double_cost(swapped, links) >= swaps.double_cost(groups, links)
+      }
+    }
+  }
+}
+
+proof fn settled_is_freshest(
+  groups: [Size?],
+  turns: [Size],
+  links: [List<Link>],
+  base: [List<Link>],
+  avoids: [List<Person>],
+  cost: Int,
+) {
+  require swaps.is_settled(groups, turns, links),
+    are_barred(links, base, avoids, cost),
+    apart.separates(groups, avoids)
+  claim is_freshest_nearby(groups, turns, base, avoids)
+
+  apart_pays_no_bars(groups, links, base, avoids, cost)
+  prove every first in 0..links.size {
+    every second in 0..links.size {
+      if apart.separates(seating.traded(groups, first, second), avoids) {
+        swaps.double_cost(seating.traded(groups, first, second), links)
+          == swaps.double_cost(seating.traded(groups, first, second), base)
+      }
+    }
+  } by {
+    apart_pays_no_bars(seating.traded(groups, first, second), links, base, avoids, cost)
+  }
+}

@@ -181,3 +181,114 @@ proof fn impossible_by_name(
     }
   }
 }
+
+// The cost that the search lowers is the staleness of the round that it stands for.
+proof fn cost_by_name(
+  round: Round,
+  groups: [Size?],
+  links: [List<Link>],
+  roster: [Text],
+  history: History,
+) {
+  require seating.is_named(round, groups, roster),
+    are_penalties(links, roster, history),
+    roster.all_distinct(name => name)
+  claim meetings.staleness(round, roster, history) == swaps.double_cost(groups, links)
+
+  seating.joined_by_name(round, groups, roster)
+  size = history.rounds.size
+  prove range_list(0, roster.size).map(person => roster[person]) == roster
+  prove every person, name in roster {
+    swaps.weight_in(links[person], groups, groups[person])
+      == roster.sum(other => if name != other and round.joins(name, other) {
+        meetings.cost_of_meeting(history, name, other, size)
+      } else {
+        0
+      })
+  } by {
+    swaps.weight_by_person(links[person], groups, groups[person])
+  }
+}
+
+proof fn swapped_names_are(names: [Text], first: Text, second: Text) {
+  claim every name: Text {
+    records.swapped_names(names, first, second).has(name)
+      == names.has(if name == first { second } else if name == second { first } else { name })
+  }
+
+  prove every at, name in names {
+    records.swapped_names(names, first, second)[at]
+      == if name == first { second } else if name == second { first } else { name }
+  }
+}
+
+// Swapping two names is trading two positions.
+proof fn swap_by_name(
+  round: Round,
+  groups: [Size?],
+  roster: [Text],
+  first: Person,
+  second: Person,
+) {
+  require seating.is_named(round, groups, roster),
+    roster.all_distinct(name => name),
+    first < roster.size,
+    second < roster.size
+  claim seating.is_named(
+    round.with_swap(roster[first], roster[second]),
+    seating.traded(groups, first, second),
+    roster,
+  )
+
+  swapped = round.with_swap(roster[first], roster[second])
+  after = seating.traded(groups, first, second)
+  swapped_names_are(round.sitting_out, roster[first], roster[second])
+  prove every at, names in round.groups {
+    every person, name in roster { swapped.groups[at].has(name) == (after[person] == at) }
+  } by {
+    swapped_names_are(names, roster[first], roster[second])
+  }
+}
+
+proof fn freshest_by_name(
+  round: Round,
+  groups: [Size?],
+  turns: [Size],
+  links: [List<Link>],
+  avoids: [List<Person>],
+  roster: [Text],
+  keep_apart: [Pair],
+  history: History,
+) {
+  require is_by_position(turns, avoids, roster, keep_apart, history),
+    are_penalties(links, roster, history)
+  require seating.is_named(round, groups, roster), is_freshest_nearby(groups, turns, links, avoids)
+  require keeps_rules(round, roster, keep_apart, history)
+  claim every first in roster {
+    every second in roster {
+      swapped = round.with_swap(first, second)
+      if keeps_rules(swapped, roster, keep_apart, history) {
+        meetings.staleness(swapped, roster, history) >= meetings.staleness(round, roster, history)
+      }
+    }
+  }
+
+  prove roster.all_distinct(name => name)
+
+  cost_by_name(round, groups, links, roster, history)
+  prove every first in 0..roster.size {
+    every second in 0..roster.size {
+      if keeps_rules(round.with_swap(roster[first], roster[second]), roster, keep_apart, history) {
+        meetings.staleness(round.with_swap(roster[first], roster[second]), roster, history)
+          >= meetings.staleness(round, roster, history)
+      }
+    }
+  } by {
+    swapped = round.with_swap(roster[first], roster[second])
+    after = seating.traded(groups, first, second)
+    swap_by_name(round, groups, roster, first, second)
+    cost_by_name(swapped, after, links, roster, history)
+    apart.apart_by_name(swapped, after, avoids, keep_apart, roster)
+    prove swaps.is_fair_trade(groups, turns, first, second)
+  }
+}

@@ -265,3 +265,65 @@ pub proof fn pair_is_paid_for(groups: [Size?], links: [List<Link>], first: Perso
         + if second < size { weight(links[first], second) } else { 0 }
   }
 }
+
+// True if trading these two people isn't open to them, or changes the total by no less than `best`.
+spec fn Scored.is_no_better(
+  self,
+  links: [List<Link>],
+  person: Person,
+  other: Person,
+  best: Swap?,
+) -> Bool {
+  require @is_right(links), person < links.size, other < links.size
+
+  @group_of[person] == @group_of[other]
+    or not is_fair_trade(@group_of, @seating.turns, person, other)
+    or (best is some(swap)
+      and double_cost(traded(@group_of, person, other), links) >= 2 * (@total + swap.change))
+}
+
+// True if nobody who has a cost and is in an earlier seat than `end` has a swap that would gain.
+spec fn Scored.has_no_gain_before(self, end: Int, links: [List<Link>]) -> Bool {
+  require @is_right(links)
+
+  every seat, person in @seating.order {
+    if @seating.layout.sitting_out <= seat < end and @own_cost[person] != 0 {
+      every other in @seating.order {
+        @is_no_better(links, person, other, Swap { seat: 0, change: 0 })
+      }
+    }
+  }
+}
+
+// A swap can only gain if one of the two has a cost, so it's enough to look from their side.
+proof fn no_gain_is_settled(scored: Scored, links: [List<Link>]) {
+  require are_balanced(links), scored.is_right(links)
+  claim if scored.has_no_gain_before(links.size, links) {
+    is_settled(scored.group_of, scored.seating.turns, links)
+  }
+
+  groups = scored.group_of
+  seats = scored.seating
+  if scored.has_no_gain_before(links.size, links) {
+    prove every person in 0..links.size {
+      every other in 0..links.size {
+        if is_fair_trade(groups, seats.turns, person, other) {
+          double_cost(traded(groups, person, other), links) >= double_cost(groups, links)
+        }
+      }
+    } by {
+      if groups[person] == groups[other] {
+        prove traded(groups, person, other) == groups
+      } else {
+        trade_changes_cost(links, groups, person, other)
+        trade_changes_cost(links, groups, other, person)
+        prove cost_in_place_of(links, groups, person, other) >= 0
+        prove cost_in_place_of(links, groups, other, person) >= 0
+        prove seats.order[seats.seat_of(person)] == person
+          and seats.order[seats.seat_of(other)] == other
+        prove groups[person] is not none or scored.own_cost[person] == 0
+        prove groups[other] is not none or scored.own_cost[other] == 0
+      }
+    }
+  }
+}
