@@ -59,6 +59,8 @@ pub fn draw(
   leftovers: Leftovers = :sit_out,
   max_steps: Size = 20_000_000,
 ) -> Draw fails Problem {
+  claim terminates
+
   // Everyone present has exactly one place, and nobody else has any.
   claim if succeeds {
     every name: Text { result.round.places_of(name) == Int(roster.has(name)) }

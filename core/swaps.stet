@@ -71,6 +71,7 @@ pub fn improve(
   patience = 4 * links.size * links.size
   var dead_ends = 0
   while best.total > 0 and steps < max_steps and dead_ends < patience {
+    decreases max(max_steps - steps, 0)
     invariant current.is_right(links) and current.seating.rearranges(start)
     invariant best.is_right(links) and best.seating.rearranges(start)
     invariant 2 * best.total <= double_cost(start.groups(), links)
@@ -87,6 +88,7 @@ pub fn improve(
   }
 
   loop {
+    decreases best.total
     invariant best.is_right(links) and best.seating.rearranges(start)
     invariant 2 * best.total <= double_cost(start.groups(), links)
 
@@ -132,7 +134,7 @@ type Accept = only_gains | also_even
 fn Scored.sweep(edit self, links: [List<Link>], accept: Accept, edit rng: random.Rng) -> Int {
   proved require are_balanced(links) and @is_right(links)
   claim @is_right(links) and @seating.rearranges(old @seating)
-  claim @total <= old @total
+  claim 0 <= @total <= old @total and result > 0
   claim if accept is :only_gains and @total == old @total {
     is_settled(@group_of, @seating.turns, links)
   }
