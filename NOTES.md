@@ -4,6 +4,7 @@
 - **Should newcomers sit out first?** The spec draws those who sit out from the people who have done so least, and a newcomer never has. So someone who joins late may sit out several rounds running, until they've caught up. The package follows the spec. Counting turns per round attended would be kinder, but is another rule.
 - **When do leftovers sit out, and when do groups differ in size?** The spec allows both. The host chooses, and by default they sit out.
 - **What if the forbidden pairs can't all be kept apart?** The draw fails. It doesn't make extra people sit out, or anyone sit out ahead of their turn.
+- **Should `:smaller_groups` add a group to keep pairs apart?** Seven people in fours are always 4 and 3, so three rivals make that round `:impossible`, though 3, 2 and 2 would do. The number of groups comes from the roster, the size and `leftovers` alone, and the host can ask again with a smaller size.
 
 ## Rules that must always hold
 1. Everyone who is here is in exactly one group or sits out, and nobody else is listed.
@@ -12,7 +13,7 @@
 4. Nobody sits out while someone who has sat out less often gets a place.
 5. The history gains this round and forgets nothing, even about people who are away.
 6. I'm told of every pair who meet again, and no single swap that the rules allow would have made the round fresher.
-7. I'm only told that a round is impossible when it is.
+7. I'm only told that a round is impossible when it is, for the size and `leftovers` that I asked for.
 
 ## Other rules
 - Among people who have sat out equally often, the bench goes to whoever leaves the freshest groups, and then by chance. So someone can sit out twice running when one cycle of turns ends and the next begins.

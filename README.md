@@ -52,7 +52,7 @@ It fails with a `Problem`:
 |-|-|
 | `:group_size_below_two`, `:listed_twice(name)`, `:apart_from_self(name)` | The request has a mistake in it. |
 | `:too_few_people` | There aren't enough for one group. `:smaller_groups` needs only two. |
-| `:impossible` | No round keeps every pair apart, unless more people sit out or someone does so ahead of their turn. |
+| `:impossible` | No round with the group sizes that `leftovers` gives keeps every pair apart, unless someone sits out ahead of their turn. Another `group_size` may work. |
 | `:gave_up` | The search neither found such a round nor ruled one out. Try another seed, or a larger `max_steps`. |
 
 ## How it chooses

@@ -103,6 +103,18 @@ test "the bench goes by chance when pairs are kept apart" {
   expect is_even_lottery(many_draws(ring, History.new()), 5)
 }
 
+test "no place on a long roster is likelier to sit out than another" {
+  roster = people(100)
+  history = History { rounds: [Round { groups: [], sitting_out: roster[40..60] }] }
+  var turns = Map<Text, Int>()
+  for seed in 0..2_000 {
+    for name in draw(roster, 30, [], history, seed).round.sitting_out { turns.increment(name) }
+  }
+
+  // Ten of 80 people sit out each time, so each can expect 250 turns.
+  expect turns.size == 80 and turns.all((_, count) => 190 <= count <= 310)
+}
+
 test "one seed gives a new shuffle each time the history grows" {
   // These rounds have nobody in them, so only their number can change the draw.
   seed = each(0, 7, -1)
@@ -199,6 +211,19 @@ test "the repeats are just those that a plain reading of the history finds" (
   }
 
   expect drawn.repeats == expected
+}
+
+test "a large group's repeats are each listed once, in the roster's order" {
+  roster = people(60)
+  history = History { rounds: List.filled(40, only_groups([roster.reversed()])) }
+  var expected = List<Repeat>()
+  for at, first in roster {
+    for second in roster[at + 1..] {
+      expected.push(Repeat { first, second, times_met: 40, rounds_ago: 1 })
+    }
+  }
+
+  expect draw(roster, 60, [], history, 0, max_steps: 0).repeats == expected
 }
 
 fn only_groups(groups: List<List<Text>>) -> Round { Round { groups, sitting_out: [] } }
@@ -342,6 +367,14 @@ test "five rivals can't be spread over four tables" {
   rivals = roster[..5].flat_map(name => loner(name, roster[..5]))
   expect draw(roster, 10, rivals, History.new(), 0, max_steps: 100_000) fails :impossible
   expect draw(roster, 8, rivals, History.new(), 0).round.groups.size == 5
+}
+
+test "no group is added to keep pairs apart, even if the host takes smaller groups" {
+  // Groups of 3, 2 and 2 would do. NOTES.md has this as an open question.
+  roster = people(7)
+  rivals = roster[..3].flat_map(name => loner(name, roster[..3]))
+  expect draw(roster, 4, rivals, History.new(), 0, :smaller_groups) fails :impossible
+  expect sizes(draw(roster, 3, rivals, History.new(), 0, :smaller_groups).round) == [3, 2, 2]
 }
 
 test "someone who avoids everyone makes a full round impossible" {
