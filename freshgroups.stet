@@ -265,7 +265,6 @@ fn positions(roster: [Text]) -> Map<Text, Person> fails Problem {
 
   var people = Map<Text, Person>()
   for at, name in roster {
-    invariant every other: Text { roster[..at].count_of(other) == Int(people.has(other)) }
     invariant seating.is_index(people, roster[..at]) and people.keys() == roster[..at]
 
     if people.has(name) { fail :listed_twice(name) }

@@ -106,7 +106,6 @@ fn passes_check(groups: [List<Text>], pairs: [Pair]) -> Bool {
       }
 
       invariant every earlier in group[..place] { group_of.get(earlier) == at }
-      invariant every earlier, done in group_of { done < groups.size and groups[done].has(earlier) }
       invariant every other: Text {
         Int(group_of.has(other))
           == groups[..at].sum(each => each.count_of(other)) + group[..place].count_of(other)

@@ -99,22 +99,16 @@ pub fn search(start: Seating, avoids: [List<Person>], max_steps: Size) -> Outcom
     avoids,
     partial.place_of,
   )
-  spec task = partial.task(avoids)
   var placed = 0, steps = 0
   while placed < queue.size {
     decreases max(max_steps - steps, 0)
     invariant partial.is_for(start) and partial.is_apart(avoids)
-    invariant 0 <= placed <= queue.size
     invariant every at, person in queue {
       if at != placed { (partial.place_of[person] is not none) == (at < placed) }
     }
 
-    invariant every person, place in partial.place_of {
-      queue.has(person) or (place is not none) == (partial.duties[person] is :must_sit_out)
-    }
-
-    invariant partial.task(avoids) == task
-    invariant none_before(task, partial.place_of, queue, placed)
+    // Places are tried in order, and nothing that was passed over could have worked.
+    invariant none_before(partial.task(avoids), partial.place_of, queue, placed)
 
     if steps >= max_steps { return :out_of_steps }
     person = queue[placed]
@@ -212,7 +206,6 @@ fn Partial.remove(edit self, person: Person) -> Size? {
 
   place = try @place_of[person].take()
   proof one_is_placed(@duties, @place_of, person, place)
-  prove @place_of.with_item_at(person, some(place)) == old @place_of
   @room[place] += 1
   if place != @bench and @duties[person] is :may_sit_out { @optional_players += 1 }
   place
@@ -270,10 +263,8 @@ fn Partial.fill(edit self, people: [Person]) {
   claim every person, place in old @place_of { place is none or @place_of[person] == place }
 
   var group = 0
-  for at, person in people {
-    invariant @is_like(old self) and 0 <= group <= @bench
+  for person in people {
     invariant every full in 0..group { @room[full] == 0 }
-    invariant every done in people[..at] { @place_of[done] is not none }
     invariant every other, place in old @place_of { place is none or @place_of[other] == place }
 
     if @place_of[person] is not none { continue }
@@ -313,7 +304,6 @@ fn Partial.applied_to(self, start: Seating) -> Seating {
 
   var seating = copy start
   for seat, place in wanted {
-    invariant seating.rearranges(start)
     invariant every done in 0..seat { @place_of[seating.order[done]] == wanted[done] }
 
     if @place_of[seating.order[seat]] == place { continue }

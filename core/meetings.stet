@@ -82,17 +82,13 @@ pub fn acquaintances(people: Map<Text, Person>, history: History) -> List<List<A
   spec roster = people.keys()
   var past_groups = List<PastGroup>(), groups_of = List.filled(people.size, List<Size>())
   for at, round in history.rounds {
-    for number, group in round.groups {
+    for group in round.groups {
       invariant are_past_groups(past_groups, roster, history) and groups_of.size == roster.size
       invariant every past in past_groups { past.rounds_ago >= history.rounds.size - at }
       invariant every done in 0..at {
         every names in history.rounds[done].groups {
           is_listed(past_groups, names, history.rounds.size - done, roster)
         }
-      }
-
-      invariant every names in round.groups[..number] {
-        is_listed(past_groups, names, history.rounds.size - at, roster)
       }
 
       invariant every person, own_groups in groups_of {
@@ -102,17 +98,7 @@ pub fn acquaintances(people: Map<Text, Person>, history: History) -> List<List<A
       members = group.filter_map(name => people.get(name))
       prove are_members(members, group, roster)
       spec before = groups_of
-      for place, person in members {
-        invariant groups_of.size == before.size and every each, own_groups in groups_of {
-          own_groups.size == before[each].size + members[..place].count_of(each)
-            and before[each].is_prefix_of(own_groups)
-            and every added in before[each].size..own_groups.size {
-              own_groups[added] == past_groups.size
-            }
-        }
-
-        groups_of[person].push(past_groups.size)
-      }
+      for person in members { groups_of[person].push(past_groups.size) }
 
       proof one_more_group(past_groups, before, groups_of, PastGroup {
         rounds_ago: history.rounds.size - at,
@@ -131,12 +117,6 @@ pub fn acquaintances(people: Map<Text, Person>, history: History) -> List<List<A
     proof own_groups_are_meetings(past_groups, own_groups, person, roster, history)
     var known = Map<Person, Acquaintance>()
     for at, group in own_groups {
-      invariant are_summaries(known, person, roster, history)
-      invariant has_read(known, past_groups, own_groups[..at], person)
-      invariant every _, met in known {
-        every later in own_groups[at..] { met.rounds_ago >= past_groups[later].rounds_ago }
-      }
-
       rounds_ago = past_groups[group].rounds_ago
       for place, other in past_groups[group].members {
         invariant are_summaries(known, person, roster, history)
@@ -203,9 +183,6 @@ pub fn repeats(seating: Seating, known: [List<Acquaintance>], roster: [Text]) ->
     spec before = found
     for at, met in again {
       invariant found.size == before.size + at and before.is_prefix_of(found)
-      invariant every done in 0..at {
-        reports(found[before.size + done], person, again[done], roster)
-      }
 
       found.push(Repeat {
         first: roster[person],

@@ -72,9 +72,9 @@ pub fn improve(
   var dead_ends = 0
   while best.total > 0 and steps < max_steps and dead_ends < patience {
     decreases max(max_steps - steps, 0)
-    invariant current.is_right(links) and current.seating.rearranges(start)
-    invariant best.is_right(links) and best.seating.rearranges(start)
-    invariant 2 * best.total <= double_cost(start.groups(), links)
+
+    // A shake can make `current` worse, but `best` never costs more than the start did.
+    invariant best.is_right(links) and 2 * best.total <= double_cost(start.groups(), links)
 
     before = current.total
     steps += current.sweep(links, :also_even, edit rng)
@@ -89,7 +89,6 @@ pub fn improve(
 
   loop {
     decreases best.total
-    invariant best.is_right(links) and best.seating.rearranges(start)
     invariant 2 * best.total <= double_cost(start.groups(), links)
 
     before = best.total
@@ -143,9 +142,6 @@ fn Scored.sweep(edit self, links: [List<Link>], accept: Accept, edit rng: random
   var steps = links.size
   for group in 0..layout.group_count {
     invariant @is_right(links) and @seating.rearranges(old @seating) and @total <= old @total
-    invariant accept is :also_even
-      or @total < old @total
-      or @has_no_gain_before(layout.seats_before(group), links)
 
     if @seating.members(group).all(person => @own_cost[person] == 0) { continue }
 
@@ -164,7 +160,6 @@ fn Scored.sweep(edit self, links: [List<Link>], accept: Accept, edit rng: random
     proof all_members(links, @seating, group)
 
     for seat in layout.first_seat(group)..layout.first_seat(group + 1) {
-      invariant @is_right(links) and @seating.rearranges(old @seating) and @total <= old @total
       invariant are_costs_in(cost_here, links, @group_of, group)
       invariant accept is :also_even or @total < old @total or @has_no_gain_before(seat, links)
 
@@ -190,13 +185,7 @@ fn Scored.sweep(edit self, links: [List<Link>], accept: Accept, edit rng: random
 inline fn add_links(edit totals: [Int], own: [Link], sign: Int) {
   claim every other, total in totals { total == (old totals)[other] + sign * weight(own, other) }
 
-  for at, link in own {
-    invariant every other, total in totals {
-      total == (old totals)[other] + sign * weight(own[..at], other)
-    }
-
-    totals[link.other] += sign * link.cost
-  }
+  for link in own { totals[link.other] += sign * link.cost }
 }
 
 // A seat to swap with, and what that would add to the total.

@@ -192,14 +192,4 @@ proof fn settled_is_freshest(
   claim is_freshest_nearby(groups, turns, base, avoids)
 
   apart_pays_no_bars(groups, links, base, avoids, cost)
-  prove every first in 0..links.size {
-    every second in 0..links.size {
-      if apart.separates(seating.traded(groups, first, second), avoids) {
-        swaps.double_cost(seating.traded(groups, first, second), links)
-          == swaps.double_cost(seating.traded(groups, first, second), base)
-      }
-    }
-  } by {
-    apart_pays_no_bars(seating.traded(groups, first, second), links, base, avoids, cost)
-  }
 }

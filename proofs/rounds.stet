@@ -15,19 +15,6 @@ proof fn count_through_roster(roster: [Text], names: [Text]) {
   }
 }
 
-// If a name has one place at most, it's in one list at most.
-proof fn has_one_list(lists: [List<Text>], name: Text) {
-  require lists.sum(names => names.count_of(name)) <= 1
-  claim every at, names in lists {
-    names.count_of(name) == Int(lists.find_where(each => each.has(name)) == at)
-  }
-
-  claim (lists.find_where(each => each.has(name)) is none)
-    == (lists.sum(names => names.count_of(name)) == 0)
-
-  if lists.size > 0 { has_one_list(lists[..lists.size - 1], name) }
-}
-
 // Which list each person is in.
 spec fn places_in(lists: [List<Text>], roster: [Text]) -> [Size] {
   require lists.size <= Size.largest()
@@ -55,12 +42,6 @@ proof fn places_match_lists(lists: [List<Text>], roster: [Text]) {
     every at, names in lists {
       names.count_of(name) == Int(lists.find_where(each => each.has(name)) == at)
     } and (lists.find_where(each => each.has(name)) is not none) == roster.has(name)
-  } by {
-    has_one_list(lists, name)
-  }
-
-  prove every names in lists {
-    every name in names { roster.count_of(name) == 1 }
   }
 
   prove every names in lists { roster.sum(name => names.count_of(name)) == names.size } by {
@@ -97,8 +78,6 @@ proof fn even_sizes_match(groups: [List<Text>], shape: Layout) {
   prove every at, group in groups { group.size == least + Int(at < larger) }
   sum_bounds(groups[..larger], group => group.size, least + 1, least + 1)
   sum_bounds(groups[larger..], group => group.size, least, least)
-  prove groups.sum(group => group.size) == shape.group_count * least + larger
-  prove least == shape.base_size
 }
 
 // True if `turns` and `avoids` say by position what the history and the pairs say by name.
@@ -136,16 +115,10 @@ proof fn round_is_answer(
 
   groups = round.groups.sorted_by(group => -group.size)
   lists = groups + [round.sitting_out]
-  prove every name: Text {
-    lists.sum(names => names.count_of(name)) == round.places_of(name)
-  } by {
-    permutation_sum(groups, round.groups, names => names.count_of(name))
-  }
 
   permutation_has_same_items(groups, round.groups)
   places_match_lists(lists, roster)
   even_sizes_match(groups, shape)
-  prove apart.are_kept_apart(groups, keep_apart)
   places = places_in(lists, roster)
   prove every person, place in places {
     lists[place].has(roster[person])
@@ -215,11 +188,6 @@ proof fn swapped_names_are(names: [Text], first: Text, second: Text) {
     records.swapped_names(names, first, second).has(name)
       == names.has(if name == first { second } else if name == second { first } else { name })
   }
-
-  prove every at, name in names {
-    records.swapped_names(names, first, second)[at]
-      == if name == first { second } else if name == second { first } else { name }
-  }
 }
 
 // Swapping two names is trading two positions.
@@ -242,7 +210,6 @@ proof fn swap_by_name(
 
   swapped = round.with_swap(roster[first], roster[second])
   after = seating.traded(groups, first, second)
-  swapped_names_are(round.sitting_out, roster[first], roster[second])
   prove every at, names in round.groups {
     every person, name in roster { swapped.groups[at].has(name) == (after[person] == at) }
   } by {
@@ -273,8 +240,6 @@ proof fn freshest_by_name(
     }
   }
 
-  prove roster.all_distinct(name => name)
-
   cost_by_name(round, groups, links, roster, history)
   prove every first in 0..roster.size {
     every second in 0..roster.size {
@@ -287,7 +252,6 @@ proof fn freshest_by_name(
     swapped = round.with_swap(roster[first], roster[second])
     after = seating.traded(groups, first, second)
     swap_by_name(round, groups, roster, first, second)
-    cost_by_name(swapped, after, links, roster, history)
     apart.apart_by_name(swapped, after, avoids, keep_apart, roster)
     prove swaps.is_fair_trade(groups, turns, first, second)
   }

@@ -77,9 +77,6 @@ proof fn sizes_add_up(layout: Layout, sizes: [Size], groups: Int) {
 proof fn count_by_seat<T: Exact>(seating: Seating, values: [T], test: fn(T) -> Bool) {
   require values.size == seating.order.size
   claim seating.order.map(person => values[person]).count(test) == values.count(test)
-
-  permutation_map(seating.order, range_list(0, values.size), person => values[person])
-  prove range_list(0, values.size).map(person => values[person]) == values
 }
 
 proof fn cutoff_is_right(seating: Seating, cutoff: Size?) {
@@ -100,7 +97,6 @@ proof fn cutoff_is_right(seating: Seating, cutoff: Size?) {
     seated = seating.order.map(person => seating.turns[person])
     benched = seating.layout.sitting_out
     prove seated[benched..].count(turns => turns < most) == 0
-    prove seated[..benched].count(turns => turns < most) < benched
     prove seated[..benched].count(turns => turns <= most) == benched
   }
 }
@@ -136,11 +132,6 @@ proof fn queue_is_right(
   claim every person, others in avoids {
     others.is_empty() or place_of[person] is not none or queue.has(person)
   }
-
-  permutation_distinct(start.order, range_list(0, avoids.size), person => person)
-  permutation_distinct(queue, waiting, person => person)
-  permutation_has_same_items(queue, waiting)
-  prove every person in 0..avoids.size { start.order[start.seat_of(person)] == person }
 }
 
 // Someone who isn't needed on the bench can always be given a place in a group.
@@ -152,10 +143,7 @@ proof fn some_group_has_room(partial: Partial, person: Person) {
 
   people = range_list(0, partial.duties.size)
   prove people.map(each => partial.place_of[each]) == partial.place_of
-  prove people.count(each => partial.place_of[each] is none) == partial.room.sum()
-  prove people[person] == person
   prove partial.room.sum() > partial.room[partial.bench]
-  prove partial.room[..partial.bench].sum() > 0
 }
 
 // Each place has as many people as seats. So if a seat has the wrong person, and those before it
@@ -174,7 +162,6 @@ proof fn someone_later_belongs(partial: Partial, seating: Seating, wanted: [Size
   count_by_seat(seating, partial.place_of, at => at == place)
   prove partial.room.sum() == 0
   prove partial.room[place] == 0
-  prove seated[..seat] == wanted[..seat].map(at => some(at))
   prove seated[..seat].count(at => at == place) == wanted[..seat].count(at => at == place)
   prove wanted[seat..].count(at => at == place) > 0
   prove seated[seat..].count(at => at == place) > 0

@@ -95,16 +95,6 @@ proof fn count_is_larger<A: Exact, B: Exact>(
   }
 
   claim fewer.count(few_test) < more.count(more_test)
-
-  prove every size in 0..=more.size {
-    fewer[..size].count(few_test) + Int(extra < size) <= more[..size].count(more_test)
-  }
-}
-
-proof fn count_by_index<T: Exact>(items: [T], test: fn(T) -> Bool) {
-  claim range_list(0, items.size).count(at => test(items[at])) == items.count(test)
-
-  prove range_list(0, items.size).map(at => items[at]) == items
 }
 
 // A plan can only give someone a place that has room for them.
@@ -120,11 +110,6 @@ proof fn plan_has_room(partial: Partial, avoids: [List<Person>], places: [Size],
   count_is_larger(place_of, at => at == place, places, at => at == place, person)
   prove partial.room[place] > 0
   if place != bench and partial.duties[person] is :may_sit_out {
-    count_by_index(places, at => at == bench)
-    count_by_index(place_of, at => at == bench)
-    prove range_list(0, size).count(each => places[each] == bench)
-      == range_list(0, size).count(each => place_of[each] == bench)
-        + range_list(0, size).count(each => place_of[each] is none and places[each] == bench)
     will_sit = range_list(0, size).map(each => place_of[each] is none and places[each] == bench)
     may_sit = range_list(0, size)
       .map(each => place_of[each] is none and partial.duties[each] is not :must_play)
@@ -144,8 +129,6 @@ proof fn group_leaves_out(places: [Size], group: Size, others: [Person]) {
   }
 
   pigeonhole(others, other => Int(other), outside)
-  count_by_index(places, at => at != group)
-  prove outside.size == places.count(at => at != group)
 }
 
 // The same plan, with two groups' numbers exchanged.
@@ -199,11 +182,8 @@ proof fn skipping_loses_nothing(
       plan_has_room(partial, avoids, places, person)
       place = places[person]
       if place == to - 1 {
-        prove partial.is_open(person, avoids[person], place)
-        prove not partial.is_worth_trying(person, avoids[person], place)
         group_leaves_out(places, place, avoids[person])
         twin_is_as_good(partial, avoids, places, place)
-        prove renumbered(places, place - 1, place)[person] == place - 1
       }
     }
   }
@@ -260,20 +240,7 @@ proof fn step_skips_nothing(
     }
   }
 
-  prove every places: List<Size> {
-    every depth in 0..=placed {
-      agrees(places, before, queue, depth) == agrees(places, partial.place_of, queue, depth)
-    }
-  }
-
-  prove needs_at_least(task, partial.place_of, person, from)
   skipping_loses_nothing(partial, avoids, person, from, next else partial.bench + 1)
-  after = partial.place_of.with_item_at(person, next)
-  prove every places: List<Size> {
-    every depth in 0..=placed {
-      agrees(places, before, queue, depth) == agrees(places, after, queue, depth)
-    }
-  }
 }
 
 // Every fair answer gives each person what their duty allows.

@@ -58,10 +58,6 @@ proof fn one_more_group(
   claim every person, own_groups in after {
     are_groups_of(own_groups, person, past_groups + [past])
   }
-
-  prove every person, own_groups in after {
-    if past.members.has(person) { own_groups[before[person].size] == past_groups.size }
-  }
 }
 
 // True if these groups, oldest first, are the times that this person has met anyone.
@@ -206,11 +202,6 @@ proof fn next_meeting(
 
   if known.get(other)?.rounds_ago != rounds_ago {
     from = if known.get(other) is some(met) { history.rounds.size - met.rounds_ago + 1 } else { 0 }
-    prove every later, group in own_groups {
-      if past_groups[group].rounds_ago > rounds_ago {
-        later < at and own_groups[..at][later] == group
-      }
-    }
 
     quiet_rounds(history, roster[person], roster[other], from, now)
   }
@@ -237,8 +228,6 @@ proof fn all_are_known(
   prove every other, met in known {
     met.times_met == meetings_in(history, roster[person], roster[other], size)
       and met.penalty == cost_of_meeting(history, roster[person], roster[other], size)
-  } by {
-    quiet_rounds(history, roster[person], roster[other], size - met.rounds_ago + 1, size)
   }
 }
 
@@ -290,11 +279,4 @@ pub proof fn repeats_by_name(
   claim are_repeats(found, round, roster, history)
 
   seating.joined_by_name(round, groups, roster)
-  prove every second in 0..roster.size {
-    every first in 0..second {
-      if history.meetings_of(roster[first], roster[second]) > 0 {
-        any met in known[first] { met.other == second }
-      }
-    }
-  }
 }

@@ -58,13 +58,6 @@ spec fn Scored.is_trade(self, links: [List<Link>], seat: Size, swap: Swap) -> Bo
       == 2 * (@total + swap.change)
 }
 
-proof fn among_one_more(own: [Link], people: [Person], next: Person) {
-  require not people.has(next)
-  claim weight_among(own, people + [next]) == weight_among(own, people) + weight(own, next)
-
-  if own.size > 0 { among_one_more(own[..own.size - 1], people, next) }
-}
-
 proof fn one_more_member(links: [List<Link>], seats: Seating, group: Size, at: Int) {
   require group < seats.layout.group_count
 
@@ -75,10 +68,6 @@ proof fn one_more_member(links: [List<Link>], seats: Seating, group: Size, at: I
   claim every own in links {
     weight_among(own, members[..at + 1])
       == weight_among(own, members[..at]) + weight(own, members[at])
-  } by {
-    prove seats.seat_of(members[at]) == seats.layout.seats_before(group) + at
-    among_one_more(own, members[..at], members[at])
-    prove members[..at] + [members[at]] == members[..at + 1]
   }
 }
 
@@ -88,16 +77,6 @@ proof fn all_members(links: [List<Link>], seats: Seating, group: Size) {
   spec members = seats.order[seats.layout.seats_before(group)..seats.layout.seats_before(group + 1)]
   claim every own in links {
     weight_among(own, members) == weight_in(own, seats.groups(), group)
-  }
-
-  prove every person, own_group in seats.groups() {
-    if own_group == group {
-      members[seats.seat_of(person) - seats.layout.seats_before(group)] == person
-    }
-  }
-
-  prove every person in members {
-    person < seats.order.size and seats.groups()[person] == group
   }
 }
 
@@ -227,7 +206,6 @@ proof fn trade_changes_cost(links: [List<Link>], groups: [Size?], first: Person,
   move_changes_costs(links, groups, first, groups[second])
   move_changes_costs(links, groups.with_item_at(first, groups[second]), second, groups[first])
   move_changes_weight(links[second], groups, first, groups[second], groups[first])
-  move_changes_weight(links[second], groups, first, groups[second], groups[second])
 }
 
 proof fn trade_changes_group(
@@ -244,9 +222,6 @@ proof fn trade_changes_group(
       == weight_in(own, groups, group)
         - weight(links[leaving], person)
         + weight(links[joining], person)
-  } by {
-    move_changes_weight(own, groups, leaving, groups[joining], group)
-    move_changes_weight(own, groups.with_item_at(leaving, groups[joining]), joining, group, group)
   }
 }
 
@@ -257,8 +232,6 @@ pub proof fn pair_is_paid_for(groups: [Size?], links: [List<Link>], first: Perso
   claim double_cost(groups, links) >= 2 * weight(links[first], second)
 
   prove every person, own in links { weight_in(own, groups, groups[person]) >= 0 }
-  prove weight_in(links[first], groups, groups[first]) >= weight(links[first], second)
-  prove weight_in(links[second], groups, groups[second]) >= weight(links[second], first)
   prove every size in 0..=links.size {
     range_list(0, size).sum(person => weight_in(links[person], groups, groups[person]))
       >= (if first < size { weight(links[first], second) } else { 0 })
