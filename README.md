@@ -63,20 +63,35 @@ The draw starts from a shuffle, and swaps people to split up the forbidden pairs
 It plans one round at a time, and doesn't promise the best round there is. A schedule that's designed in advance for a fixed roster can go longer without a repeat. Ten thousand people in fours take some 30 ms a round.
 
 ## What's proved
+The claims are at the top of `draw` in freshgroups.stet, and hold for a roster and a history of any size. Their lemmas are in proofs/ and core/proofs/.
+
 For every round that `draw` returns:
 - Everyone on the roster is in exactly one group or sits out, and nobody else is listed.
 - Group sizes differ by at most one, and are within what `leftovers` allows.
-- Nobody who sits out has done so more often than someone in a group, as `times_sat_out` counts it, and only those for whom the chosen `leftovers` has no room sit out.
+- No forbidden pair shares a group. The search is proved to see to that by itself. A check of the finished round still runs on every call, and is proved never to fail.
+- Nobody who sits out has done so more often than someone in a group, counting the whole history. Only those for whom the chosen `leftovers` has no room sit out.
 - The new history is the old one with this round at its end.
+- `repeats` has every pair in a group who have met before, and no others, with the right `times_met` and `rounds_ago`.
+- No swap of two people that keeps these rules would lower the round's cost, as "How it chooses" gives it.
 
-It's also proved that a request with a mistake or too few people is refused, and that any other is only refused as `:impossible` or `:gave_up`, and not at all if it has no forbidden pairs. The proofs are about calls that end without a panic.
+For every request:
+- One with a mistake or too few people is refused. Any other is only refused as `:impossible` or `:gave_up`, and not at all if it has no forbidden pairs.
+- If it's refused as `:impossible`, no round with that many groups and that many sitting out keeps the pairs apart, with even groups and a fair bench.
+- The draw comes to an end.
 
-**Checked on every call:** no forbidden pair shares a group. The check is proved to catch any such pair, and panics if it does. That the search never trips it is only tested.
+`times_sat_out` and `times_met` are proved to count every round of the history.
+
+**Where the proofs stop:**
+- They're about calls that end without a panic. The exhaustive search and the final check are proved never to panic, if memory doesn't run out. In the rest, indexes and sums are checked at run time.
+- They would allow `:gave_up` for any request that has forbidden pairs, and they don't say how long a draw takes.
+- They say nothing about chance, or about a fresher round that's more than one swap away.
+- They take Stet's own libraries to work as documented.
 
 **Only tested:**
-- `repeats` lists just the pairs who have met, compared with a plain reading of the history.
-- No single swap that the rules allow would lower the round's cost.
-- `:impossible` is right, compared with trying every seating of up to seven people.
-- `times_sat_out` and `times_met` count correctly, and a history reads back from JSON.
-- The first round is an even lottery.
-- Draws end, and don't panic, for up to 10,000 people.
+- Draws don't panic, for up to 10,000 people.
+- The search finds a round, and doesn't give up, on crowded lists of forbidden pairs.
+- Ties go by an even lottery, in the first round and in later ones, and one seed gives a new shuffle each round.
+- Small rosters get the freshest round there is, in a few cases where that's known.
+- `repeats` has each pair once, in the roster's order.
+- A request's mistake is refused with the right `Problem`.
+- A history reads back from JSON.
