@@ -95,3 +95,5 @@ For every request:
 - `repeats` has each pair once, in the roster's order.
 - A request's mistake is refused with the right `Problem`.
 - A history reads back from JSON.
+
+A program that imports the package proves these claims again, under stricter conditions. After you change a proof, run slow/importer.sh, which tries that with the example above. It takes about a minute.

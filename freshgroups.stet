@@ -154,7 +154,7 @@ pub fn draw(
 
   shape = plan(roster.size, size, leftovers) else fail :too_few_people
   avoids = apart.avoided(people, keep_apart)
-  proof apart.avoided_is_right(people, roster, keep_apart)
+  proof apart.avoided_is_right(avoids, people, roster, keep_apart)
   known = meetings.acquaintances(people, history)
 
   // Each round has its own stream, so a host who keeps to one seed still gets a new shuffle.

@@ -12,13 +12,7 @@ pub type Pair = (Text, Text)
 // a host can pass the same list whoever turns up.
 pub fn avoided(people: Map<Text, Person>, pairs: [Pair]) -> List<List<Person>> {
   claim if pairs.is_empty() { result.all(others => others.is_empty()) }
-  claim result.size == people.size
-  claim every others in result { others.all_distinct(other => other) }
-  claim every person, others in result {
-    every other: Person {
-      others.has(other) == are_paired(people, pairs, person, other)
-    }
-  }
+  claim are_avoided(result, people, pairs)
 
   var avoids = List.filled(people.size, Set<Person>())
   for at, (first_name, second_name) in pairs {
@@ -35,6 +29,15 @@ pub fn avoided(people: Map<Text, Person>, pairs: [Pair]) -> List<List<Person>> {
   }
 
   avoids.map(others => others.keys())
+}
+
+// True if each person's list has just those who are paired with them, once each.
+spec fn are_avoided(avoids: [List<Person>], people: Map<Text, Person>, pairs: [Pair]) -> Bool {
+  avoids.size == people.size and every person, others in avoids {
+    others.all_distinct(other => other) and every other: Person {
+      others.has(other) == are_paired(people, pairs, person, other)
+    }
+  }
 }
 
 // True if some pair names these two people, in either order.

@@ -17,6 +17,8 @@ pub spec fn Round.joins(self, first: Text, second: Text) -> Bool {
 
 // The round that there'd be if two people traded places.
 pub spec fn Round.with_swap(self, first: Text, second: Text) -> Round {
+  require first.size <= 1 << 48, second.size <= 1 << 48
+
   Round {
     groups: @groups.map(group => swapped_names(group, first, second)),
     sitting_out: swapped_names(@sitting_out, first, second),

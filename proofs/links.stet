@@ -86,12 +86,15 @@ spec fn are_barred(
   avoids: [List<Person>],
   cost: Int,
 ) -> Bool {
-  links.size == avoids.size and base.size == avoids.size and every person, own in links {
-    every other in 0..links.size {
-      swaps.weight(own, other)
-        == swaps.weight(base[person], other) + if avoids[person].has(other) { cost } else { 0 }
+  links.size == avoids.size
+    and base.size == avoids.size
+    and avoids.size <= 1 << 48
+    and every person, own in links {
+      every other in 0..links.size {
+        swaps.weight(own, other)
+          == swaps.weight(base[person], other) + if avoids[person].has(other) { cost } else { 0 }
+      }
     }
-  }
 }
 
 proof fn bars_are_right(
@@ -101,7 +104,7 @@ proof fn bars_are_right(
   cost: Int,
 ) {
   require links.size == avoids.size, base.size == avoids.size, 0 <= cost <= Int.max_value()
-  require swaps.are_balanced(base), apart.are_mutual(avoids)
+  require swaps.are_balanced(base), apart.are_mutual(avoids), avoids.size <= 1 << 48
   require every person, own in links { own == base[person] + bars(avoids[person], cost) }
   claim are_barred(links, base, avoids, cost) and swaps.are_balanced(links)
 

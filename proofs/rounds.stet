@@ -15,6 +15,18 @@ proof fn count_through_roster(roster: [Text], names: [Text]) {
   }
 }
 
+proof fn has_one_list(lists: [List<Text>], name: Text) {
+  require lists.sum(names => names.count_of(name)) <= 1
+  claim every at, names in lists {
+    names.count_of(name) == Int(lists.find_where(each => each.has(name)) == at)
+  }
+
+  claim (lists.find_where(each => each.has(name)) is none)
+    == (lists.sum(names => names.count_of(name)) == 0)
+
+  if lists.size > 0 { has_one_list(lists[..lists.size - 1], name) }
+}
+
 // Which list each person is in.
 spec fn places_in(lists: [List<Text>], roster: [Text]) -> [Size] {
   require lists.size <= Size.largest()
@@ -42,6 +54,14 @@ proof fn places_match_lists(lists: [List<Text>], roster: [Text]) {
     every at, names in lists {
       names.count_of(name) == Int(lists.find_where(each => each.has(name)) == at)
     } and (lists.find_where(each => each.has(name)) is not none) == roster.has(name)
+  } by {
+    // A name has one place, so the first list that has it is the only one.
+    has_one_list(lists, name)
+  }
+
+  // Every name that's listed is on the roster, so the roster can count them all.
+  prove every names in lists {
+    every name in names { roster.count_of(name) == 1 }
   }
 
   prove every names in lists { roster.sum(name => names.count_of(name)) == names.size } by {
@@ -91,6 +111,8 @@ spec fn is_by_position(
   opaque
 
   roster.size <= 1 << 48
+    and (every name in roster { name.size <= 1 << 48 })
+    and roster.all_distinct(name => name)
     and (every name: Text { roster.count_of(name) <= 1 })
     and turns.size == roster.size
     and (every person, name in roster { turns[person] == history.turns_of(name) })
@@ -202,6 +224,7 @@ proof fn swap_by_name(
     roster.all_distinct(name => name),
     first < roster.size,
     second < roster.size
+  require every name in roster { name.size <= 1 << 48 }
   claim seating.is_named(
     round.with_swap(roster[first], roster[second]),
     seating.traded(groups, first, second),

@@ -1,10 +1,14 @@
 part of apart
 
-pub proof fn avoided_is_right(people: Map<Text, Person>, roster: [Text], pairs: [Pair]) {
+pub proof fn avoided_is_right(
+  avoids: [List<Person>],
+  people: Map<Text, Person>,
+  roster: [Text],
+  pairs: [Pair],
+) {
   require seating.is_index(people, roster), every pair in pairs { pair.0 != pair.1 }
-  claim if avoided(people, pairs) returns avoids {
-    are_mutual(avoids) and says_same(avoids, pairs, roster)
-  }
+  require are_avoided(avoids, people, pairs)
+  claim are_mutual(avoids) and says_same(avoids, pairs, roster)
 }
 
 // The search works by position, and the host by name. They agree on whether the pairs are apart.
