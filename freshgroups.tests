@@ -226,6 +226,12 @@ test "a large group's repeats are each listed once, in the roster's order" {
   expect draw(roster, 60, [], history, 0, max_steps: 0).repeats == expected
 }
 
+test "a past group that lists its people a million times is one meeting, and is quickly read" {
+  history = History { rounds: [only_groups([List.filled_by(1_000_000, at => "{at % 2}")])] }
+  expect draw(people(2), 2, [], history, 0).repeats
+    == [Repeat { first: "0", second: "1", times_met: 1, rounds_ago: 1 }]
+}
+
 fn only_groups(groups: List<List<Text>>) -> Round { Round { groups, sitting_out: [] } }
 
 test "four people meet in all three ways, and then go back to the oldest" {
