@@ -14,6 +14,8 @@ pub data Repeat { first: Text, second: Text, times_met: Size, rounds_ago: Size }
 
 // A past group, without the people who are away today.
 type PastGroup { rounds_ago: Size, members: List<Person> }
+  // Every pair of members is looked at, so there mustn't be more of them than today has people.
+  claim @members.all_distinct(person => person)
 
 // What one past meeting adds to the cost of meeting again. It fades from 5,000 toward 1,000, and
 // not toward 0, so that a stranger is always the better choice.
