@@ -97,7 +97,10 @@ pub fn acquaintances(people: Map<Text, Person>, history: History) -> List<List<A
         are_groups_of(own_groups, person, past_groups)
       }
 
-      members = group.filter_map(name => people.get(name))
+      // A group that was written by hand may list someone any number of times.
+      var members = group.filter_map(name => people.get(name))
+      members.sort()
+      members.dedup()
       prove are_members(members, group, roster)
       spec before = groups_of
       for person in members { groups_of[person].push(past_groups.size) }
@@ -137,7 +140,7 @@ pub fn acquaintances(people: Map<Text, Person>, history: History) -> List<List<A
           penalty: 0,
         })
 
-        // A round that was written by hand may list someone twice, but it's still one meeting.
+        // A round that was written by hand may have a pair in two groups, but it's one meeting.
         if met.rounds_ago == rounds_ago { continue }
         met.times_met += 1
         met.rounds_ago = rounds_ago
