@@ -29,7 +29,7 @@ demo/main.stet runs a longer workshop, with absences and a saved history. Build 
 |-|-|
 | `roster` | The names or ids of those who are here. They're compared exactly, so "Ann" and "ann" are two people. |
 | `group_size` | 2 or more. |
-| `keep_apart` | Pairs who must never share a group, spelled as in the roster. A pair is ignored unless both are here. |
+| `keep_apart` | Pairs who must never share a group, spelled as in the roster. A pair is ignored unless both are here. One that has the same name twice is always refused. |
 | `history` | `History.new()`, or the history from the last draw that you used. |
 | `seed` | A random number, from which all of the draw's choices come. |
 | `leftovers` | Optional. What to do when the size doesn't divide the roster, as below. |
@@ -75,7 +75,7 @@ For every round that `draw` returns:
 - No swap of two people that keeps these rules would lower the round's cost, as "How it chooses" gives it.
 
 For every request:
-- One with a mistake or too few people is refused. Any other is only refused as `:impossible` or `:gave_up`, and not at all if it has no forbidden pairs.
+- One with a mistake or too few people is refused, with a `Problem` that's true of it. Any other is only refused as `:impossible` or `:gave_up`, and not at all if it has no forbidden pairs.
 - If it's refused as `:impossible`, no round with that many groups and that many sitting out keeps the pairs apart, with even groups and a fair bench.
 - The draw comes to an end.
 
@@ -93,7 +93,6 @@ For every request:
 - Ties go by an even lottery, in the first round and in later ones, and one seed gives a new shuffle each round.
 - Small rosters get the freshest round there is, in a few cases where that's known.
 - `repeats` has each pair once, in the roster's order.
-- A request's mistake is refused with the right `Problem`.
 - A history reads back from JSON.
 
 A program that imports the package proves these claims again, under stricter conditions. After you change a proof, run slow/importer.sh, which tries that with the example above. It takes about a minute.

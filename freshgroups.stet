@@ -120,13 +120,20 @@ pub fn draw(
   }
 
   // A request that makes sense is only ever refused because of its forbidden pairs.
+  spec fewest_people = if leftovers is :smaller_groups { 2 } else { group_size }
   spec makes_sense = group_size >= 2
-    and roster.size >= (if leftovers is :smaller_groups { 2 } else { group_size })
+    and roster.size >= fewest_people
     and (every name: Text { roster.count_of(name) <= 1 })
     and (every pair in keep_apart { pair.0 != pair.1 })
 
   claim makes_sense == (succeeds or fails :impossible or fails :gave_up)
   claim if makes_sense and keep_apart.is_empty() { succeeds }
+
+  // A refusal names a mistake that the request really has.
+  claim if fails :group_size_below_two { group_size < 2 }
+  claim if fails :listed_twice(name) { roster.count_of(name) > 1 }
+  claim if fails :apart_from_self(name) { keep_apart.has((name, name)) }
+  claim if fails :too_few_people { roster.size < fewest_people }
 
   // A round is only called impossible if every one with this many groups would break a rule.
   claim if succeeds {
@@ -260,7 +267,7 @@ fn freshen(
 // Returns each name's position in the roster.
 fn positions(roster: [Text]) -> Map<Text, Person> fails Problem {
   claim succeeds == every name: Text { roster.count_of(name) <= 1 }
-  claim succeeds or fails :listed_twice(_)
+  claim succeeds or (fails :listed_twice(name) and roster.count_of(name) > 1)
   claim if succeeds { seating.is_index(result, roster) and result.keys() == roster }
 
   var people = Map<Text, Person>()

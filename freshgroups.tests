@@ -159,6 +159,15 @@ test "a request that makes no sense is refused" {
   ) fails :too_few_people
 }
 
+test "a pair that names one person twice is a mistake, even if they're away" {
+  expect draw(people(4), 2, [("Zoe", "Zoe")], History.new(), 0) fails :apart_from_self("Zoe")
+}
+
+test "a problem's message names the person that it's about" {
+  expect "{Problem.listed_twice("Ann")}" == "Ann is on the roster twice"
+  expect "{Problem.apart_from_self("Bo")}" == "a pair to keep apart names Bo twice"
+}
+
 test "a repeat says how often and how lately the pair met" {
   together = Round { groups: [["Bo", "Ann", "Zoe"]], sitting_out: [] }
   separate = Round { groups: [["Ann", "Zoe"]], sitting_out: ["Bo", "Cy"] }
