@@ -75,7 +75,7 @@ For every round that `draw` returns:
 - No swap of two people that keeps these rules would lower the round's cost, as "How it chooses" gives it.
 
 For every request:
-- One with a mistake or too few people is refused, with a `Problem` that's true of it. Any other is only refused as `:impossible` or `:gave_up`, and not at all if it has no forbidden pairs.
+- One with a mistake or too few people is refused, with a `Problem` that's true of it. Any other is only refused as `:impossible` or `:gave_up`, and not at all unless both people in some forbidden pair are here.
 - If it's refused as `:impossible`, no round with that many groups and that many sitting out keeps the pairs apart, with even groups and a fair bench.
 - The draw comes to an end.
 
@@ -83,7 +83,7 @@ For every request:
 
 **Where the proofs stop:**
 - They're about calls that end without a panic. The exhaustive search and the final check are proved never to panic, if memory doesn't run out. In the rest, indexes and sums are checked at run time.
-- They would allow `:gave_up` for any request that has forbidden pairs, and they don't say how long a draw takes.
+- They would allow `:gave_up` for any request in which a forbidden pair is here, and they don't say how long a draw takes.
 - They say nothing about chance, or about a fresher round that's more than one swap away.
 - They take Stet's own libraries to work as documented.
 

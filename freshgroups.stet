@@ -119,7 +119,7 @@ pub fn draw(
     }
   }
 
-  // A request that makes sense is only ever refused because of its forbidden pairs.
+  // A request that makes sense is only ever refused because of forbidden pairs who are both here.
   spec fewest_people = if leftovers is :smaller_groups { 2 } else { group_size }
   spec makes_sense = group_size >= 2
     and roster.size >= fewest_people
@@ -127,7 +127,10 @@ pub fn draw(
     and (every pair in keep_apart { pair.0 != pair.1 })
 
   claim makes_sense == (succeeds or fails :impossible or fails :gave_up)
-  claim if makes_sense and keep_apart.is_empty() { succeeds }
+  claim if makes_sense
+      and every pair in keep_apart { not (roster.has(pair.0) and roster.has(pair.1)) } {
+    succeeds
+  }
 
   // A refusal names a mistake that the request really has.
   claim if fails :group_size_below_two { group_size < 2 }

@@ -11,7 +11,10 @@ pub type Pair = (Text, Text)
 // Returns the people whom each person has to be kept from. A pair only counts if both are here, so
 // a host can pass the same list whoever turns up.
 pub fn avoided(people: Map<Text, Person>, pairs: [Pair]) -> List<List<Person>> {
-  claim if pairs.is_empty() { result.all(others => others.is_empty()) }
+  claim if every pair in pairs { not (people.has(pair.0) and people.has(pair.1)) } {
+    result.all(others => others.is_empty())
+  }
+
   claim are_avoided(result, people, pairs)
 
   var avoids = List.filled(people.size, Set<Person>())
