@@ -22,4 +22,3 @@
 - A meeting's age counts every round since, including those that the pair missed.
 - One seed can be used for every round, and gives a different shuffle each time the history grows.
 - A history that was edited by hand is taken as it is. If a round lists someone twice, it's still at most one turn, and one meeting with each other person.
-- Repeats are listed in the roster's order.

@@ -71,7 +71,7 @@ For every round that `draw` returns:
 - No forbidden pair shares a group. The search is proved to see to that by itself. A check of the finished round still runs on every call, and is proved never to fail.
 - Nobody who sits out has done so more often than someone in a group, counting the whole history. Only those for whom the chosen `leftovers` has no room sit out.
 - The new history is the old one with this round at its end.
-- `repeats` has every pair in a group who have met before, and no others, with the right `times_met` and `rounds_ago`.
+- `repeats` has every pair in a group who have met before, and no others, with the right `times_met` and `rounds_ago`. Each pair is listed once, in the roster's order.
 - No swap of two people that keeps these rules would lower the round's cost, as "How it chooses" gives it.
 
 For every request:
@@ -92,7 +92,6 @@ For every request:
 - The search finds a round, and doesn't give up, on crowded lists of forbidden pairs.
 - Ties go by an even lottery, in the first round and in later ones, and one seed gives a new shuffle each round.
 - Small rosters get the freshest round there is, in a few cases where that's known.
-- `repeats` has each pair once, in the roster's order.
 - A history reads back from JSON.
 
 A program that imports the package proves these claims again, under stricter conditions. After you change a proof, run slow/importer.sh, which tries that with the example above. It takes about a minute.

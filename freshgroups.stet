@@ -106,6 +106,9 @@ pub fn draw(
     meetings.are_repeats(result.repeats, result.round, roster, history)
   }
 
+  // No pair is listed twice, either way round, so the number of repeats can be trusted.
+  claim if succeeds { meetings.are_in_order(result.repeats, roster) }
+
   // No swap of two people that keeps the rules would have made the round fresher.
   claim if succeeds {
     every first in roster {

@@ -172,14 +172,36 @@ pub spec fn are_repeats(found: [Repeat], round: Round, roster: [Text], history: 
     }
 }
 
+// True if each pair is in the roster's order, and comes strictly after the pairs before it.
+pub spec fn are_in_order(found: [Repeat], roster: [Text]) -> Bool {
+  every at, repeat in found {
+    first = position(roster, repeat.first)
+    second = position(roster, repeat.second)
+    first < second and every earlier in 0..at {
+      position(roster, found[earlier].first) < first
+        or (position(roster, found[earlier].first) == first
+          and position(roster, found[earlier].second) < second)
+    }
+  }
+}
+
+spec fn position(roster: [Text], name: Text) -> Int {
+  roster.find_where(each => each == name) else roster.size
+}
+
 // Lists the acquaintances who share a group, in the order of the roster.
 pub fn repeats(seating: Seating, known: [List<Acquaintance>], roster: [Text]) -> List<Repeat> {
+  proved require roster.all_distinct(name => name)
+  proved require every own in known { own.all_distinct(met => met.other) }
   claim are_reported(result, seating.groups(), known, roster, known.size)
+  claim are_in_order(result, roster)
 
   group_of = seating.group_of_each()
   var found = List<Repeat>()
   for person, own in known {
     invariant are_reported(found, group_of, known, roster, person)
+    invariant are_in_order(found, roster)
+    invariant every repeat in found { position(roster, repeat.first) < person }
 
     group = group_of[person] else continue
     again = own
