@@ -1,10 +1,11 @@
 # Notes
 
 ## Open questions
-- **Should newcomers sit out first?** The spec draws those who sit out from the people who have done so least, and a newcomer never has. So someone who joins late may sit out several rounds running, until they've caught up. The package follows the spec. Counting turns per round attended would be kinder, but is another rule.
+- **Should newcomers sit out first?** The spec draws those who sit out from the people who have done so least, and a newcomer never has. So someone who joins late sits out every round until they've caught up. With 11 people in fours, someone who joined after 30 rounds sat out the next 10. The package follows the spec. Counting turns per round attended would be kinder, but is another rule.
 - **When do leftovers sit out, and when do groups differ in size?** The spec allows both. The host chooses, and by default they sit out.
 - **What if the forbidden pairs can't all be kept apart?** The draw fails. It doesn't make extra people sit out, or anyone sit out ahead of their turn.
 - **Should `:smaller_groups` add a group to keep pairs apart?** Seven people in fours are always 4 and 3, so three rivals make that round `:impossible`, though 3, 2 and 2 would do. The number of groups comes from the roster, the size and `leftovers` alone, and the host can ask again with a smaller size.
+- **Should a tie for the bench ignore the forbidden pairs?** The search splits a pair by any fair swap, including one with the bench. With seven people in threes and one pair, each of the two sits out 18% of first rounds, and each of the others 13%. Turns still come level, but a short workshop may end first. The bench could be drawn evenly, and only changed when there's no other way, which would leave more repeats.
 
 ## Rules that must always hold
 1. Everyone who is here is in exactly one group or sits out, and nobody else is listed.

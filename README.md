@@ -56,7 +56,7 @@ It fails with a `Problem`:
 | `:gave_up` | The search neither found such a round nor ruled one out. Try another seed, or a larger `max_steps`. |
 
 ## How it chooses
-Those who have sat out least sit out next. A newcomer never has, and so is first in line.
+Those who have sat out least sit out next. A newcomer never has, and so is first in line. In a tie, someone in a forbidden pair is likelier to go first, but then waits for the others to catch up.
 
 The draw starts from a shuffle, and swaps people to split up the forbidden pairs and then to lower the cost of repeats. Each past meeting of two people in a group costs 1,000 + 4,000 / *n*, where it was *n* rounds ago. So a meeting in the last round counts about five times as much as one long ago.
 
@@ -90,7 +90,7 @@ For every request:
 **Only tested:**
 - Draws don't panic, for up to 10,000 people.
 - The search finds a round, and doesn't give up, on crowded lists of forbidden pairs.
-- Ties go by an even lottery, in the first round and in later ones, and one seed gives a new shuffle each round.
+- Ties go by an even lottery when there are no forbidden pairs, in the first round and in later ones, and one seed gives a new shuffle each round.
 - Small rosters get the freshest round there is, in a few cases where that's known.
 - A history reads back from JSON.
 

@@ -103,6 +103,40 @@ test "the bench goes by chance when pairs are kept apart" {
   expect is_even_lottery(many_draws(ring, History.new()), 5)
 }
 
+test "a forbidden pair tilts the lottery for the bench, but not far" {
+  // An even share is 1,000, and the two in the pair get about 1,270. NOTES.md asks about this.
+  roster = people(7)
+  var turns = Map<Text, Int>()
+  for seed in 0..7_000 {
+    turns.increment(draw(roster, 3, [("0", "1")], History.new(), seed).round.sitting_out[0])
+  }
+
+  expect turns.size == 7 and turns.all((_, count) => 800 <= count <= 1_400)
+}
+
+test "someone who's kept from many others still gets no more turns than they do" {
+  roster = people(13)
+  pairs = loner("0", roster[..5])
+  seed = each(0..5)
+  var history = History.new()
+  for _ in 0..26 {
+    history = draw(roster, 4, pairs, history, seed, max_steps: 10_000).history
+  }
+
+  expect roster.all(name => history.times_sat_out(name) == 2)
+}
+
+test "a newcomer sits out until they've caught up" {
+  // NOTES.md has this as an open question.
+  regulars = people(10)
+  var history = History { rounds: List.filled(8, Round { groups: [], sitting_out: regulars }) }
+  for seed in 0..8 {
+    drawn = draw(regulars + ["Zoe"], 5, [], history, seed)
+    expect drawn.round.sitting_out == ["Zoe"]
+    history = drawn.history
+  }
+}
+
 test "no place on a long roster is likelier to sit out than another" {
   roster = people(100)
   history = History { rounds: [Round { groups: [], sitting_out: roster[40..60] }] }
