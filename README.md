@@ -33,13 +33,13 @@ demo/main.stet runs a longer workshop, with absences and a saved history. Build 
 | `history` | `History.new()`, or the history from the last draw that you used. |
 | `seed` | A random number, from which all of the draw's choices come. |
 | `leftovers` | Optional. What to do when the size doesn't divide the roster, as below. |
-| `max_steps` | Optional. How hard each stage of the search tries. The default of 20 million takes about a tenth of a second at most. Reading the history and a last pass of swaps don't count toward it. |
+| `max_steps` | Optional. How hard each stage of the search tries. The default of 20 million is about a tenth of a second's work. It isn't a time limit: it leaves out reading the history, and the swaps go on for as long as one gains. |
 
 | `leftovers` | The groups | 11 people in fours |
 |-|-|-|
 | `:sit_out`, the default | are exactly the size asked for | 4 and 4, and three sit out |
 | `:join_groups` | take up to one extra person each | 5 and 5, and one sits out |
-| `:smaller_groups` | are never larger than asked for, and nobody is alone | 4, 4 and 3 |
+| `:smaller_groups` | are never larger than asked for, and nobody is alone, so an odd one out among pairs sits out | 4, 4 and 3 |
 
 The result has:
 - `round`, with its `groups` and those who are `sitting_out`.
@@ -53,14 +53,14 @@ It fails with a `Problem`:
 | `:group_size_below_two`, `:listed_twice(name)`, `:apart_from_self(name)` | The request has a mistake in it. |
 | `:too_few_people` | There aren't enough for one group. `:smaller_groups` needs only two. |
 | `:impossible` | No round with the group sizes that `leftovers` gives keeps every pair apart, unless someone sits out ahead of their turn. Another `group_size` may work. |
-| `:gave_up` | The search neither found such a round nor ruled one out. Try another seed, or a larger `max_steps`. |
+| `:gave_up` | The search neither found such a round nor ruled one out. Try another seed, or a larger `max_steps`, though there may be no such round. |
 
 ## How it chooses
 Those who have sat out least sit out next. A newcomer never has, and so is first in line. In a tie, someone in a forbidden pair is likelier to go first, but then waits for the others to catch up.
 
 The draw starts from a shuffle, and swaps people to split up the forbidden pairs and then to lower the cost of repeats. Each past meeting of two people in a group costs 1,000 + 4,000 / *n*, where it was *n* rounds ago. So a meeting in the last round counts about five times as much as one long ago.
 
-It plans one round at a time, and doesn't promise the best round there is. A schedule that's designed in advance for a fixed roster can go longer without a repeat. Ten thousand people in fours take some 30 ms a round.
+It plans one round at a time, and doesn't promise the best round there is. A schedule that's designed in advance for a fixed roster can go longer without a repeat. Ten thousand people in fours take some 30 ms a round. Time and memory grow with the number of pairs who have met, so in groups of 200 they take seconds.
 
 ## What's proved
 The claims are at the top of `draw` in freshgroups.stet, and hold for a roster and a history of any size. Their lemmas are in proofs/ and core/proofs/.
@@ -89,7 +89,8 @@ For every request:
 
 **Only tested:**
 - Draws don't panic, for up to 10,000 people.
-- The search finds a round, and doesn't give up, on crowded lists of forbidden pairs.
+- A past group that lists the same people a million times is quickly read.
+- The search finds a round on a few crowded lists of forbidden pairs. It can give up on others that have one, as it does on some for 60 people with over half of all pairs forbidden.
 - Ties go by an even lottery when there are no forbidden pairs, in the first round and in later ones, and one seed gives a new shuffle each round.
 - Small rosters get the freshest round there is, in a few cases where that's known.
 - A history reads back from JSON.

@@ -26,7 +26,7 @@ pub type Leftovers = layout.Leftovers
 pub data Draw { round: Round, repeats: List<Repeat>, history: History }
 
 // `impossible` means that no fair round keeps every pair apart. `gave_up` means that the search ran
-// out of steps first, so another seed or a larger `max_steps` may still find one.
+// out of steps first, so another seed or a larger `max_steps` may find one, if there is one.
 pub type Problem =
   | group_size_below_two
   | listed_twice(Text)
