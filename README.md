@@ -60,7 +60,7 @@ Those who have sat out least sit out next. A newcomer never has, and so is first
 
 The draw starts from a shuffle, and swaps people to split up the forbidden pairs and then to lower the cost of repeats. Each past meeting of two people in a group costs 1,000 + 4,000 / *n*, where it was *n* rounds ago. So a meeting in the last round counts about five times as much as one long ago.
 
-It plans one round at a time, and doesn't promise the best round there is. A schedule that's designed in advance for a fixed roster can go longer without a repeat. Ten thousand people in fours take some 30 ms a round. Time and memory grow with the number of pairs who have met, so in groups of 200 they take seconds.
+It plans one round at a time, and doesn't promise the best round there is. A schedule that's designed in advance for a fixed roster can go longer without a repeat. Ten thousand people in fours take some 30 to 60 ms a round over their first 20 rounds. Time and memory grow with the number of pairs who have met, so in groups of 200 they take seconds.
 
 ## What's proved
 The claims are at the top of `draw` in freshgroups.stet, and hold for a roster and a history of any size. Their lemmas are in proofs/ and core/proofs/.
