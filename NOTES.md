@@ -1,24 +1,27 @@
 # Notes
 
 ## Open questions
-- **Should newcomers sit out first?** The spec draws those who sit out from the people who have done so least, and a newcomer never has. So someone who joins late sits out every round until they've caught up. With 11 people in fours, someone who joined after 30 rounds sat out the next 10. The package follows the spec. Counting turns per round attended would be kinder, but is another rule.
-- **When do leftovers sit out, and when do groups differ in size?** The spec allows both. The host chooses, and by default they sit out.
-- **What if the forbidden pairs can't all be kept apart?** The draw fails. It doesn't make extra people sit out, or anyone sit out ahead of their turn.
-- **Should `:smaller_groups` add a group to keep pairs apart?** Seven people in fours are always 4 and 3, so three rivals make that round `:impossible`, though 3, 2 and 2 would do. The number of groups comes from the roster, the size and `leftovers` alone, and the host can ask again with a smaller size.
-- **Should a tie for the bench ignore the forbidden pairs?** The search splits a pair by any fair swap, including one with the bench. With seven people in threes and one pair, each of the two sits out 18% of first rounds, and each of the others 13%. Turns still come level, but a short workshop may end first. The bench could be drawn evenly, and only changed when there's no other way, which would leave more repeats.
-- **Should a misspelled name in a forbidden pair be noticed?** `("Ann", "bo")` looks just like a pair with someone away, so it's ignored, and Ann may be seated with Bo. The draw could take a list of everyone who is enrolled, and refuse any other name.
-- **Should more hopeless requests be called `:impossible`?** With 111 people in eights, 21 rivals can't fit 13 groups and a bench of 7, but the draw says `:gave_up`, and no seed will help. Counting rivals before the search would catch that kind, though not every kind.
+None.
 
 ## Rules that must always hold
 1. Everyone who is here is in exactly one group or sits out, and nobody else is listed.
 2. No group is more than one person larger than another.
 3. Two people whom I asked to keep apart are never in the same group.
 4. Nobody sits out while someone who has sat out less often gets a place.
-5. The history gains this round and forgets nothing, even about people who are away.
-6. I'm told of every pair who meet again, and no single swap that the rules allow would have made the round fresher.
+5. The history gains this round and forgets nothing, even about people who are away. An amendment takes out only the round that it replaces.
+6. I'm told of every pair who meet again, and no single swap that the rules allow would have made a drawn round fresher.
 7. I'm only told that a round is impossible when it is, for the size and `leftovers` that I asked for.
+8. An amended round keeps all of these rules, with the group sizes and the bench that a draw would give. Only the rounds before the announced one count for turns, costs and repeats.
+9. An amendment moves nobody needlessly. If the announced round, less those who left, keeps the rules, it comes back as it is, at any effort. Otherwise no single swap that the rules allow would move fewer people, or as few and be fresher.
+10. The list to read out has exactly those who moved, arrived or left, with the right places.
 
 ## Other rules
+- Newcomers sit out first, since they never have. Someone who joins late sits out every round until they've caught up.
+- Leftovers sit out, unless the host chooses otherwise.
+- No rule is bent to keep pairs apart: nobody extra sits out, nobody sits out ahead of their turn, and no group is added, even under `:smaller_groups`. The request fails instead.
+- Forbidden pairs may tilt a tie for the bench. Turns still come level.
+- A misspelled name in a forbidden pair counts as someone who is away, so that pair is ignored.
+- A hopeless request may get `:gave_up`, and not `:impossible`.
 - Among people who have sat out equally often, the bench goes to whoever leaves the freshest groups, and then by chance. So someone can sit out twice running when one cycle of turns ends and the next begins.
 - Being away isn't a turn sitting out, and people who sit out together haven't met.
 - Being in a larger or a smaller group isn't counted as a turn.
@@ -26,3 +29,12 @@
 - A meeting's age counts every round since, including those that the pair missed.
 - One seed can be used for every round, and gives a different shuffle each time the history grows.
 - A history that was edited by hand is taken as it is. If a round lists someone twice, it's still at most one turn, and one meeting with each other person.
+
+## Other rules for amending
+- The rules come first, then the fewest moves, then the freshest round, then chance. Nobody is moved just for freshness.
+- Someone who is still here has moved if she changes group, goes to the bench or comes off it. Arriving and leaving aren't moves, nor is staying in a group whose number drops.
+- Groups stay at their tables. Any may close if fewer are needed, new ones come last if more are, and any may be one of the larger ones.
+- A group only closes if fewer are needed. One that everyone has left is otherwise filled again, under its old number.
+- In a group or on the bench, those who stayed keep their announced order, and the others follow in the roster's order.
+- The announced order, in which those who left are listed, is each group in turn and then the bench.
+- A last round that lists someone twice is refused even if she has left, or if one of the two places is the bench. A fault in the history is reported ahead of any other.

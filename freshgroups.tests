@@ -104,7 +104,7 @@ test "the bench goes by chance when pairs are kept apart" {
 }
 
 test "a forbidden pair tilts the lottery for the bench, but not far" {
-  // An even share is 1,000, and the two in the pair get about 1,270. NOTES.md asks about this.
+  // An even share is 1,000, and the two in the pair get about 1,270.
   roster = people(7)
   var turns = Map<Text, Int>()
   for seed in 0..7_000 {
@@ -127,7 +127,6 @@ test "someone who's kept from many others still gets no more turns than they do"
 }
 
 test "a newcomer sits out until they've caught up" {
-  // NOTES.md has this as an open question.
   regulars = people(10)
   var history = History { rounds: List.filled(8, Round { groups: [], sitting_out: regulars }) }
   for seed in 0..8 {
@@ -419,7 +418,7 @@ test "five rivals can't be spread over four tables" {
 }
 
 test "no group is added to keep pairs apart, even if the host takes smaller groups" {
-  // Groups of 3, 2 and 2 would do. NOTES.md has this as an open question.
+  // Groups of 3, 2 and 2 would do.
   roster = people(7)
   rivals = roster[..3].flat_map(name => loner(name, roster[..3]))
   expect draw(roster, 4, rivals, History.new(), 0, :smaller_groups) fails :impossible
