@@ -226,9 +226,9 @@ fn separate(
   if avoids.all(others => others.is_empty()) { return start }
   clashes = avoids.map(others => others.map(other => Link { other, cost: 1 }))
   proof bars_are_right(clashes, no_links(avoids), avoids, 1)
-  seats = swaps.improve(start, clashes, max_steps, edit rng)
+  seats = swaps.improve(start, clashes, [], max_steps, edit rng)
   proof cheap_is_apart(seats.groups(), clashes, no_links(avoids), avoids, 1)
-  if swaps.cost(seats, clashes) == 0 { return seats }
+  if swaps.cost(seats, clashes, []) == 0 { return seats }
   match exhaustive.search(seats, avoids, max_steps) {
     :found(found) => found
     :impossible => fail :impossible
@@ -253,7 +253,7 @@ fn freshen(
   var links = known.map(own => own.map(met => Link { other: met.other, cost: met.penalty }))
 
   // One forbidden pair costs more than the whole start does, so it's never part of an improvement.
-  cost = swaps.cost(start, links) + 1
+  cost = swaps.cost(start, links, []) + 1
   for person, others in avoids {
     invariant links.size == known.size and every each, own in links {
       own == penalties(known)[each] + if each < person { bars(avoids[each], cost) } else { [] }
@@ -264,7 +264,7 @@ fn freshen(
 
   proof bars_are_right(links, penalties(known), avoids, cost)
   proof apart_pays_no_bars(start.groups(), links, penalties(known), avoids, cost)
-  seats = swaps.improve(start, links, max_steps, edit rng)
+  seats = swaps.improve(start, links, [], max_steps, edit rng)
   proof cheap_is_apart(seats.groups(), links, penalties(known), avoids, cost)
   proof settled_is_freshest(seats.groups(), seats.turns, links, penalties(known), avoids, cost)
   seats

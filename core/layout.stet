@@ -59,6 +59,12 @@ pub fn Layout.first_seat(self, group: Size) -> Size {
   @sitting_out + group * @base_size + min(group, @larger_count)
 }
 
+// Returns where a group's seats begin and end, or the bench's if that's none.
+pub fn Layout.seats_of(self, place: Size?) -> (Size, Size) {
+  group = place else return (0, @sitting_out)
+  (@first_seat(group), @first_seat(group + 1))
+}
+
 pub spec fn Layout.seats_before(self, group: Int) -> Int {
   @sitting_out + group * @base_size + min(group, @larger_count)
 }

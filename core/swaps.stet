@@ -1,4 +1,5 @@
-// Improves a seating by swapping people, so that costly pairs end up in different groups.
+// Improves a seating by swapping people, so that costly pairs end up in different groups, and
+// people stay where they're anchored.
 
 part proofs/swaps
 
@@ -7,6 +8,25 @@ import ./seating { Person, Seating, traded }
 
 // What it costs for one person to share a group with another.
 pub data Link { other: Person, cost: Int }
+
+// What it costs for one person to be anywhere but in `group`, or on the bench if that's none. A
+// list of anchors goes by person, and is empty if everyone is free to go anywhere.
+pub data Anchor { group: Size?, cost: Int } where cost >= 0
+
+// What a person's anchor costs if they're in this group.
+fn pull(anchors: [Anchor], person: Person, group: Size?) -> Int {
+  claim result == pull_on(anchors, person, group)
+
+  if anchors.get(person) is some(anchor) and anchor.group != group { anchor.cost } else { 0 }
+}
+
+pub spec fn pull_on(anchors: [Anchor], person: Int, group: Size?) -> Int {
+  if anchors.get(person) is some(anchor) and anchor.group != group { anchor.cost } else { 0 }
+}
+
+pub spec fn total_pull(groups: [Size?], anchors: [Anchor]) -> Int {
+  range_list(0, groups.size).sum(person => pull_on(anchors, person, groups[person]))
+}
 
 // Two links to one person add up.
 pub spec fn weight(own: [Link], other: Int) -> Int {
@@ -29,16 +49,35 @@ pub spec fn double_cost(groups: [Size?], links: [List<Link>]) -> Int {
   range_list(0, links.size).sum(person => weight_in(links[person], groups, groups[person]))
 }
 
-// A seating with running totals. `own_cost` has the cost of each person's links within their group,
-// and `total` counts each of those pairs once.
-type Scored { seating: Seating, group_of: List<Size?>, own_cost: List<Int>, total: Int }
+// Twice what the links and the anchors cost together.
+pub spec fn double_total(groups: [Size?], links: [List<Link>], anchors: [Anchor]) -> Int {
+  require groups.size == links.size
+
+  double_cost(groups, links) + 2 * total_pull(groups, anchors)
+}
+
+// A seating with running totals. `own_cost` has the cost of each person's anchor and of their links
+// within their group, and `total` counts each of those pairs once.
+type Scored {
+  seating: Seating,
+  anchors: List<Anchor>,
+  group_of: List<Size?>,
+  own_cost: List<Int>,
+  total: Int,
+}
 
 // True if no fair swap of two people would lower the cost.
-pub spec fn is_settled(groups: [Size?], turns: [Size], links: [List<Link>]) -> Bool {
+pub spec fn is_settled(
+  groups: [Size?],
+  turns: [Size],
+  links: [List<Link>],
+  anchors: [Anchor],
+) -> Bool {
   groups.size == links.size and turns.size == links.size and every person in 0..links.size {
     every other in 0..links.size {
       if is_fair_trade(groups, turns, person, other) {
-        double_cost(traded(groups, person, other), links) >= double_cost(groups, links)
+        double_total(traded(groups, person, other), links, anchors)
+          >= double_total(groups, links, anchors)
       }
     }
   }
@@ -56,15 +95,18 @@ pub spec fn is_fair_trade(groups: [Size?], turns: [Size], first: Int, second: In
 pub fn improve(
   start: Seating,
   links: [List<Link>],
+  anchors: [Anchor],
   max_steps: Int,
   edit rng: random.Rng,
 ) -> Seating {
   proved require links.size == start.order.size and are_balanced(links)
+  proved require anchors.size <= links.size
   claim result.rearranges(start)
-  claim double_cost(result.groups(), links) <= double_cost(start.groups(), links)
-  claim is_settled(result.groups(), result.turns, links)
+  claim double_total(result.groups(), links, anchors)
+    <= double_total(start.groups(), links, anchors)
+  claim is_settled(result.groups(), result.turns, links, anchors)
 
-  var current = Scored.new(start, links), steps = 0
+  var current = Scored.new(start, links, anchors), steps = 0
   var best = copy current
 
   // A small roster has few seatings to find, so it needn't use all of its steps.
@@ -74,7 +116,9 @@ pub fn improve(
     decreases max(max_steps - steps, 0)
 
     // A shake can make `current` worse, but `best` never costs more than the start did.
-    invariant best.is_right(links) and 2 * best.total <= double_cost(start.groups(), links)
+    invariant best.is_right(links)
+      and 2 * best.total <= double_total(start.groups(), links, anchors)
+    invariant best.anchors == anchors and current.anchors == anchors
 
     before = current.total
     steps += current.sweep(links, :also_even, edit rng)
@@ -89,7 +133,8 @@ pub fn improve(
 
   loop {
     decreases best.total
-    invariant 2 * best.total <= double_cost(start.groups(), links)
+    invariant 2 * best.total <= double_total(start.groups(), links, anchors)
+    invariant best.anchors == anchors
 
     before = best.total
     _ = best.sweep(links, :only_gains, edit rng)
@@ -97,27 +142,32 @@ pub fn improve(
   }
 }
 
-// Adds up the links between people who share a group.
-pub fn cost(seating: Seating, links: [List<Link>]) -> Int {
+// Adds up the links between people who share a group, and the anchors of those who are elsewhere.
+pub fn cost(seating: Seating, links: [List<Link>], anchors: [Anchor]) -> Int {
   proved require links.size == seating.order.size and are_balanced(links)
-  claim 2 * result == double_cost(seating.groups(), links)
+  proved require anchors.size <= links.size
+  claim 2 * result == double_total(seating.groups(), links, anchors)
 
-  Scored.new(seating, links).total
+  Scored.new(seating, links, anchors).total
 }
 
-fn Scored.new(seating: Seating, links: [List<Link>]) -> Scored {
+fn Scored.new(seating: Seating, links: [List<Link>], anchors: [Anchor]) -> Scored {
   proved require links.size == seating.order.size and are_balanced(links)
-  claim result.is_right(links) and result.seating == seating
+  proved require anchors.size <= links.size
+  claim result.is_right(links) and result.seating == seating and result.anchors == anchors
 
+  own_cost = pulls(anchors, links.size, none)
   var scored = Scored {
     seating,
+    anchors,
     group_of: List.filled(links.size, none),
-    own_cost: List.filled(links.size, 0),
-    total: 0,
+    total: own_cost.sum(),
+    own_cost,
   }
 
   for person, group in seating.group_of_each() {
     invariant scored.has_right_totals(links) and scored.seating == seating
+    invariant scored.anchors == anchors
     invariant every done in 0..person { scored.group_of[done] == seating.groups()[done] }
 
     scored.move(links, person, group)
@@ -126,30 +176,73 @@ fn Scored.new(seating: Seating, links: [List<Link>]) -> Scored {
   scored
 }
 
+// What each person's anchor would cost in this group.
+fn pulls(anchors: [Anchor], people: Size, group: Size?) -> List<Int> {
+  proved require anchors.size <= people
+  claim result.size == people
+    and every person, each in result { each == pull_on(anchors, person, group) }
+
+  var all = List.filled(people, 0)
+  for person in 0..anchors.size { all[person] = pull(anchors, person, group) }
+  all
+}
+
 // A swap that changes nothing can open the way to one that gains.
 type Accept = only_gains | also_even
 
 // Makes the best swap for each person who has a cost, and returns the number of steps that took.
 fn Scored.sweep(edit self, links: [List<Link>], accept: Accept, edit rng: random.Rng) -> Int {
   proved require are_balanced(links) and @is_right(links)
-  claim @is_right(links) and @seating.rearranges(old @seating)
+  claim @is_right(links) and @seating.rearranges(old @seating) and @anchors == old @anchors
   claim 0 <= @total <= old @total and result > 0
   claim if accept is :only_gains and @total == old @total {
-    is_settled(@group_of, @seating.turns, links)
+    is_settled(@group_of, @seating.turns, links, @anchors)
   }
 
-  layout = @seating.layout
-  var steps = links.size
-  for group in 0..layout.group_count {
+  // Those on the bench have no links to pay for, but they may be anchored somewhere else.
+  var steps = links.size + @sweep_place(links, none, accept, edit rng)
+  for group in 0..@seating.layout.group_count {
     invariant @is_right(links) and @seating.rearranges(old @seating) and @total <= old @total
+    invariant @anchors == old @anchors
+    invariant accept is :also_even
+      or @total < old @total
+      or @has_no_gain_before(@seating.layout.seats_before(group), links)
 
-    if @seating.members(group).all(person => @own_cost[person] == 0) { continue }
+    steps += @sweep_place(links, group, accept, edit rng)
+  }
 
-    // This has what each person's links to this group's members cost.
-    var cost_here = List.filled(links.size, 0)
+  proof no_gain_is_settled(self, links)
+  steps
+}
+
+// Sweeps one group, or the bench if that's none.
+fn Scored.sweep_place(
+  edit self,
+  links: [List<Link>],
+  place: Size?,
+  accept: Accept,
+  edit rng: random.Rng,
+) -> Int {
+  proved require are_balanced(links) and @is_right(links)
+  proved require if place is some(group) { group < @seating.layout.group_count }
+  claim @is_right(links) and @seating.rearranges(old @seating) and @anchors == old @anchors
+  claim 0 <= @total <= old @total and result >= 0
+  claim if accept is :only_gains
+      and @total == old @total
+      and (old self).has_no_gain_before(@seating.layout.seats_of(place).0, links) {
+    @has_no_gain_before(@seating.layout.seats_of(place).1, links)
+  }
+
+  (first_seat, end) = @seating.layout.seats_of(place)
+  if @seating.order[first_seat..end].all(person => @own_cost[person] == 0) { return 0 }
+
+  // This has what each person's anchor and links would cost here.
+  var cost_here = pulls(@anchors, links.size, place), steps = 0
+  if place is some(group) {
     for at, member in @seating.members(group) {
       invariant cost_here.size == links.size and every person, own in links {
-        cost_here[person] == weight_among(own, @seating.members(group)[..at])
+        cost_here[person]
+          == pull_on(@anchors, person, place) + weight_among(own, @seating.members(group)[..at])
       }
 
       proof one_more_member(links, @seating, group, at)
@@ -158,25 +251,32 @@ fn Scored.sweep(edit self, links: [List<Link>], accept: Accept, edit rng: random
     }
 
     proof all_members(links, @seating, group)
+  }
 
-    for seat in layout.first_seat(group)..layout.first_seat(group + 1) {
-      invariant are_costs_in(cost_here, links, @group_of, group)
-      invariant accept is :also_even or @total < old @total or @has_no_gain_before(seat, links)
+  for seat in first_seat..end {
+    invariant @is_right(links) and @seating.rearranges(old @seating) and @total <= old @total
+    invariant @anchors == old @anchors
+      and are_costs_in(cost_here, links, @anchors, @group_of, place)
+    invariant if accept is :only_gains
+        and @total == old @total
+        and (old self).has_no_gain_before(first_seat, links) {
+      @has_no_gain_before(seat, links)
+    }
 
-      leaving = @seating.order[seat]
-      if @own_cost[leaving] == 0 { continue }
-      steps += links.size + links[leaving].size
-      swap = @best_swap(links, seat, cost_here, edit rng) else continue
-      if swap.change > 0 or (swap.change == 0 and accept is :only_gains) { continue }
-
+    leaving = @seating.order[seat]
+    if @own_cost[leaving] == 0 { continue }
+    steps += links.size + links[leaving].size
+    swap = @best_swap(links, seat, cost_here, edit rng) else continue
+    if swap.change > 0 or (swap.change == 0 and accept is :only_gains) { continue }
+    if place is some(group) {
       proof trade_changes_group(links, @group_of, leaving, @seating.order[swap.seat], group)
       add_links(edit cost_here, links[leaving], -1)
       add_links(edit cost_here, links[@seating.order[swap.seat]], 1)
-      @swap(links, seat, swap.seat)
     }
+
+    @swap(links, seat, swap.seat)
   }
 
-  proof no_gain_is_settled(self, links)
   steps
 }
 
@@ -191,7 +291,7 @@ inline fn add_links(edit totals: [Int], own: [Link], sign: Int) {
 // A seat to swap with, and what that would add to the total.
 type Swap { seat: Size, change: Int }
 
-// Finds the best swap out of a group, for the person in `seat`. Ties are settled by chance.
+// Finds the best swap to another place, for the person in `seat`. Ties are settled by chance.
 fn Scored.best_swap(
   self,
   links: [List<Link>],
@@ -200,23 +300,27 @@ fn Scored.best_swap(
   edit rng: random.Rng,
 ) -> Swap? {
   proved require are_balanced(links) and @is_right(links) and seat < links.size
-  proved require @seating.layout.group_at(seat) is some(group)
-    and are_costs_in(cost_here, links, @group_of, group)
+  proved require are_costs_in(cost_here, links, @anchors, @group_of, @seating.layout.group_at(seat))
   claim if result is some(swap) { @is_trade(links, seat, swap) }
   claim every other in @seating.order { @is_no_better(links, @seating.order[seat], other, result) }
 
   person = @seating.order[seat]
-  var cost_with = List.filled(links.size, 0), cost_in = List.filled(@seating.layout.group_count, 0)
+  var cost_with = List.filled(links.size, 0)
+  var cost_in = List.filled_by(@seating.layout.group_count, group => pull(@anchors, person, group))
   for at, link in links[person] {
     invariant every other, total in cost_with { total == weight(links[person][..at], other) }
     invariant every group, total in cost_in {
-      total == weight_in(links[person][..at], @group_of, Size(group))
+      total
+        == pull_on(@anchors, person, Size(group))
+          + weight_in(links[person][..at], @group_of, Size(group))
     }
 
     cost_with[link.other] += link.cost
     if @group_of[link.other] is some(group) { cost_in[group] += link.cost }
   }
 
+  cost_on_bench = pull(@anchors, person, none)
+  is_playing = @group_of[person] is not none
   var best: Swap? = none, ties = 0
   for other_seat, other in @seating.order {
     invariant if best is some(swap) { @is_trade(links, seat, swap) }
@@ -226,10 +330,16 @@ fn Scored.best_swap(
 
     if @group_of[other] == @group_of[person] or not @seating.can_swap(seat, other_seat) { continue }
 
-    // Each of the two joins a group that the other has just left.
-    cost_there = if @group_of[other] is some(group) { cost_in[group] - cost_with[other] } else { 0 }
-    change = cost_there + cost_here[other] - cost_with[other] - @own_cost[person] - @own_cost[other]
-    proof trade_changes_cost(links, @group_of, person, other)
+    // Each of the two goes to a place that the other has just left.
+    cost_there = if @group_of[other] is some(group) {
+      cost_in[group] - cost_with[other]
+    } else {
+      cost_on_bench
+    }
+
+    other_cost = cost_here[other] - if is_playing { cost_with[other] } else { 0 }
+    change = cost_there + other_cost - @own_cost[person] - @own_cost[other]
+    proof trade_changes_total(links, @anchors, @group_of, person, other)
     if best is some(swap) and change > swap.change { continue }
     ties = if best?.change == change { ties + 1 } else { 1 }
     if rng.below(ties) == 0 { best = Swap { seat: other_seat, change } }
@@ -241,7 +351,7 @@ fn Scored.best_swap(
 // Tries a few swaps at random, whatever they cost, to get out of a dead end.
 fn Scored.shake(edit self, links: [List<Link>], edit rng: random.Rng) {
   proved require are_balanced(links) and @is_right(links)
-  claim @is_right(links) and @seating.rearranges(old @seating)
+  claim @is_right(links) and @seating.rearranges(old @seating) and @anchors == old @anchors
 
   for _ in 0..rng.between(1, 4) {
     first = rng.below(links.size)
@@ -255,7 +365,7 @@ fn Scored.swap(edit self, links: [List<Link>], first_seat: Size, second_seat: Si
   proved require first_seat < links.size
     and second_seat < links.size
     and @seating.can_swap(first_seat, second_seat)
-  claim @is_right(links) and @seating.rearranges(old @seating)
+  claim @is_right(links) and @seating.rearranges(old @seating) and @anchors == old @anchors
   claim @group_of
     == traded(old @group_of, (old @seating).order[first_seat], (old @seating).order[second_seat])
 
@@ -270,7 +380,7 @@ fn Scored.swap(edit self, links: [List<Link>], first_seat: Size, second_seat: Si
 // Updates the totals for a person who moves to a group, or to the bench if that's none.
 fn Scored.move(edit self, links: [List<Link>], person: Person, to: Size?) {
   proved require are_balanced(links) and @has_right_totals(links) and person < links.size
-  claim @has_right_totals(links) and @seating == old @seating
+  claim @has_right_totals(links) and @seating == old @seating and @anchors == old @anchors
   claim @group_of == (old @group_of).with_item_at(person, to)
 
   proof move_changes_costs(links, @group_of, person, to)
@@ -295,5 +405,9 @@ fn Scored.move(edit self, links: [List<Link>], person: Person, to: Size?) {
     @total += change
   }
 
+  proof move_changes_pull(@anchors, @group_of, person, to)
+  extra_pull = pull(@anchors, person, to) - pull(@anchors, person, from)
+  @own_cost[person] += extra_pull
+  @total += extra_pull
   @group_of[person] = to
 }

@@ -189,7 +189,7 @@ proof fn settled_is_freshest(
   avoids: [List<Person>],
   cost: Int,
 ) {
-  require swaps.is_settled(groups, turns, links),
+  require swaps.is_settled(groups, turns, links, []),
     are_barred(links, base, avoids, cost),
     apart.separates(groups, avoids)
   claim is_freshest_nearby(groups, turns, base, avoids)

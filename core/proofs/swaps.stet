@@ -31,9 +31,12 @@ spec fn shift(cost: Int, group: Size?, from: Size?, to: Size?) -> Int {
 spec fn Scored.has_right_totals(self, links: [List<Link>]) -> Bool {
   @group_of.size == links.size
     and @own_cost.size == links.size
-    and 2 * @total == double_cost(@group_of, links)
+    and @anchors.size <= links.size
+    and 2 * @total == double_total(@group_of, links, @anchors)
     and every person, own in links {
-      @own_cost[person] == weight_in(own, @group_of, @group_of[person])
+      @own_cost[person]
+        == pull_on(@anchors, person, @group_of[person])
+          + weight_in(own, @group_of, @group_of[person])
     }
 }
 
@@ -41,10 +44,17 @@ spec fn Scored.is_right(self, links: [List<Link>]) -> Bool {
   @has_right_totals(links) and @group_of == @seating.groups()
 }
 
-// True if `costs` has what each person's links to this group add up to.
-spec fn are_costs_in(costs: [Int], links: [List<Link>], groups: [Size?], group: Size) -> Bool {
-  costs.size == links.size
-    and every person, own in links { costs[person] == weight_in(own, groups, group) }
+// True if `costs` has what each person's anchor and links would cost in this place.
+spec fn are_costs_in(
+  costs: [Int],
+  links: [List<Link>],
+  anchors: [Anchor],
+  groups: [Size?],
+  place: Size?,
+) -> Bool {
+  costs.size == links.size and every person, own in links {
+    costs[person] == pull_on(anchors, person, place) + weight_in(own, groups, place)
+  }
 }
 
 // True if `swap` is a fair one out of this seat's group, and is right about what it would change.
@@ -54,8 +64,11 @@ spec fn Scored.is_trade(self, links: [List<Link>], seat: Size, swap: Swap) -> Bo
   swap.seat < links.size
     and @seating.can_swap(seat, swap.seat)
     and @group_of[@seating.order[seat]] != @group_of[@seating.order[swap.seat]]
-    and double_cost(traded(@group_of, @seating.order[seat], @seating.order[swap.seat]), links)
-      == 2 * (@total + swap.change)
+    and double_total(
+      traded(@group_of, @seating.order[seat], @seating.order[swap.seat]),
+      links,
+      @anchors,
+    ) == 2 * (@total + swap.change)
 }
 
 proof fn one_more_member(links: [List<Link>], seats: Seating, group: Size, at: Int) {
@@ -208,6 +221,49 @@ proof fn trade_changes_cost(links: [List<Link>], groups: [Size?], first: Person,
   move_changes_weight(links[second], groups, first, groups[second], groups[first])
 }
 
+proof fn move_changes_pull(anchors: [Anchor], groups: [Size?], person: Person, to: Size?) {
+  require person < groups.size
+  claim total_pull(groups.with_item_at(person, to), anchors)
+    == total_pull(groups, anchors)
+      + pull_on(anchors, person, to)
+      - pull_on(anchors, person, groups[person])
+
+  moved = groups.with_item_at(person, to)
+  sum_differs_at(
+    range_list(0, groups.size),
+    person,
+    each => pull_on(anchors, each, groups[each]),
+    each => pull_on(anchors, each, moved[each]),
+  )
+}
+
+proof fn trade_changes_total(
+  links: [List<Link>],
+  anchors: [Anchor],
+  groups: [Size?],
+  first: Person,
+  second: Person,
+) {
+  require are_balanced(links),
+    groups.size == links.size,
+    first < links.size,
+    second < links.size,
+    groups[first] != groups[second]
+  claim double_total(traded(groups, first, second), links, anchors)
+    == double_total(groups, links, anchors) + 2 * (
+      cost_in_place_of(links, groups, first, second)
+        + cost_in_place_of(links, groups, second, first)
+        - weight_in(links[first], groups, groups[first])
+        - weight_in(links[second], groups, groups[second]) + pull_on(anchors, first, groups[second])
+        + pull_on(anchors, second, groups[first]) - pull_on(anchors, first, groups[first])
+        - pull_on(anchors, second, groups[second])
+    )
+
+  trade_changes_cost(links, groups, first, second)
+  move_changes_pull(anchors, groups, first, groups[second])
+  move_changes_pull(anchors, groups.with_item_at(first, groups[second]), second, groups[first])
+}
+
 proof fn trade_changes_group(
   links: [List<Link>],
   groups: [Size?],
@@ -252,7 +308,8 @@ spec fn Scored.is_no_better(
   @group_of[person] == @group_of[other]
     or not is_fair_trade(@group_of, @seating.turns, person, other)
     or (best is some(swap)
-      and double_cost(traded(@group_of, person, other), links) >= 2 * (@total + swap.change))
+      and double_total(traded(@group_of, person, other), links, @anchors)
+        >= 2 * (@total + swap.change))
 }
 
 // True if nobody who has a cost and is in an earlier seat than `end` has a swap that would gain.
@@ -260,7 +317,7 @@ spec fn Scored.has_no_gain_before(self, end: Int, links: [List<Link>]) -> Bool {
   require @is_right(links)
 
   every seat, person in @seating.order {
-    if @seating.layout.sitting_out <= seat < end and @own_cost[person] != 0 {
+    if seat < end and @own_cost[person] != 0 {
       every other in @seating.order {
         @is_no_better(links, person, other, Swap { seat: 0, change: 0 })
       }
@@ -272,7 +329,7 @@ spec fn Scored.has_no_gain_before(self, end: Int, links: [List<Link>]) -> Bool {
 proof fn no_gain_is_settled(scored: Scored, links: [List<Link>]) {
   require are_balanced(links), scored.is_right(links)
   claim if scored.has_no_gain_before(links.size, links) {
-    is_settled(scored.group_of, scored.seating.turns, links)
+    is_settled(scored.group_of, scored.seating.turns, links, scored.anchors)
   }
 
   groups = scored.group_of
@@ -281,21 +338,20 @@ proof fn no_gain_is_settled(scored: Scored, links: [List<Link>]) {
     prove every person in 0..links.size {
       every other in 0..links.size {
         if is_fair_trade(groups, seats.turns, person, other) {
-          double_cost(traded(groups, person, other), links) >= double_cost(groups, links)
+          double_total(traded(groups, person, other), links, scored.anchors)
+            >= double_total(groups, links, scored.anchors)
         }
       }
     } by {
       if groups[person] == groups[other] {
         prove traded(groups, person, other) == groups
       } else {
-        trade_changes_cost(links, groups, person, other)
-        trade_changes_cost(links, groups, other, person)
+        trade_changes_total(links, scored.anchors, groups, person, other)
+        trade_changes_total(links, scored.anchors, groups, other, person)
         prove cost_in_place_of(links, groups, person, other) >= 0
         prove cost_in_place_of(links, groups, other, person) >= 0
         prove seats.order[seats.seat_of(person)] == person
           and seats.order[seats.seat_of(other)] == other
-        prove groups[person] is not none or scored.own_cost[person] == 0
-        prove groups[other] is not none or scored.own_cost[other] == 0
       }
     }
   }
