@@ -10,6 +10,17 @@ pub spec fn Round.places_of(self, name: Text) -> Int {
   @sitting_out.count_of(name) + @groups.sum(group => group.count_of(name))
 }
 
+// The order in which a round is announced.
+pub spec fn Round.in_order(self) -> [Text] { @groups.flat_map(group => group) + @sitting_out }
+
+// Lists each group in turn, and then the bench.
+pub fn Round.everyone(self) -> List<Text> {
+  claim result == @in_order()
+  claim every name: Text { result.count_of(name) == @places_of(name) }
+
+  @groups.flat_map(group => copy group) + @sitting_out
+}
+
 // True if a round has both of these names in one group.
 pub spec fn Round.joins(self, first: Text, second: Text) -> Bool {
   any group in @groups { group.has(first) and group.has(second) }
