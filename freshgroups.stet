@@ -5,16 +5,19 @@
 
 pub module
 
-part proofs/links, proofs/rounds
+part amend, proofs/links, proofs/rounds
 
 import random
 import ./core/apart
+import ./core/changes
 import ./core/exhaustive
 import ./core/history as records
 import ./core/layout { GroupSize, Layout, plan }
 import ./core/meetings { Acquaintance }
+import ./core/mending
 import ./core/seating { Person, Seating }
-import ./core/swaps { Link }
+import ./core/swaps { Anchor, Link }
+import ./core/tables { Tables }
 
 pub type History = records.History
 pub type Round = records.Round
@@ -157,15 +160,7 @@ pub fn draw(
     }
   }
 
-  size = GroupSize.of(group_size) else fail :group_size_below_two
-  people = positions(roster)
-
-  // This is likely a slip for someone else's name, and that pair would then go unprotected.
-  if keep_apart.first_where(pair => pair.0 == pair.1) is some(pair) {
-    fail :apart_from_self(pair.0)
-  }
-
-  shape = plan(roster.size, size, leftovers) else fail :too_few_people
+  (people, shape) = read_request(roster, group_size, keep_apart, leftovers)
   avoids = apart.avoided(people, keep_apart)
   proof apart.avoided_is_right(avoids, people, roster, keep_apart)
   known = meetings.acquaintances(people, history)
@@ -176,7 +171,7 @@ pub fn draw(
   proof impossible_by_name(shape, start.turns, avoids, roster, keep_apart, history)
   separated = separate(start, avoids, max_steps, edit rng)
   proof penalties_are_right(known, roster, history)
-  seats = freshen(separated, known, avoids, max_steps, edit rng)
+  seats = freshen(separated, known, avoids, [], max_steps, edit rng)
   round = seats.round(roster)
   proof apart.apart_by_name(round, seats.groups(), avoids, keep_apart, roster)
   apart.confirm(round, keep_apart)
@@ -194,6 +189,25 @@ pub fn draw(
   repeats = meetings.repeats(seats, known, roster)
   proof meetings.repeats_by_name(repeats, seats.groups(), known, round, roster, history)
   Draw { round, repeats, history: History { rounds: history.rounds + [round] } }
+}
+
+// Refuses a request that has a mistake in it. Returns each name's position, and the round's layout.
+fn read_request(
+  roster: [Text],
+  group_size: Int,
+  keep_apart: [Pair],
+  leftovers: Leftovers,
+) -> (Map<Text, Person>, Layout) fails Problem {
+  size = GroupSize.of(group_size) else fail :group_size_below_two
+  people = positions(roster)
+
+  // This is likely a slip for someone else's name, and that pair would then go unprotected.
+  if keep_apart.first_where(pair => pair.0 == pair.1) is some(pair) {
+    fail :apart_from_self(pair.0)
+  }
+
+  shape = plan(roster.size, size, leftovers) else fail :too_few_people
+  (people, shape)
 }
 
 // True if a round places everyone once, in even groups, with the pairs apart and a fair bench.
@@ -236,38 +250,54 @@ fn separate(
   }
 }
 
-// Lowers the cost of repeats, in a seating whose forbidden pairs are already apart.
+// Lowers the cost of repeats and anchors, in a seating whose forbidden pairs are already apart.
 fn freshen(
   start: Seating,
   known: [List<Acquaintance>],
   avoids: [List<Person>],
+  anchors: [Anchor],
   max_steps: Size,
   edit rng: random.Rng,
 ) -> Seating {
   proved require known.size == start.order.size and swaps.are_balanced(penalties(known))
   proved require avoids.size == start.order.size and apart.are_mutual(avoids)
-  proved require apart.separates(start.groups(), avoids)
+  proved require apart.separates(start.groups(), avoids) and anchors.size <= known.size
   claim result.rearranges(start) and apart.separates(result.groups(), avoids)
-  claim is_freshest_nearby(result.groups(), result.turns, penalties(known), avoids)
-
-  var links = known.map(own => own.map(met => Link { other: met.other, cost: met.penalty }))
+  claim is_best_nearby(result.groups(), result.turns, penalties(known), anchors, avoids)
 
   // One forbidden pair costs more than the whole start does, so it's never part of an improvement.
-  cost = swaps.cost(start, links, []) + 1
-  for person, others in avoids {
-    invariant links.size == known.size and every each, own in links {
-      own == penalties(known)[each] + if each < person { bars(avoids[each], cost) } else { [] }
-    }
-
-    links[person].extend(others.map(other => Link { other, cost }))
-  }
-
+  base = links_of(known)
+  cost = swaps.cost(start, base, anchors) + 1
+  links = with_bars(base, avoids, cost)
   proof bars_are_right(links, penalties(known), avoids, cost)
   proof apart_pays_no_bars(start.groups(), links, penalties(known), avoids, cost)
-  seats = swaps.improve(start, links, [], max_steps, edit rng)
+  seats = swaps.improve(start, links, anchors, max_steps, edit rng)
   proof cheap_is_apart(seats.groups(), links, penalties(known), avoids, cost)
-  proof settled_is_freshest(seats.groups(), seats.turns, links, penalties(known), avoids, cost)
+  proof settled_is_best(seats.groups(), seats.turns, links, penalties(known), anchors, avoids, cost)
   seats
+}
+
+fn links_of(known: [List<Acquaintance>]) -> List<List<Link>> {
+  claim result == penalties(known)
+
+  known.map(own => own.map(met => Link { other: met.other, cost: met.penalty }))
+}
+
+// Adds a link of this cost for each forbidden pair.
+fn with_bars(take base: List<List<Link>>, avoids: [List<Person>], cost: Int) -> List<List<Link>> {
+  proved require base.size == avoids.size
+  claim result.size == avoids.size
+    and every person, own in result { own == (old base)[person] + bars(avoids[person], cost) }
+
+  for person, others in avoids {
+    invariant base.size == avoids.size and every each, own in base {
+      own == (old base)[each] + if each < person { bars(avoids[each], cost) } else { [] }
+    }
+
+    base[person].extend(others.map(other => Link { other, cost }))
+  }
+
+  base
 }
 
 // Returns each name's position in the roster.

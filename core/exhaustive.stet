@@ -10,7 +10,7 @@ import ./seating { Person, Seating }
 pub type Outcome = found(Seating) | impossible | out_of_steps
 
 // What fairness allows a person this round.
-type Duty = must_sit_out | may_sit_out | must_play
+pub type Duty = must_sit_out | may_sit_out | must_play
 
 // A seating that's partly filled in. A place is a group's number, or `bench`, which follows them.
 // `optional_players` is how many more of those who may sit out can be spared for the groups.
@@ -135,7 +135,7 @@ pub fn search(start: Seating, avoids: [List<Person>], max_steps: Size) -> Outcom
 }
 
 // Returns what fairness allows each person, given any one fair seating.
-fn duties(seating: Seating) -> List<Duty> {
+pub fn duties(seating: Seating) -> List<Duty> {
   claim never panics
   claim are_duties(result, seating.turns, seating.layout.sitting_out)
 

@@ -41,6 +41,20 @@ pub fn Seating.random(layout: Layout, turns: [Size], edit rng: random.Rng) -> Se
   Seating { layout, order, turns }
 }
 
+// Gives each person the group that `group_of` does, as long as that's fair and fits the layout.
+pub fn Seating.regrouped(self, group_of: [Size?]) -> Seating {
+  claim result.rearranges(self)
+
+  var order = copy @order
+  order.sort_by(person => group_of[person] is not none)
+  order.sort_by(person => @turns[person])
+  spec sorted = order
+  prove is_permutation(sorted, range_list(0, @turns.size))
+  order[@layout.sitting_out..].sort_by(person => group_of[person] else 0)
+  prove is_permutation(order, sorted)
+  Seating { layout: @layout, order, turns: @turns }
+}
+
 // True if two seatings differ only in who sits where.
 pub spec fn Seating.rearranges(self, other: Seating) -> Bool {
   @layout == other.layout and @turns == other.turns

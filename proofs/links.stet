@@ -165,34 +165,36 @@ proof fn apart_pays_no_bars(
 }
 
 // True if no fair swap that keeps the pairs apart would lower the cost.
-spec fn is_freshest_nearby(
+spec fn is_best_nearby(
   groups: [Size?],
   turns: [Size],
   links: [List<Link>],
+  anchors: [Anchor],
   avoids: [List<Person>],
 ) -> Bool {
   groups.size == links.size and turns.size == links.size and every first in 0..links.size {
     every second in 0..links.size {
       swapped = seating.traded(groups, first, second)
       if swaps.is_fair_trade(groups, turns, first, second) and apart.separates(swapped, avoids) {
-        swaps.double_cost(swapped, links) >= swaps.double_cost(groups, links)
+        swaps.double_total(swapped, links, anchors) >= swaps.double_total(groups, links, anchors)
       }
     }
   }
 }
 
-proof fn settled_is_freshest(
+proof fn settled_is_best(
   groups: [Size?],
   turns: [Size],
   links: [List<Link>],
   base: [List<Link>],
+  anchors: [Anchor],
   avoids: [List<Person>],
   cost: Int,
 ) {
-  require swaps.is_settled(groups, turns, links, []),
+  require swaps.is_settled(groups, turns, links, anchors),
     are_barred(links, base, avoids, cost),
     apart.separates(groups, avoids)
-  claim is_freshest_nearby(groups, turns, base, avoids)
+  claim is_best_nearby(groups, turns, base, anchors, avoids)
 
   apart_pays_no_bars(groups, links, base, avoids, cost)
 }

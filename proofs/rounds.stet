@@ -252,7 +252,7 @@ proof fn freshest_by_name(
 ) {
   require is_by_position(turns, avoids, roster, keep_apart, history),
     are_penalties(links, roster, history)
-  require seating.is_named(round, groups, roster), is_freshest_nearby(groups, turns, links, avoids)
+  require seating.is_named(round, groups, roster), is_best_nearby(groups, turns, links, [], avoids)
   require keeps_rules(round, roster, keep_apart, history)
   claim every first in roster {
     every second in roster {

@@ -1,0 +1,120 @@
+// Proposes a seating that's close to the announced round. It's always fair, but it may have a
+// forbidden pair together, so the caller has to see to those.
+
+import random
+import ./changes { Place }
+import ./exhaustive { Duty }
+import ./seating { Person, Seating }
+import ./swaps { Link }
+import ./tables { Tables }
+
+// `start` is any fair seating, and `homes` has each person's place in the announced round. `links`
+// has the costs of repeats, and a higher one for each forbidden pair.
+pub data Task { start: Seating, homes: [Place], avoids: [List<Person>], links: [List<Link>] }
+
+pub data Plan { seating: Seating, tables: Tables }
+
+pub fn propose(task: Task, tables: Tables, edit rng: random.Rng) -> Plan {
+  claim result.seating.rearranges(task.start) and result.tables.rearranges(tables)
+
+  duties = exhaustive.duties(task.start)
+  stayers = who_can_stay(task, duties, edit rng)
+  var rank = List.filled(tables.order.size, 0)
+  for person in stayers {
+    if task.homes[person] is :group(table) { rank[table] -= 1 }
+  }
+
+  seat(task, duties, stayers, tables.ranked(rank), edit rng)
+}
+
+// Returns those who could keep their tables if there were room, with no forbidden pair among them.
+// Those who must play come first, since the others may be needed for the bench.
+fn who_can_stay(task: Task, duties: [Duty], edit rng: random.Rng) -> List<Person> {
+  var people = task.start.order.filter(
+    person => task.homes[person] is :group(_) and duties[person] is not :must_sit_out
+  )
+  rng.shuffle(edit people)
+
+  // Someone who clashes with several at her table gives way to them all.
+  rivals = List.filled_by(
+    duties.size,
+    person => task.avoids[person].filter(
+      other => task.homes[other] == task.homes[person] and duties[other] is not :must_sit_out
+    ),
+  )
+  var can_stay = List.filled(duties.size, false)
+  for person in people.sorted_by(each => (rivals[each].size, duties[each] is :may_sit_out)) {
+    can_stay[person] = not rivals[person].any(other => can_stay[other])
+  }
+
+  people.filter(person => can_stay[person]).sorted_by(person => duties[person] is :may_sit_out)
+}
+
+// The open tables as they fill up. `larger_left` is how many more can take an extra person.
+type Room { table_of: List<Size?>, counts: List<Size>, base_size: Size, larger_left: Size }
+
+fn Room.has_seat(self, table: Size) -> Bool { @counts[table] < @base_size + Int(@larger_left > 0) }
+
+fn Room.add(edit self, person: Person, table: Size) {
+  @table_of[person] = table
+  @counts[table] += 1
+  if @counts[table] > @base_size { @larger_left -= 1 }
+}
+
+// Gives a person a seat at the table where her links cost least, or the first of those.
+fn Room.add_cheapest(edit self, person: Person, own: [Link], open: [Size]) {
+  var cost_at = List.filled(@counts.size, 0)
+  for link in own {
+    if @table_of[link.other] is some(table) { cost_at[table] += link.cost }
+  }
+
+  cheapest = open.filter(table => @has_seat(table)).min_by(table => cost_at[table])
+  @add(person, cheapest else panic("the layout has a seat for everyone who plays"))
+}
+
+// Leaves as many people in their places as these open tables allow, and then fits in the rest.
+fn seat(
+  task: Task,
+  duties: [Duty],
+  stayers: [Person],
+  tables: Tables,
+  edit rng: random.Rng,
+) -> Plan {
+  claim result.seating.rearranges(task.start) and result.tables.rearranges(tables)
+
+  layout = task.start.layout
+  var room = Room {
+    table_of: List.filled(duties.size, none),
+    counts: List.filled(tables.order.size, 0),
+    base_size: layout.base_size,
+    larger_left: layout.larger_count,
+  }
+
+  group_at = tables.groups()
+  var optional_players = duties.count(duty => duty is not :must_play) - layout.sitting_out
+  for person in stayers {
+    :group(table) = task.homes[person] else panic("a stayer has a table")
+    is_optional = duties[person] is :may_sit_out
+    if group_at[table] is none
+        or not room.has_seat(table)
+        or (is_optional and optional_players == 0) {
+      continue
+    }
+
+    room.add(person, table)
+    optional_players -= Int(is_optional)
+  }
+
+  // The bench goes to those whose turn it is, and among those, to whoever is already there.
+  var rest = task.start.order.filter(person => room.table_of[person] is none)
+  var open = copy tables.open()
+  rng.shuffle(edit rest)
+  rng.shuffle(edit open)
+  rest.sort_by(person => (task.start.turns[person], task.homes[person] is not :bench))
+  for person in rest[layout.sitting_out..] { room.add_cheapest(person, task.links[person], open) }
+
+  largest_first = tables.ranked(room.counts.map(count => -count))
+  groups = largest_first.groups()
+  seating = task.start.regrouped(room.table_of.map(table => groups[try table]))
+  Plan { seating, tables: largest_first }
+}

@@ -1,0 +1,63 @@
+// Which table each group of an amended round sits at. The announced groups' tables have those
+// groups' numbers, and any new ones follow.
+
+import random
+import ./changes { Place }
+import ./history { Round }
+import ./swaps { Anchor }
+
+// A seating's group `g` sits at `order[g]`, so the larger groups' tables come first. The tables
+// after the first `open_count` are closed.
+pub type Tables { pub readonly order: List<Size>, pub readonly open_count: Size }
+  claim @open_count <= @order.size and is_permutation(@order, range_list(0, @order.size))
+
+pub fn Tables.random(announced_count: Size, open_count: Size, edit rng: random.Rng) -> Tables {
+  claim result.open_count == open_count and result.order.size == max(announced_count, open_count)
+
+  var order = List.filled_by(max(announced_count, open_count), table => Size(table))
+  prove order == range_list(0, order.size)
+  rng.shuffle(edit order)
+  Tables { order, open_count }
+}
+
+// True if these are the same tables, and as many are open.
+pub spec fn Tables.rearranges(self, other: Tables) -> Bool {
+  @open_count == other.open_count and @order.size == other.order.size
+}
+
+// Puts the tables with the lowest ranks first, and so opens those. Ties keep their order.
+pub fn Tables.ranked(self, rank: [Int]) -> Tables {
+  claim result.rearranges(self)
+
+  Tables { order: @order.sorted_by(table => rank[table]), open_count: @open_count }
+}
+
+pub fn Tables.open(self) -> [Size] { @order[..@open_count] }
+
+pub fn Tables.closed(self) -> List<Size> { @order[@open_count..].sorted() }
+
+// Returns the group at each table, or none if it's closed.
+pub fn Tables.groups(self) -> List<Size?> {
+  var group_at: List<Size?> = List.filled(@order.size, none)
+  for group, table in @open() { group_at[table] = group }
+  group_at
+}
+
+// Holds people to their places in the announced round. Those who have just arrived, or whose table
+// has closed, are as well off in one place as in another.
+pub fn Tables.anchors(self, homes: [Place], cost: Int) -> List<Anchor> {
+  claim result.size == homes.size
+
+  group_at = @groups()
+  homes.map(home => match home {
+    :group(table) if group_at[table] is some(group) => Anchor { group, cost }
+    :bench => Anchor { group: none, cost }
+    else => Anchor { group: none, cost: 0 }
+  })
+}
+
+// Puts a seating's groups in the order of their tables.
+pub fn Tables.arrange(self, round: Round) -> Round {
+  by_table = List.filled_by(@open_count, group => group).sorted_by(group => @order[group])
+  Round { groups: by_table.map(group => copy round.groups[group]), sitting_out: round.sitting_out }
+}
