@@ -1,0 +1,175 @@
+// A slow, plain reading of the rules for amending, which shares no code with the package.
+
+import freshgroups { Amendment, Change, History, Leftovers, Pair, Place, Repeat, Round }
+import random
+import ./helpers { people }
+
+pub data Request {
+  roster: List<Text>,
+  size: Int,
+  leftovers: Leftovers,
+  pairs: List<Pair>,
+  earlier: List<Round>,
+  announced: Round,
+}
+
+pub fn Request.amend(self, seed: Int, max_steps: Size = 20_000_000) -> Amendment {
+  history = History { rounds: @earlier + [@announced] }
+  freshgroups.amend(@roster, @size, @pairs, history, seed, @leftovers, max_steps)
+}
+
+// A round of the shape that an amendment has to have.
+pub fn Request.drawn(self) -> Round {
+  freshgroups.draw(@roster, @size, [], History.new(), 0, @leftovers).round
+}
+
+// A round of some of these people, as if written by hand. Its groups may be uneven, or even empty.
+pub fn random_round(names: [Text], size: Int, edit rng: random.Rng) -> Round {
+  var waiting = rng.sample(names, names.size - rng.below(min(names.size / 2, 6)))
+  sitting_out = waiting.split_off(waiting.size - rng.below(min(size + 2, waiting.size)))
+  is_uneven = rng.chance(0.3)
+  var groups = List<List<Text>>()
+  while not waiting.is_empty() {
+    count = if is_uneven { rng.between(0, size + 2) } else { size }
+    groups.push(waiting.split_off(max(waiting.size - count, 0)))
+  }
+
+  Round { groups, sitting_out }
+}
+
+// A request for `count` people, of whom each pair is forbidden with this chance.
+pub fn random_request(
+  count: Size,
+  largest_size: Int,
+  chance: F64,
+  edit rng: random.Rng,
+) -> Request {
+  enrolled = people(count + rng.between(1, 4))
+  size = rng.between(2, min(largest_size, count))
+  old_size = if rng.chance(0.7) { size } else { rng.between(1, largest_size) }
+  announced = random_round(enrolled, old_size, edit rng)
+  var earlier = List.filled_by(rng.below(4), _ => random_round(enrolled, size, edit rng))
+
+  // Turns matter most when whole groups have had theirs.
+  if rng.chance(0.6) {
+    share = rng.float()
+    spared = announced.groups.filter(_ => rng.chance(share)).flat_map(group => copy group)
+    earlier.push(Round { groups: [], sitting_out: spared + rng.sample(enrolled, rng.below(count)) })
+  }
+
+  var pairs = List<Pair>()
+  for at, first in enrolled {
+    for second in enrolled[..at] {
+      if rng.chance(chance) { pairs.push((copy first, copy second)) }
+    }
+  }
+
+  leftovers = Leftovers.all[rng.below(3)]
+  Request { roster: rng.sample(enrolled, count), size, leftovers, pairs, earlier, announced }
+}
+
+pub fn place_in(round: Round, name: Text) -> Place {
+  if round.groups.find_where(group => group.has(name)) is some(at) { return :group(at) }
+  if round.sitting_out.has(name) { :bench } else { :away }
+}
+
+fn joins(round: Round, first: Text, second: Text) -> Bool {
+  round.groups.any(group => group.has(first) and group.has(second))
+}
+
+fn everyone(round: Round) -> List<Text> {
+  round.groups.flat_map(group => copy group) + round.sitting_out
+}
+
+pub fn Request.turns(self, name: Text) -> Int {
+  @earlier.count(round => round.sitting_out.has(name))
+}
+
+pub fn Request.is_fair_and_apart(self, round: Round) -> Bool {
+  most = round.sitting_out.map(name => @turns(name)).max() else 0
+  round.groups.all(group => group.all(name => @turns(name) >= most))
+    and not @pairs.any(pair => joins(round, pair.0, pair.1))
+}
+
+pub fn Request.keeps_rules(self, round: Round) -> Bool {
+  everyone(round).sorted() == @roster.sorted()
+    and round.groups.map(group => group.size).sorted()
+      == @drawn().groups.map(group => group.size).sorted()
+    and @is_fair_and_apart(round)
+}
+
+pub fn Request.staleness(self, round: Round) -> Int {
+  var total = 0
+  for group in round.groups {
+    for at, first in group {
+      for second in group[..at] {
+        for index, past in @earlier {
+          if joins(past, first, second) { total += 1_000 + 4_000 / (@earlier.size - index) }
+        }
+      }
+    }
+  }
+
+  total
+}
+
+// The list to read out.
+pub fn Request.changes(self, round: Round, closed: [Size]) -> List<Change> {
+  still_open = List.filled_by(@announced.groups.size, at => at).filter(at => not closed.has(at))
+  (@roster + everyone(@announced).filter(name => not @roster.has(name)))
+    .map(name => Change { name, from: place_in(@announced, name), to: place_in(round, name) })
+    .filter(change => match (change.from, change.to) {
+      (:group(before), :group(after)) => still_open.get(after) != before
+      (:bench, :bench) => false
+      else => true
+    })
+}
+
+pub fn count_moves(changes: [Change]) -> Int {
+  changes.count(change => change.from is not :away and change.to is not :away)
+}
+
+// The moves and then the staleness, so that the lower score is the better round.
+pub fn Request.score(self, round: Round, closed: [Size]) -> (Int, Int) {
+  (count_moves(@changes(round, closed)), @staleness(round))
+}
+
+pub fn Request.repeats(self, round: Round) -> List<Repeat> {
+  var found = List<Repeat>()
+  for at, first in @roster {
+    for second in @roster[at + 1..] {
+      if not joins(round, first, second) { continue }
+      last = @earlier.find_last_where(past => joins(past, first, second)) else continue
+      times_met = @earlier.count(past => joins(past, first, second))
+      found.push(Repeat { first, second, times_met, rounds_ago: @earlier.size - last })
+    }
+  }
+
+  found
+}
+
+fn traded(names: [Text], first: Text, second: Text) -> List<Text> {
+  names.map(name => if name == first {
+    copy second
+  } else if name == second {
+    copy first
+  } else {
+    copy name
+  })
+}
+
+pub fn Request.has_better_swap(self, round: Round, closed: [Size]) -> Bool {
+  score = @score(round, closed)
+  for at, first in @roster {
+    for second in @roster[..at] {
+      swapped = Round {
+        groups: round.groups.map(group => traded(group, first, second)),
+        sitting_out: traded(round.sitting_out, first, second),
+      }
+
+      if @is_fair_and_apart(swapped) and @score(swapped, closed) < score { return true }
+    }
+  }
+
+  false
+}

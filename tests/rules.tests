@@ -1,0 +1,126 @@
+// Compares amendments of generated requests with the model.
+
+import freshgroups { Amendment, History, Round }
+import random
+import ./helpers { people }
+import ./model { Request, count_moves, random_request }
+
+fn expect_rules(request: Request, amended: Amendment) {
+  round = amended.round
+  closed = amended.closed
+  announced_count = request.announced.groups.size
+  expect request.keeps_rules(round)
+  expect closed.size == max(announced_count - round.groups.size, 0)
+  expect closed == List.filled_by(announced_count, at => Size(at)).filter(at => closed.has(at))
+  expect amended.changes == request.changes(round, closed)
+  expect amended.repeats == request.repeats(round)
+  expect amended.history.rounds == request.earlier + [round]
+}
+
+test "an amendment keeps the rules, and no swap would better it, however short the search" (
+  seed: Int,
+) {
+  var rng = random.new(seed)
+  for _ in 0..5 {
+    request = random_request(rng.between(2, 18), 6, rng.float() * 0.3, edit rng)
+    max_steps = if rng.chance(0.5) { 0 } else { 20_000 }
+    amended = request.amend(seed, max_steps) catch e {
+      // The draw's exhaustive search says whether there's any round at all.
+      earlier = History { rounds: request.earlier }
+      if e is not :gave_up {
+        expect e is :impossible
+        expect freshgroups.draw(
+          request.roster,
+          request.size,
+          request.pairs,
+          earlier,
+          0,
+          request.leftovers,
+          20_000,
+        ) fails :impossible
+      }
+
+      expect e is :impossible or request.roster.size > 10 or max_steps == 0
+      continue
+    }
+
+    expect_rules(request, amended)
+    expect not request.has_better_swap(amended.round, amended.closed)
+    expect request.amend(seed, max_steps) == amended
+  }
+}
+
+test "a round that still keeps the rules comes back as it is, less those who left" (seed: Int) {
+  var rng = random.new(seed), request = random_request(rng.between(4, 40), 6, 0.03, edit rng)
+  earlier = History { rounds: request.earlier }
+  drawn = freshgroups.draw(
+    request.roster,
+    request.size,
+    request.pairs,
+    History {
+      rounds: earlier.rounds.map(round => Round { groups: [], sitting_out: round.sitting_out }),
+    },
+    seed,
+    request.leftovers,
+    10_000,
+  ) catch _ {
+    return
+  }
+
+  // It takes no notice of repeats, and any of its groups may be a larger one.
+  var kept = drawn.round
+  rng.shuffle(edit kept.groups)
+  request.announced = kept
+  request.announced.groups[0].insert(1, "Zoe")
+  request.announced.sitting_out.push("Yan")
+  emptied = rng.between(0, kept.groups.size)
+  request.announced.groups.insert(emptied, ["Wes", "Val"])
+
+  amended = request.amend(seed, each(0, 10_000))
+  expect amended.round == kept and amended.closed == [emptied]
+  expect_rules(request, amended)
+}
+
+test "a lone arrival who needs no moves gets the freshest place that she may have" (seed: Int) {
+  var rng = random.new(seed), request = random_request(rng.between(11, 40), 5, 0.05, edit rng)
+  earlier = History { rounds: request.earlier }
+  drawn = freshgroups.draw(
+    request.roster,
+    request.size,
+    request.pairs,
+    earlier,
+    seed,
+    request.leftovers,
+    10_000,
+  ) catch _ {
+    return
+  }
+
+  late = request.roster[0]
+  request.announced = Round {
+    groups: drawn.round.groups.map(group => group.filter(name => name != late)),
+    sitting_out: drawn.round.sitting_out.filter(name => name != late),
+  }
+
+  // The announced round was drawn against other repeats, so her old place needn't be the best.
+  request.earlier += List.filled_by(3, _ => Round {
+    groups: model.random_round(request.roster, 8, edit rng).groups,
+    sitting_out: [],
+  })
+
+  var options = List.filled(request.announced.groups.size + 1, request.announced)
+  for at, edit option in options {
+    if at < option.groups.size {
+      option.groups[at].push(late)
+    } else {
+      option.sitting_out.push(late)
+    }
+  }
+
+  best = options
+    .filter(option => request.keeps_rules(option))
+    .map(option => request.score(option, []))
+    .min()
+  amended = request.amend(seed, each(0, 10_000))
+  expect request.score(amended.round, amended.closed) == best
+}
