@@ -3,6 +3,7 @@
 
 import random
 import ./changes { Place }
+import ./closing { Stayers }
 import ./exhaustive { Duty }
 import ./seating { Person, Seating }
 import ./swaps { Link }
@@ -14,17 +15,44 @@ pub data Task { start: Seating, homes: [Place], avoids: [List<Person>], links: [
 
 pub data Plan { seating: Seating, tables: Tables }
 
-pub fn propose(task: Task, tables: Tables, edit rng: random.Rng) -> Plan {
+pub fn propose(task: Task, tables: Tables, max_steps: Size, edit rng: random.Rng) -> Plan {
   claim result.seating.rearranges(task.start) and result.tables.rearranges(tables)
 
   duties = exhaustive.duties(task.start)
   stayers = who_can_stay(task, duties, edit rng)
-  var rank = List.filled(tables.order.size, 0)
+  var steps_left: Int = max_steps
+  seat(
+    task,
+    duties,
+    stayers,
+    close_tables(task, duties, stayers, tables, edit steps_left),
+    edit rng,
+  )
+}
+
+// How many of those who may sit out are left to play once the bench is full.
+fn count_optional_players(task: Task, duties: [Duty]) -> Int {
+  duties.count(duty => duty is not :must_play) - task.start.layout.sitting_out
+}
+
+fn close_tables(
+  task: Task,
+  duties: [Duty],
+  stayers: [Person],
+  tables: Tables,
+  edit steps_left: Int,
+) -> Tables {
+  claim result.rearranges(tables) and steps_left <= old steps_left
+
+  var at_table = List.filled(tables.order.size, Stayers { count: 0, optional: 0 })
   for person in stayers {
-    if task.homes[person] is :group(table) { rank[table] -= 1 }
+    :group(table) = task.homes[person] else panic("a stayer has a table")
+    if at_table[table].count == task.start.layout.size_of(0) { continue }
+    at_table[table].count += 1
+    at_table[table].optional += Int(duties[person] is :may_sit_out)
   }
 
-  seat(task, duties, stayers, tables.ranked(rank), edit rng)
+  closing.choose(tables, at_table, count_optional_players(task, duties), edit steps_left)
 }
 
 // Returns those who could keep their tables if there were room, with no forbidden pair among them.
@@ -91,7 +119,7 @@ fn seat(
   }
 
   group_at = tables.groups()
-  var optional_players = duties.count(duty => duty is not :must_play) - layout.sitting_out
+  var optional_players = count_optional_players(task, duties)
   for person in stayers {
     :group(table) = task.homes[person] else panic("a stayer has a table")
     is_optional = duties[person] is :may_sit_out

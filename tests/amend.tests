@@ -72,6 +72,32 @@ test "an arrival joins the freshest group that he may" (seed: Int) {
   expect barred.repeats == [Repeat { first: "Ann", second: "Ed", times_met: 1, rounds_ago: 1 }]
 }
 
+test "a full group closes if that fills the bench with fewer moves" {
+  history = history_of([
+    round_of("Ed Flo Gus Hal / Ivy Jo Kit Lu", "Ann Bo Cy"),
+    round_of("Ann Bo Cy Di / Ed Flo Ivy Jo / Gus Hal Kit Lu"),
+  ])
+
+  var closed = Set<List<Size>>()
+  for seed in 0..12 {
+    amended = amend(
+      named("Ann Bo Cy Ed Flo Gus Hal Ivy Jo Kit Lu"),
+      4,
+      [],
+      history,
+      seed,
+      max_steps: 50_000,
+    )
+    moved = amended.changes.filter(each => each.to is not :away)
+    expect moved.size == 4 and moved.all(each => each.from == :group(amended.closed[0]))
+    expect moved.count(each => each.to == :group(0)) == 1
+      and moved.count(each => each.to is :bench) == 3
+    closed.add(amended.closed)
+  }
+
+  expect closed.keys().sorted() == [[1], [2]]
+}
+
 test "new forbidden pairs are split by the one trade that does it" (seed: Int) {
   history = history_of([round_of("Ann Bo Cy / Di Ed Flo")])
   roster = named("Ann Bo Cy Di Ed Flo")

@@ -173,3 +173,43 @@ pub fn Request.has_better_swap(self, round: Round, closed: [Size]) -> Bool {
 
   false
 }
+
+// Returns every way to choose `count` of the numbers below `end`, each in order.
+fn choices(end: Int, count: Int) -> List<List<Size>> {
+  max_depth 300
+
+  if count == 0 { return [[]] }
+  if count > end { return [] }
+  choices(end - 1, count) + choices(end - 1, count - 1).map(chosen => chosen + [Size(end - 1)])
+}
+
+// The fewest moves when no pairs are forbidden, by trying every set of groups to close.
+pub fn Request.fewest_moves(self) -> Int {
+  drawn = @drawn()
+  sizes = drawn.groups.map(group => group.size).sorted().reversed()
+  turns = Map.of(@roster, name => (copy name, @turns(name)))
+  bench = turns.values().sorted()[..drawn.sitting_out.size]
+  cutoff = bench.last() else -1
+
+  // Those who have had `cutoff` turns share the bench seats that others have no prior claim to.
+  shared_seats = bench.count(each => each == cutoff)
+  level_players = turns.count((_, each) => each == cutoff) - shared_seats
+  groups = @announced.groups.map(group => group.filter_map(name => turns.get(name)))
+  benched = @announced.sitting_out.filter_map(name => turns.get(name))
+  on_bench =
+    benched.count(each => each < cutoff) + min(benched.count(each => each == cutoff), shared_seats)
+
+  var most = 0
+  for closed in choices(groups.size, max(groups.size - sizes.size, 0)) {
+    open = List.filled_by(groups.size, at => at).filter(at => not closed.has(at))
+    var players = 0, anyone = 0
+    for rank, at in open.sorted_by(each => -groups[each].size) {
+      players += min(sizes[rank], groups[at].count(each => each > cutoff))
+      anyone += min(sizes[rank], groups[at].count(each => each >= cutoff))
+    }
+
+    most = max(most, min(anyone, players + level_players))
+  }
+
+  groups.sum(group => group.size) + benched.size - on_bench - most
+}

@@ -124,3 +124,37 @@ test "a lone arrival who needs no moves gets the freshest place that she may hav
   amended = request.amend(seed, each(0, 10_000))
   expect request.score(amended.round, amended.closed) == best
 }
+
+test "with no forbidden pairs, up to 200 people get the fewest moves there are" (seed: Int) {
+  var rng = random.new(seed)
+  count = if rng.chance(0.8) { rng.between(11, 60) } else { 200 }
+  request = random_request(count, count / 3, 0.0, edit rng)
+
+  // The model would take too long to try so many sets of groups.
+  announced_count = request.announced.groups.size
+  if announced_count > 14 and announced_count - request.drawn().groups.size > 2 { return }
+  amended = request.amend(seed, 50_000)
+  expect count_moves(amended.changes) == request.fewest_moves()
+}
+
+test "the best groups close when several have to, and the bench has to be filled" (seed: Int) {
+  var rng = random.new(seed)
+  for _ in 0..5 {
+    size = rng.between(3, 9)
+    groups = people(8 * size).chunks(size).map(group => copy group)
+    spared = groups.flat_map(
+      group => rng.sample(group, if rng.chance(0.7) { size } else { rng.below(size) })
+    )
+    request = Request {
+      roster: rng.sample(spared, max(spared.size - rng.below(3 * size), 0))
+        + people(8 * size).filter(name => not spared.has(name)),
+      size,
+      leftovers: :sit_out,
+      pairs: [],
+      earlier: [Round { groups: [], sitting_out: spared }],
+      announced: Round { groups, sitting_out: [] },
+    }
+
+    expect count_moves(request.amend(seed, 5_000).changes) == request.fewest_moves()
+  }
+}
