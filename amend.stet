@@ -90,8 +90,14 @@ fn mend(
 
   // A swap moves two people at most, so it's always worth making to split a forbidden pair.
   links = with_bars(links_of(known), avoids, 3 * move_cost)
-  proposed =
-    mending.propose(mending.Task { start, homes, avoids, links }, tables, max_steps, edit rng)
+  task = mending.Task { start, homes, avoids, links }
+  best = if homes.size <= small.most_people {
+    small.best_plan(task, tables, edit rng)
+  } else {
+    none
+  }
+
+  proposed = best else mending.propose(task, tables, max_steps, edit rng)
   separated = separate(proposed.seating, avoids, max_steps, edit rng)
   anchors = proposed.tables.anchors(homes, move_cost)
   seats = freshen(separated, known, avoids, anchors, max_steps, edit rng)

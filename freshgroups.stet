@@ -16,6 +16,7 @@ import ./core/layout { GroupSize, Layout, plan }
 import ./core/meetings { Acquaintance }
 import ./core/mending
 import ./core/seating { Person, Seating }
+import ./core/small
 import ./core/swaps { Anchor, Link }
 import ./core/tables { Tables }
 

@@ -134,6 +134,50 @@ pub fn search(start: Seating, avoids: [List<Person>], max_steps: Size) -> Outcom
   :found(partial.applied_to(start))
 }
 
+// Returns every fair rearrangement that keeps the pairs apart. Those that differ only in the order
+// of their groups count as one. It's for a handful of people.
+pub fn every_seating(start: Seating, avoids: [List<Person>]) -> List<Seating> {
+  proved require avoids.size == start.order.size and are_mutual(avoids)
+  claim every seating in result { seating.rearranges(start) }
+
+  var partials: List<Partial> = [Partial.new(start)]
+  for at, person in start.order {
+    invariant every partial in partials { partial.has_placed(start, start.order[..at]) }
+
+    var longer = List<Partial>()
+    for partial in partials {
+      invariant every each in longer { each.has_placed(start, start.order[..at + 1]) }
+
+      longer.append(partial.ways_to_place(person, avoids[person]))
+    }
+
+    partials = longer
+  }
+
+  partials.map(partial => partial.applied_to(start))
+}
+
+// Returns a copy for each place that's worth trying, or just one if the person has a place.
+fn Partial.ways_to_place(self, person: Person, avoids: [Person]) -> List<Partial> {
+  proved require person < @place_of.size and every other in avoids { other < @place_of.size }
+  proved require @place_of[person] is not none or @duties[person] is not :must_sit_out
+  claim every way in result { way.extends(self, person) }
+
+  if @place_of[person] is not none { return [self] }
+  var ways = List<Partial>(), from = 0
+  while @next_place(person, avoids, from) is some(place) {
+    decreases max(@bench + 1 - from, 0)
+    invariant every way in ways { way.extends(self, person) }
+
+    var way = copy self
+    way.add(person, place)
+    ways.push(way)
+    from = place + 1
+  }
+
+  ways
+}
+
 // Returns what fairness allows each person, given any one fair seating.
 pub fn duties(seating: Seating) -> List<Duty> {
   claim never panics

@@ -155,3 +155,18 @@ test "it finds a seating that was planted among very many groups, or very large 
   expect outcome is :found(seating)
     and is_allowed(seating.order, places_of_seats(shape), turns, avoids)
 }
+
+test "every way to group ten people is listed once" {
+  (size, leftovers, ways) =
+    each((2, Leftovers.sit_out, 945), (3, :sit_out, 2_800), (3, :smaller_groups, 6_300))
+  var rng = random.new(1)
+  shape = plan(10, size, leftovers) else panic("10 make a group")
+  all = every_seating(
+    Seating.random(shape, List.filled(10, 0), edit rng),
+    List.filled(10, List<Person>()),
+  )
+  groupings = all.map(
+    seats => List.filled_by(shape.group_count, group => seats.members(group).sorted()).sorted()
+  )
+  expect all.size == ways and Set.of(groupings).size == ways
+}

@@ -2,6 +2,7 @@
 // forbidden pair together, so the caller has to see to those.
 
 import random
+import ./apart
 import ./changes { Place }
 import ./closing { Stayers }
 import ./exhaustive { Duty }
@@ -12,6 +13,20 @@ import ./tables { Tables }
 // `start` is any fair seating, and `homes` has each person's place in the announced round. `links`
 // has the costs of repeats, and a higher one for each forbidden pair.
 pub data Task { start: Seating, homes: [Place], avoids: [List<Person>], links: [List<Link>] }
+
+pub spec fn Task.is_sound(self) -> Bool {
+  size = @start.order.size
+  @homes.size == size
+    and @avoids.size == size
+    and @links.size == size
+    and apart.are_mutual(@avoids)
+    and swaps.are_balanced(@links)
+}
+
+// Someone who has just arrived doesn't move, wherever she goes.
+pub fn Task.would_move(self, person: Person, to: Place) -> Bool {
+  @homes[person] is not :away and @homes[person] != to
+}
 
 pub data Plan { seating: Seating, tables: Tables }
 

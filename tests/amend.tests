@@ -1,6 +1,6 @@
 // Amendments whose answers were worked out by hand. Groups are counted from 0.
 
-import freshgroups { Change, History, HistoryProblem, Pair, Place, Repeat, amend, draw }
+import freshgroups { Change, History, HistoryProblem, Pair, Place, Repeat, Round, amend, draw }
 import ./helpers { history_of, named, people, round_of }
 
 fn change(name: Str, from: Place, to: Place) -> Change { Change { name, from, to } }
@@ -105,6 +105,15 @@ test "new forbidden pairs are split by the one trade that does it" (seed: Int) {
   expect amend(roster, 3, pairs, history, seed).changes
     == [change("Bo", :group(0), :group(1)), change("Di", :group(1), :group(0))]
   expect amend(roster, 3, pairs + [("Ann", "Di")], history, seed) fails :impossible
+}
+
+test "the few who are left of thousands keep their tables" {
+  history =
+    history_of([Round { groups: people(10_000).chunks(2).map(pair => copy pair), sitting_out: [] }])
+  count = each(10, 200)
+  amended = amend(List.filled_by(count, at => "{50 * at}"), 2, [], history, 0, max_steps: 10_000)
+  expect amended.closed.size == 5_000 - count / 2
+  expect amended.changes.count(each => each.to is not :away) == count / 2
 }
 
 test "a history that can't be amended is refused" {

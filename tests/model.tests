@@ -213,3 +213,57 @@ pub fn Request.fewest_moves(self) -> Int {
 
   groups.sum(group => group.size) + benched.size - on_bench - most
 }
+
+// The best score of any round that keeps the rules, by trying every one.
+pub fn Request.best_score(self) -> (Int, Int)? {
+  drawn = @drawn()
+  group_count = drawn.groups.size
+  sizes = drawn.groups.map(group => group.size).sorted()
+  announced_count = @announced.groups.size
+  var best: (Int, Int)? = none
+  for closed in choices(announced_count, max(announced_count - group_count, 0)) {
+    var round = Round { groups: List.filled(group_count, List<Text>()), sitting_out: [] }
+    still_open = List.filled_by(announced_count, at => Size(at)).filter(at => not closed.has(at))
+    @try_all(
+      edit round,
+      0,
+      Search { sizes, bench: drawn.sitting_out.size, closed, still_open },
+      edit best,
+    )
+  }
+
+  best
+}
+
+type Search { sizes: List<Int>, bench: Size, closed: List<Size>, still_open: List<Size> }
+
+// Tries each place for the next person. `moves` is for those who have been placed.
+fn Request.try_all(self, edit round: Round, moves: Int, search: Search, edit best: (Int, Int)?) {
+  max_depth 20
+
+  if best is some((fewest, _)) and moves > fewest { return }
+  name = @roster.get(round.sitting_out.size + round.groups.sum(group => group.size)) else {
+    if round.groups.map(group => group.size).sorted() == search.sizes
+        and @is_fair_and_apart(round) {
+      score = @score(round, search.closed)
+      if score < (best else (score.0 + 1, 0)) { best = score }
+    }
+
+    return
+  }
+
+  home = place_in(@announced, name)
+  if round.sitting_out.size < search.bench {
+    round.sitting_out.push(name)
+    @try_all(edit round, moves + Int(home is :group(_)), search, edit best)
+    _ = round.sitting_out.pop()
+  }
+
+  for at in 0..round.groups.size {
+    if round.groups[at].size == search.sizes.last() { continue }
+    stays = home is :away or (home is :group(before) and search.still_open.get(at) == before)
+    round.groups[at].push(name)
+    @try_all(edit round, moves + Int(not stays), search, edit best)
+    _ = round.groups[at].pop()
+  }
+}

@@ -158,3 +158,18 @@ test "the best groups close when several have to, and the bench has to be filled
     expect count_moves(request.amend(seed, 5_000).changes) == request.fewest_moves()
   }
 }
+
+test "up to ten people get the fewest moves, and then the freshest round, with any pairs" (
+  seed: Int,
+) {
+  set_time_limit(120s)
+  var rng = random.new(seed)
+  request = random_request(rng.between(4, 10), 5, rng.float() * 0.4, edit rng)
+  amended = request.amend(seed, 10_000) catch e {
+    expect e is :impossible and request.best_score() is none
+    return
+  }
+
+  expect_rules(request, amended)
+  expect request.score(amended.round, amended.closed) == request.best_score()
+}

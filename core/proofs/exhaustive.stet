@@ -33,6 +33,20 @@ spec fn Partial.is_for(self, start: Seating) -> Bool {
     and are_duties(@duties, start.turns, start.layout.sitting_out)
 }
 
+// True if these people have places, and so have all who must sit out.
+spec fn Partial.has_placed(self, start: Seating, people: [Person]) -> Bool {
+  @is_for(start) and every person, place in @place_of {
+    place is not none or not (people.has(person) or @duties[person] is :must_sit_out)
+  }
+}
+
+// True if this person has a place, and so has everyone who had one before.
+spec fn Partial.extends(self, before: Partial, person: Person) -> Bool {
+  @is_like(before) and every each, place in @place_of {
+    place is not none or (each != person and before.place_of[each] is none)
+  }
+}
+
 spec fn are_sizes(sizes: [Size], layout: Layout) -> Bool {
   sizes.size == layout.group_count + 1
     and sizes[layout.group_count] == layout.sitting_out
