@@ -50,7 +50,7 @@ pub fn amend(
   var rng = random.stream(seed, earlier.rounds.size)
   start = Seating.random(shape, roster.map(name => earlier.times_sat_out(name)), edit rng)
   homes = changes.places(announced, roster)
-  tables = Tables.random(announced.groups.size, shape.group_count, edit rng)
+  tables = Tables.new(announced.groups.size, shape.group_count)
   mended = mend(start, tables, homes, known, avoids, max_steps, edit rng)
   closed = mended.tables.closed()
   unsorted = mended.tables.arrange(mended.seating.round(roster))
@@ -88,9 +88,10 @@ fn mend(
   // One move costs more than all repeats together, so nobody is moved for freshness.
   move_cost = known.sum(own => own.sum(met => met.penalty)) + 1
 
-  // A swap moves two people at most, so it's always worth making to split a forbidden pair.
-  links = with_bars(links_of(known), avoids, 3 * move_cost)
-  task = mending.Task { start, homes, avoids, links }
+  // A proposal gives several moves to split a forbidden pair. If that's not enough, `separate` sees
+  // to it, whatever the moves.
+  links = with_bars(links_of(known), avoids, 10 * move_cost)
+  task = mending.Task { start, homes, avoids, links, move_cost }
   best = if homes.size <= small.most_people {
     small.best_plan(task, tables, edit rng)
   } else {

@@ -11,8 +11,14 @@ import ./swaps { Link }
 import ./tables { Tables }
 
 // `start` is any fair seating, and `homes` has each person's place in the announced round. `links`
-// has the costs of repeats, and a higher one for each forbidden pair.
-pub data Task { start: Seating, homes: [Place], avoids: [List<Person>], links: [List<Link>] }
+// has the costs of repeats and of forbidden pairs, and `move_cost` is on the same scale.
+pub data Task {
+  start: Seating,
+  homes: [Place],
+  avoids: [List<Person>],
+  links: [List<Link>],
+  move_cost: Int,
+}
 
 pub spec fn Task.is_sound(self) -> Bool {
   size = @start.order.size
@@ -30,19 +36,90 @@ pub fn Task.would_move(self, person: Person, to: Place) -> Bool {
 
 pub data Plan { seating: Seating, tables: Tables }
 
+// Swaps can't change which tables are open or which have the larger groups, so this makes many
+// attempts, with other choices of those, and returns the best.
 pub fn propose(task: Task, tables: Tables, max_steps: Size, edit rng: random.Rng) -> Plan {
+  proved require task.is_sound()
   claim result.seating.rearranges(task.start) and result.tables.rearranges(tables)
 
   duties = exhaustive.duties(task.start)
-  stayers = who_can_stay(task, duties, edit rng)
   var steps_left: Int = max_steps
-  seat(
-    task,
-    duties,
-    stayers,
-    close_tables(task, duties, stayers, tables, edit steps_left),
-    edit rng,
-  )
+  var best = attempt(task, duties, tables, :choose, edit steps_left, edit rng)
+  var best_score = task.score(best)
+
+  // A small roster has few plans to find, so it needn't use all of its steps.
+  patience = 4 * duties.size * duties.size
+  var dead_ends = 0
+  while best_score != (0, 0, 0) and steps_left > 0 and dead_ends < patience {
+    decreases max(steps_left, 0)
+    invariant best.seating.rearranges(task.start) and best.tables.rearranges(tables)
+
+    opening = if rng.chance(0.5) { Opening.choose } else { Opening.trade_two }
+    plan = attempt(task, duties, best.tables, opening, edit steps_left, edit rng)
+    score = task.score(plan)
+    dead_ends = if score < best_score { 0 } else { dead_ends + 1 }
+    if score <= best_score {
+      best = plan
+      best_score = score
+    }
+  }
+
+  best
+}
+
+// Counts the forbidden pairs who are together, then the moves, and then what the links cost.
+fn Task.score(self, plan: Plan) -> (Int, Int, Int) {
+  proved require @is_sound() and plan.seating.rearranges(@start)
+
+  group_of = plan.seating.group_of_each()
+  var clashes = 0, moves = 0
+  for person, group in group_of {
+    place = if group is some(at) { Place.group(plan.tables.order[at]) } else { Place.bench }
+    moves += Int(@would_move(person, place))
+    if group is not none {
+      clashes += @avoids[person].count(other => group_of[other] == group)
+    }
+  }
+
+  (clashes, moves, swaps.cost(plan.seating, @links, []))
+}
+
+// An attempt can choose the tables that suit those who stay, and let any of them take an extra
+// person. But forbidden pairs can make that a poor choice for those who move, so it may instead
+// take the best plan's tables and their sizes, with two of them traded.
+type Opening = choose | trade_two
+
+fn attempt(
+  task: Task,
+  duties: [Duty],
+  tables: Tables,
+  opening: Opening,
+  edit steps_left: Int,
+  edit rng: random.Rng,
+) -> Plan {
+  proved require task.is_sound()
+  claim result.seating.rearranges(task.start) and result.tables.rearranges(tables)
+  claim steps_left < old steps_left
+
+  stayers = who_can_stay(task, duties, edit rng)
+  chosen = match opening {
+    :choose => close_tables(task, duties, stayers, tables.shuffled(edit rng), edit steps_left)
+    :trade_two => tables.with_trade(edit rng)
+  }
+
+  plan = seat(task, duties, stayers, chosen, opening, edit rng)
+  anchors = plan.tables.anchors(task.homes, task.move_cost)
+  search_steps = 500 * duties.size
+  seats = swaps.improve(plan.seating, task.links, anchors, min(search_steps, steps_left), edit rng)
+
+  // The rest is a rough count, of a few passes over everything, and a sweep for those who move.
+  group_at = plan.tables.groups()
+  settled = task.homes.count(home => home is :group(table) and group_at[table] is not none)
+  steps_left -= search_steps
+    + 100 * (duties.size + tables.order.size)
+    + 4 * task.links.sum(own => own.size)
+    + duties.size * (duties.size - settled)
+  Plan { seating: seats, tables: plan.tables }
 }
 
 // How many of those who may sit out are left to play once the bench is full.
@@ -93,10 +170,19 @@ fn who_can_stay(task: Task, duties: [Duty], edit rng: random.Rng) -> List<Person
   people.filter(person => can_stay[person]).sorted_by(person => duties[person] is :may_sit_out)
 }
 
-// The open tables as they fill up. `larger_left` is how many more can take an extra person.
-type Room { table_of: List<Size?>, counts: List<Size>, base_size: Size, larger_left: Size }
+// The open tables as they fill up. `limits` has the most that each can take, and `larger_left` is
+// how many more of them can go over the base size.
+type Room {
+  table_of: List<Size?>,
+  counts: List<Size>,
+  limits: List<Size>,
+  base_size: Size,
+  larger_left: Size,
+}
 
-fn Room.has_seat(self, table: Size) -> Bool { @counts[table] < @base_size + Int(@larger_left > 0) }
+fn Room.has_seat(self, table: Size) -> Bool {
+  @counts[table] < @limits[table] and (@counts[table] < @base_size or @larger_left > 0)
+}
 
 fn Room.add(edit self, person: Person, table: Size) {
   @table_of[person] = table
@@ -121,6 +207,7 @@ fn seat(
   duties: [Duty],
   stayers: [Person],
   tables: Tables,
+  opening: Opening,
   edit rng: random.Rng,
 ) -> Plan {
   claim result.seating.rearranges(task.start) and result.tables.rearranges(tables)
@@ -129,20 +216,19 @@ fn seat(
   var room = Room {
     table_of: List.filled(duties.size, none),
     counts: List.filled(tables.order.size, 0),
+    limits: tables.groups().map(group => match group {
+      some(at) => layout.size_of(if opening is :choose { 0 } else { at })
+      none => 0
+    }),
     base_size: layout.base_size,
     larger_left: layout.larger_count,
   }
 
-  group_at = tables.groups()
   var optional_players = count_optional_players(task, duties)
   for person in stayers {
     :group(table) = task.homes[person] else panic("a stayer has a table")
     is_optional = duties[person] is :may_sit_out
-    if group_at[table] is none
-        or not room.has_seat(table)
-        or (is_optional and optional_players == 0) {
-      continue
-    }
+    if not room.has_seat(table) or (is_optional and optional_players == 0) { continue }
 
     room.add(person, table)
     optional_players -= Int(is_optional)

@@ -21,8 +21,9 @@ pub fn best_plan(task: Task, tables: Tables, edit rng: random.Rng) -> Plan? {
 
   // Tables that nobody is left at are all alike, so a few of them will do.
   homes = task.homes.filter_map(home => if home is :group(table) { table } else { none })
-  candidates = tables.order.filter(table => homes.has(table))
-    + tables.order.filter(table => not homes.has(table)).first_items(tables.open_count)
+  order = tables.shuffled(edit rng).order
+  candidates = order.filter(table => homes.has(table))
+    + order.filter(table => not homes.has(table)).first_items(tables.open_count)
 
   var seatings = exhaustive.every_seating(task.start, task.avoids)
   rng.shuffle(edit seatings)

@@ -11,18 +11,34 @@ import ./swaps { Anchor }
 pub type Tables { pub readonly order: List<Size>, pub readonly open_count: Size }
   claim @open_count <= @order.size and is_permutation(@order, range_list(0, @order.size))
 
-pub fn Tables.random(announced_count: Size, open_count: Size, edit rng: random.Rng) -> Tables {
+pub fn Tables.new(announced_count: Size, open_count: Size) -> Tables {
   claim result.open_count == open_count and result.order.size == max(announced_count, open_count)
 
-  var order = List.filled_by(max(announced_count, open_count), table => Size(table))
+  order = List.filled_by(max(announced_count, open_count), table => Size(table))
   prove order == range_list(0, order.size)
-  rng.shuffle(edit order)
   Tables { order, open_count }
 }
 
 // True if these are the same tables, and as many are open.
 pub spec fn Tables.rearranges(self, other: Tables) -> Bool {
   @open_count == other.open_count and @order.size == other.order.size
+}
+
+pub fn Tables.shuffled(self, edit rng: random.Rng) -> Tables {
+  claim result.rearranges(self)
+
+  var order = copy @order
+  rng.shuffle(edit order)
+  Tables { order, open_count: @open_count }
+}
+
+// Trades an open table for any other, which may be closed or have a group of another size.
+pub fn Tables.with_trade(self, edit rng: random.Rng) -> Tables {
+  claim result.rearranges(self)
+
+  var order = copy @order
+  order.swap(rng.below(@open_count), rng.below(order.size))
+  Tables { order, open_count: @open_count }
 }
 
 // Puts the tables with the lowest ranks first, and so opens those. Ties keep their order.

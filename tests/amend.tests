@@ -107,6 +107,24 @@ test "new forbidden pairs are split by the one trade that does it" (seed: Int) {
   expect amend(roster, 3, pairs + [("Ann", "Di")], history, seed) fails :impossible
 }
 
+test "two arrivals get the groups that they may join, even if one has first choice" (seed: Int) {
+  history = history_of([round_of("0 1 2 / 3 4 5 / 6 7 8 / 9 10 11")])
+  pairs: List<Pair> = [("12", "0"), ("12", "3"), ("13", "0"), ("13", "3"), ("13", "9")]
+  expect amend(people(14), 3, pairs, history, seed, :join_groups, 500_000).changes
+    == [change("12", :away, :group(3)), change("13", :away, :group(2))]
+}
+
+test "the group that closes is the one whose forbidden pairs would have to be split anyway" (
+  seed: Int,
+) {
+  // Closing the group that 3 has left would move its three people, and then one of each pair.
+  history = history_of([round_of("0 1 2 3 / 4 5 6 7 / 8 9 10 11 / 12 13 14 15")])
+  pairs: List<Pair> = [("4", "5"), ("6", "7")]
+  amended =
+    amend(people(16).filter(name => name != "3"), 4, pairs, history, seed, max_steps: 500_000)
+  expect amended.closed == [1] and amended.changes.count(each => each.to is not :away) == 4
+}
+
 test "the few who are left of thousands keep their tables" {
   history =
     history_of([Round { groups: people(10_000).chunks(2).map(pair => copy pair), sitting_out: [] }])

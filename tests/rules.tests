@@ -173,3 +173,13 @@ test "up to ten people get the fewest moves, and then the freshest round, with a
   expect_rules(request, amended)
   expect request.score(amended.round, amended.closed) == request.best_score()
 }
+
+test "a few more than ten people get the fewest moves too, in these cases" {
+  set_time_limit(120s)
+  seed = each(0..30)
+  var rng = random.new(seed)
+  request = random_request(rng.between(11, 12), 5, 0.2, edit rng)
+  if request.announced.groups.size > 5 or request.size == 2 { return }
+  amended = request.amend(seed, 2_000_000) catch :impossible { return }
+  expect request.score(amended.round, amended.closed) == request.best_score()
+}
