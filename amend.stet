@@ -39,39 +39,70 @@ pub fn amend(
   max_steps: Size = 20_000_000,
 ) -> Amendment fails Problem | HistoryProblem {
   announced = history.rounds.last() else fail HistoryProblem.nothing_to_amend
-  announced_order = positions(announced.everyone()) catch :listed_twice(name) {
+  _ = positions(announced.everyone()) catch :listed_twice(name) {
     fail HistoryProblem.announced_twice(name)
   }
 
   earlier = History { rounds: history.rounds[..history.rounds.size - 1] }
   (people, shape) = read_request(roster, group_size, keep_apart, leftovers)
-  avoids = apart.avoided(people, keep_apart)
   known = meetings.acquaintances(people, earlier)
-  var rng = random.stream(seed, earlier.rounds.size)
+  var revision = changes.without_leavers(announced, roster)
+  if not still_stands(revision.round, shape, roster, keep_apart, earlier) {
+    var rng = random.stream(seed, earlier.rounds.size)
+    revision =
+      revise(announced, shape, roster, people, keep_apart, earlier, known, max_steps, edit rng)
+  }
+
+  Revision { round, closed } = take revision
+  apart.confirm(round, keep_apart)
+  group_of = changes.groups_of(round, roster)
+  Amendment {
+    repeats: meetings.repeats(group_of, known, roster),
+    changes: changes.list(announced, round, closed, roster),
+    history: History { rounds: earlier.rounds + [round] },
+    round,
+    closed,
+  }
+}
+
+// Says whether what's left of the announced round keeps the rules, and so needs no amending.
+fn still_stands(
+  round: Round,
+  shape: Layout,
+  roster: [Text],
+  keep_apart: [Pair],
+  earlier: History,
+) -> Bool {
+  places = changes.places(round, roster)
+  most_turns = round.sitting_out.map(name => earlier.times_sat_out(name)).max() else 0
+  round.groups.size == shape.group_count
+    and round.sitting_out.size == shape.sitting_out
+    and round.groups.all(group => shape.base_size <= group.size <= shape.size_of(0))
+    and not places.has(:away)
+    and apart.passes_check(round.groups, keep_apart)
+    and round.groups.all(group => group.all(name => earlier.times_sat_out(name) >= most_turns))
+}
+
+// Makes a round for this roster that's as close to the announced one as it can find.
+fn revise(
+  announced: Round,
+  shape: Layout,
+  roster: [Text],
+  people: Map<Text, Person>,
+  keep_apart: [Pair],
+  earlier: History,
+  known: [List<Acquaintance>],
+  max_steps: Size,
+  edit rng: random.Rng,
+) -> Revision fails Problem {
+  avoids = apart.avoided(people, keep_apart)
   start = Seating.random(shape, roster.map(name => earlier.times_sat_out(name)), edit rng)
   homes = changes.places(announced, roster)
   tables = Tables.new(announced.groups.size, shape.group_count)
   mended = mend(start, tables, homes, known, avoids, max_steps, edit rng)
   closed = mended.tables.closed()
-  unsorted = mended.tables.arrange(mended.seating.round(roster))
-  listed = changes.list(announced, unsorted, closed, roster)
-
-  // Those who stayed keep their announced order, and the others follow in the roster's.
-  var rank = copy announced_order
-  for at, change in listed { rank[change.name] = announced_order.size + at }
-  round = Round {
-    groups: unsorted.groups.map(group => group.sorted_by(name => rank[name])),
-    sitting_out: unsorted.sitting_out.sorted_by(name => rank[name]),
-  }
-
-  apart.confirm(round, keep_apart)
-  Amendment {
-    round,
-    repeats: meetings.repeats(mended.seating, known, roster),
-    history: History { rounds: earlier.rounds + [round] },
-    closed,
-    changes: listed,
-  }
+  arranged = mended.tables.arrange(mended.seating.round(roster))
+  Revision { round: changes.stayers_first(announced, arranged, closed, roster), closed }
 }
 
 // Finds a seating that keeps the pairs apart, with the fewest moves from `homes` that it can, and

@@ -9,7 +9,7 @@ part amend, proofs/links, proofs/rounds
 
 import random
 import ./core/apart
-import ./core/changes
+import ./core/changes { Revision }
 import ./core/exhaustive
 import ./core/history as records
 import ./core/layout { GroupSize, Layout, plan }
@@ -187,7 +187,7 @@ pub fn draw(
     keep_apart,
     history,
   )
-  repeats = meetings.repeats(seats, known, roster)
+  repeats = meetings.repeats(seats.group_of_each(), known, roster)
   proof meetings.repeats_by_name(repeats, seats.groups(), known, round, roster, history)
   Draw { round, repeats, history: History { rounds: history.rounds + [round] } }
 }

@@ -97,7 +97,7 @@ pub fn confirm(round: Round, pairs: [Pair]) {
 
 // Checks a finished round by its names, and so relies on nothing that the search worked out. It
 // also rejects groups that list someone twice.
-fn passes_check(groups: [List<Text>], pairs: [Pair]) -> Bool {
+pub fn passes_check(groups: [List<Text>], pairs: [Pair]) -> Bool {
   claim if result { are_kept_apart(groups, pairs) }
   claim if are_kept_apart(groups, pairs)
       and every name: Text { groups.sum(group => group.count_of(name)) <= 1 } {

@@ -9,6 +9,9 @@ pub type Place = group(Size) | bench | away
 // amended one.
 pub data Change { name: Text, from: Place, to: Place }
 
+// An amended round, and the positions of the announced groups that are no more.
+pub data Revision { round: Round, closed: List<Size> }
+
 pub spec fn place_in(round: Round, name: Text) -> Place {
   if round.groups.find_where(group => group.has(name)) is some(at) and at <= Size.largest() {
     :group(Size(at))
@@ -57,6 +60,39 @@ pub fn places(round: Round, names: [Text]) -> List<Place> {
   }
 
   names.map(name => place_of.get(name) else Place.away)
+}
+
+// Returns each person's group, or none if she isn't in one.
+pub fn groups_of(round: Round, roster: [Text]) -> List<Size?> {
+  places(round, roster).map(place => if place is :group(at) { at } else { none })
+}
+
+// Takes out those who have left, and closes any group that then has nobody.
+pub fn without_leavers(announced: Round, roster: [Text]) -> Revision {
+  here = Set.of(roster)
+  remaining = announced.groups.map(group => group.filter(name => here.has(name)))
+  var groups = List<List<Text>>(), closed = List<Size>()
+  for at, group in remaining {
+    if group.is_empty() { closed.push(at) } else { groups.push(group) }
+  }
+
+  sitting_out = announced.sitting_out.filter(name => here.has(name))
+  Revision { round: Round { groups, sitting_out }, closed }
+}
+
+// In each group and on the bench, puts those who stayed in their announced order, and then the
+// others in the roster's.
+pub fn stayers_first(announced: Round, amended: Round, closed: [Size], roster: [Text]) -> Round {
+  var rank = Map<Text, Int>()
+  for at, name in announced.everyone()
+      + list(announced, amended, closed, roster).map(change => copy change.name) {
+    rank[name] = at
+  }
+
+  Round {
+    groups: amended.groups.map(group => group.sorted_by(name => rank[name])),
+    sitting_out: amended.sitting_out.sorted_by(name => rank[name]),
+  }
 }
 
 // Lists those who moved or arrived, in the roster's order, and then those who left, in the

@@ -3,7 +3,7 @@
 part proofs/meetings
 
 import ./history { History, Round }
-import ./seating { Person, Seating, are_together }
+import ./seating { Person, are_together }
 
 // What one person's past meetings with another add up to. The last round was 1 round ago.
 pub data Acquaintance { other: Person, times_met: Size, rounds_ago: Size, penalty: Int }
@@ -190,13 +190,12 @@ spec fn position(roster: [Text], name: Text) -> Int {
 }
 
 // Lists the acquaintances who share a group, in the order of the roster.
-pub fn repeats(seating: Seating, known: [List<Acquaintance>], roster: [Text]) -> List<Repeat> {
+pub fn repeats(group_of: [Size?], known: [List<Acquaintance>], roster: [Text]) -> List<Repeat> {
   proved require roster.all_distinct(name => name)
   proved require every own in known { own.all_distinct(met => met.other) }
-  claim are_reported(result, seating.groups(), known, roster, known.size)
+  claim are_reported(result, group_of, known, roster, known.size)
   claim are_in_order(result, roster)
 
-  group_of = seating.group_of_each()
   var found = List<Repeat>()
   for person, own in known {
     invariant are_reported(found, group_of, known, roster, person)

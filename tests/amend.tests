@@ -23,6 +23,19 @@ test "a round that needs no amending comes back as announced, at any effort" (se
   expect amended.history == two_threes and amended.changes.is_empty()
 }
 
+test "those who stay keep their announced order, and the others follow in the roster's" (
+  seed: Int,
+) {
+  history = history_of([round_of("Flo Al Di Ed / Cy Bo Ivy Jo", "Kit Gus")])
+  amended = amend(named("Abe Bo Cy Di Flo Gus Ivy Jo"), 4, [], history, seed)
+  expect amended.round == round_of("Flo Di Abe Gus / Cy Bo Ivy Jo")
+}
+
+test "a group that everyone has left is filled again if it's still needed" (seed: Int) {
+  amended = amend(named("Di Ed Flo Gus Hal Ivy"), 3, [], two_threes, seed)
+  expect amended.round == round_of("Gus Hal Ivy / Di Ed Flo") and amended.closed.is_empty()
+}
+
 test "a group that's one short closes, and is a new group when she's back" (seed: Int) {
   amended = amend(named("Ann Bo Cy Di Flo Gus Hal Ivy"), 3, [], three_threes, seed)
   expect amended.round == round_of("Ann Bo Cy / Gus Hal Ivy", "Di Flo") and amended.closed == [1]
