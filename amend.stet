@@ -38,31 +38,249 @@ pub fn amend(
   leftovers: Leftovers = :sit_out,
   max_steps: Size = 20_000_000,
 ) -> Amendment fails Problem | HistoryProblem {
-  announced = history.rounds.last() else fail HistoryProblem.nothing_to_amend
-  _ = positions(announced.everyone()) catch :listed_twice(name) {
+  claim terminates
+
+  spec announced = history.rounds.last() else Round { groups: [], sitting_out: [] }
+  spec earlier = history.before_last()
+
+  // The round keeps every rule of a drawn one, and only the earlier rounds count for turns.
+  claim if succeeds {
+    group_size >= 2
+      and is_sized(result.round, roster, group_size, leftovers)
+      and keeps_rules(result.round, roster, keep_apart, earlier)
+      and every group in result.round.groups {
+        layout.allows_size(leftovers, group_size, group.size)
+      }
+  }
+
+  claim if succeeds {
+    meetings.are_repeats(result.repeats, result.round, roster, earlier)
+      and meetings.are_in_order(result.repeats, roster)
+  }
+
+  // The history loses only the round that's replaced.
+  claim if succeeds {
+    result.history.rounds == history.rounds[..history.rounds.size - 1] + [result.round]
+  }
+
+  claim if succeeds {
+    changes.are_closed(result.closed, announced.groups.size, result.round.groups.size)
+      and changes.is_list(result.changes, announced, result.round, result.closed, roster)
+  }
+
+  // Nobody is told to go anywhere if there's no need, whatever the effort.
+  spec has_round = history.rounds.size > 0 and every name: Text { announced.places_of(name) <= 1 }
+  spec fewest_people = if leftovers is :smaller_groups { 2 } else { group_size }
+  spec makes_sense = has_round
+    and group_size >= 2
+    and roster.size >= fewest_people
+    and (every name: Text { roster.count_of(name) <= 1 })
+    and (every pair in keep_apart { pair.0 != pair.1 })
+
+  spec remains = changes.what_remains(announced, roster)
+
+  claim if makes_sense
+      and is_sized(remains, roster, group_size, leftovers)
+      and keeps_rules(remains, roster, keep_apart, earlier) {
+    succeeds
+      and result.round == remains
+      and changes.moves(announced, result.round, result.closed, roster) == 0
+  }
+
+  claim if succeeds {
+    has_no_better_swap(result.round, result.closed, announced, roster, keep_apart, earlier)
+  }
+
+  // The failures mean what they do for a draw.
+  claim makes_sense == (succeeds or fails :impossible or fails :gave_up)
+  claim if makes_sense
+      and every pair in keep_apart { not (roster.has(pair.0) and roster.has(pair.1)) } {
+    succeeds
+  }
+
+  claim if fails :nothing_to_amend { history.rounds.size == 0 }
+  claim if fails :announced_twice(name) { announced.places_of(name) > 1 }
+  claim if fails :group_size_below_two { group_size < 2 }
+  claim if fails :listed_twice(name) { roster.count_of(name) > 1 }
+  claim if fails :apart_from_self(name) { keep_apart.has((name, name)) }
+  claim if fails :too_few_people { roster.size < fewest_people }
+  claim if fails :impossible {
+    every round: Round {
+      if is_sized(round, roster, group_size, leftovers) {
+        not keeps_rules(round, roster, keep_apart, earlier)
+      }
+    }
+  }
+
+  last = history.rounds.last() else fail HistoryProblem.nothing_to_amend
+  _ = positions(last.everyone()) catch :listed_twice(name) {
     fail HistoryProblem.announced_twice(name)
   }
 
-  earlier = History { rounds: history.rounds[..history.rounds.size - 1] }
+  past = History { rounds: history.rounds[..history.rounds.size - 1] }
+  prove past == earlier and last == announced
   (people, shape) = read_request(roster, group_size, keep_apart, leftovers)
-  known = meetings.acquaintances(people, earlier)
-  var revision = changes.without_leavers(announced, roster)
-  if not still_stands(revision.round, shape, roster, keep_apart, earlier) {
-    var rng = random.stream(seed, earlier.rounds.size)
-    revision =
-      revise(announced, shape, roster, people, keep_apart, earlier, known, max_steps, edit rng)
+  avoids = apart.avoided(people, keep_apart)
+  proof apart.avoided_is_right(avoids, people, roster, keep_apart)
+  known = meetings.acquaintances(people, past)
+  proof penalties_are_right(known, roster, past)
+  turns: List<Size> = roster.map(name => past.times_sat_out(name))
+  prove is_by_position(turns, avoids, roster, keep_apart, past)
+  proof impossible_by_name(shape, turns, avoids, roster, keep_apart, past)
+  var rng = random.stream(seed, past.rounds.size)
+  Revision { round, closed } =
+    revise(last, shape, roster, keep_apart, past, turns, avoids, known, max_steps, edit rng)
+  apart.confirm(round, keep_apart)
+
+  group_of = changes.groups_of(round, roster)
+  proof changes.groups_are_named(round, roster)
+  repeats = meetings.repeats(group_of, known, roster)
+  proof meetings.repeats_by_name(repeats, group_of, known, round, roster, past)
+  listed = changes.list(last, round, closed, roster)
+  Amendment {
+    round,
+    repeats,
+    history: History { rounds: past.rounds + [round] },
+    closed,
+    changes: listed,
+  }
+}
+
+// True if a round has as many groups, and as many sitting out, as a draw would give.
+spec fn is_sized(round: Round, roster: [Text], size: GroupSize, leftovers: Leftovers) -> Bool {
+  round.groups.size == layout.groups_needed(roster.size, size, leftovers)
+    and round.sitting_out.size == layout.fewest_sitting_out(roster.size, size, leftovers)
+}
+
+// True if no swap that keeps the rules would move fewer people, or as few and be fresher.
+spec fn has_no_better_swap(
+  round: Round,
+  closed: [Size],
+  announced: Round,
+  roster: [Text],
+  keep_apart: [Pair],
+  earlier: History,
+) -> Bool {
+  every first in roster {
+    every second in roster {
+      is_no_better(
+        round.with_swap(first, second),
+        round,
+        closed,
+        announced,
+        roster,
+        keep_apart,
+        earlier,
+      )
+    }
+  }
+}
+
+// True if `other` breaks a rule, or moves more people than `round`, or as many and is no fresher.
+spec fn is_no_better(
+  other: Round,
+  round: Round,
+  closed: [Size],
+  announced: Round,
+  roster: [Text],
+  keep_apart: [Pair],
+  earlier: History,
+) -> Bool {
+  extra_moves = changes.moves(announced, other, closed, roster)
+    - changes.moves(announced, round, closed, roster)
+  not keeps_rules(other, roster, keep_apart, earlier)
+    or extra_moves > 0
+    or (extra_moves == 0
+      and meetings.staleness(other, roster, earlier) >= meetings.staleness(round, roster, earlier))
+}
+
+// Returns what's left of the announced round if that will do, and otherwise one that's close to it.
+fn revise(
+  announced: Round,
+  shape: Layout,
+  roster: [Text],
+  keep_apart: [Pair],
+  earlier: History,
+  turns: [Size],
+  avoids: [List<Person>],
+  known: [List<Acquaintance>],
+  max_steps: Size,
+  edit rng: random.Rng,
+) -> Revision fails Problem {
+  proved require shape.people() == roster.size
+    and every name: Text { announced.places_of(name) <= 1 }
+  proved require is_by_position(turns, avoids, roster, keep_apart, earlier)
+  proved require are_penalties(penalties(known), roster, earlier)
+    and swaps.are_balanced(penalties(known))
+  claim succeeds
+    or fails :gave_up
+    or (fails :impossible and exhaustive.is_impossible(shape, turns, avoids))
+  claim if avoids.all(others => others.is_empty()) { succeeds }
+  claim if succeeds {
+    fits(result.round, shape)
+      and keeps_rules(result.round, roster, keep_apart, earlier)
+      and changes.are_closed(result.closed, announced.groups.size, shape.group_count)
+      and has_no_better_swap(result.round, result.closed, announced, roster, keep_apart, earlier)
   }
 
-  Revision { round, closed } = take revision
-  apart.confirm(round, keep_apart)
-  group_of = changes.groups_of(round, roster)
-  Amendment {
-    repeats: meetings.repeats(group_of, known, roster),
-    changes: changes.list(announced, round, closed, roster),
-    history: History { rounds: earlier.rounds + [round] },
-    round,
-    closed,
+  spec remains = changes.what_remains(announced, roster)
+
+  claim if remains.groups.size == shape.group_count
+      and remains.sitting_out.size == shape.sitting_out
+      and keeps_rules(remains, roster, keep_apart, earlier) {
+    succeeds
+      and result.round == remains
+      and changes.moves(announced, result.round, result.closed, roster) == 0
   }
+
+  kept = changes.without_leavers(announced, roster)
+  proof even_round_fits(kept.round, shape, roster, keep_apart, earlier)
+  if still_stands(kept.round, shape, roster, keep_apart, earlier) {
+    proof unmoved_is_best(
+      kept.round,
+      kept.closed,
+      announced,
+      penalties(known),
+      roster,
+      keep_apart,
+      earlier,
+    )
+    return kept
+  }
+
+  start = Seating.random(shape, turns, edit rng)
+  homes = changes.places(announced, roster)
+  Plan { seating: seats, tables } = mend(
+    start,
+    Tables.new(announced.groups.size, shape.group_count),
+    homes,
+    known,
+    avoids,
+    max_steps,
+    edit rng,
+  )
+  closed = tables.closed()
+  order = tables.groups_in_order()
+  seated = seats.round(roster)
+  round = changes.stayers_first(announced, seated.reordered(order), closed, roster)
+  proof seated_keeps_rules(seated, seats, avoids, roster, keep_apart, earlier)
+  proof rearranged_keeps_rules(round, seated, order, shape, roster, keep_apart, earlier)
+  proof best_by_name(
+    round,
+    seated,
+    seats,
+    tables,
+    order,
+    closed,
+    announced,
+    homes,
+    penalties(known),
+    avoids,
+    roster,
+    keep_apart,
+    earlier,
+  )
+  Revision { round, closed }
 }
 
 // Says whether what's left of the announced round keeps the rules, and so needs no amending.
@@ -73,36 +291,25 @@ fn still_stands(
   keep_apart: [Pair],
   earlier: History,
 ) -> Bool {
-  places = changes.places(round, roster)
-  most_turns = round.sitting_out.map(name => earlier.times_sat_out(name)).max() else 0
-  round.groups.size == shape.group_count
-    and round.sitting_out.size == shape.sitting_out
-    and round.groups.all(group => shape.base_size <= group.size <= shape.size_of(0))
-    and not places.has(:away)
-    and apart.passes_check(round.groups, keep_apart)
-    and round.groups.all(group => group.all(name => earlier.times_sat_out(name) >= most_turns))
-}
+  proved require every name: Text { round.places_of(name) <= Int(roster.has(name)) }
+  claim result == (fits(round, shape) and keeps_rules(round, roster, keep_apart, earlier))
 
-// Makes a round for this roster that's as close to the announced one as it can find.
-fn revise(
-  announced: Round,
-  shape: Layout,
-  roster: [Text],
-  people: Map<Text, Person>,
-  keep_apart: [Pair],
-  earlier: History,
-  known: [List<Acquaintance>],
-  max_steps: Size,
-  edit rng: random.Rng,
-) -> Revision fails Problem {
-  avoids = apart.avoided(people, keep_apart)
-  start = Seating.random(shape, roster.map(name => earlier.times_sat_out(name)), edit rng)
-  homes = changes.places(announced, roster)
-  tables = Tables.new(announced.groups.size, shape.group_count)
-  mended = mend(start, tables, homes, known, avoids, max_steps, edit rng)
-  closed = mended.tables.closed()
-  arranged = mended.tables.arrange(mended.seating.round(roster))
-  Revision { round: changes.stayers_first(announced, arranged, closed, roster), closed }
+  largest = shape.size_of(0)
+  has_shape = round.groups.size == shape.group_count
+    and round.sitting_out.size == shape.sitting_out
+    and round.groups.all(group => shape.base_size <= group.size <= largest)
+  if not has_shape { return false }
+
+  places = changes.places(round, roster)
+  proof changes.all_have_one_place(round)
+  if places.any(place => place is :away) or not apart.passes_check(round.groups, keep_apart) {
+    return false
+  }
+
+  most_turns = round.sitting_out.map(name => earlier.times_sat_out(name)).max() else return true
+  every person, name in roster {
+    places[person] is :bench or earlier.times_sat_out(name) >= most_turns
+  }
 }
 
 // Finds a seating that keeps the pairs apart, with the fewest moves from `homes` that it can, and
@@ -115,13 +322,37 @@ fn mend(
   avoids: [List<Person>],
   max_steps: Size,
   edit rng: random.Rng,
-) -> mending.Plan fails Problem {
+) -> Plan fails Problem {
+  proved require known.size == start.order.size and swaps.are_balanced(penalties(known))
+  proved require avoids.size == start.order.size and apart.are_mutual(avoids)
+  proved require homes.size == start.order.size and tables.open_count == start.layout.group_count
+  claim succeeds
+    or fails :gave_up
+    or (fails :impossible and exhaustive.is_impossible(start.layout, start.turns, avoids))
+  claim if avoids.all(others => others.is_empty()) { succeeds }
+  claim if succeeds {
+    result.seating.rearranges(start)
+      and result.tables.rearranges(tables)
+      and apart.separates(result.seating.groups(), avoids)
+      and is_closest_nearby(
+        result.seating.groups(),
+        start.turns,
+        penalties(known),
+        avoids,
+        result.tables,
+        homes,
+      )
+  }
+
   // One move costs more than all repeats together, so nobody is moved for freshness.
-  move_cost = known.sum(own => own.sum(met => met.penalty)) + 1
+  base = links_of(known)
+  move_cost = swaps.cost_of_all(base) + 1
+  proof swaps.cost_is_bounded(start.groups(), base)
 
   // A proposal gives several moves to split a forbidden pair. If that's not enough, `separate` sees
   // to it, whatever the moves.
-  links = with_bars(links_of(known), avoids, 10 * move_cost)
+  links = with_bars(base, avoids, 10 * move_cost)
+  proof bars_are_right(links, penalties(known), avoids, 10 * move_cost)
   task = mending.Task { start, homes, avoids, links, move_cost }
   best = if homes.size <= small.most_people {
     small.best_plan(task, tables, edit rng)
@@ -133,5 +364,15 @@ fn mend(
   separated = separate(proposed.seating, avoids, max_steps, edit rng)
   anchors = proposed.tables.anchors(homes, move_cost)
   seats = freshen(separated, known, avoids, anchors, max_steps, edit rng)
-  mending.Plan { seating: seats, tables: proposed.tables }
+  proof moves_come_first(
+    seats.groups(),
+    seats.turns,
+    penalties(known),
+    anchors,
+    avoids,
+    proposed.tables,
+    homes,
+    move_cost,
+  )
+  Plan { seating: seats, tables: proposed.tables }
 }

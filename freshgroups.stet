@@ -5,16 +5,16 @@
 
 pub module
 
-part amend, proofs/links, proofs/rounds
+part amend, proofs/amend, proofs/links, proofs/rounds
 
 import random
 import ./core/apart
-import ./core/changes { Revision }
+import ./core/changes { Revision, place_in }
 import ./core/exhaustive
 import ./core/history as records
 import ./core/layout { GroupSize, Layout, plan }
 import ./core/meetings { Acquaintance }
-import ./core/mending
+import ./core/mending { Plan }
 import ./core/seating { Person, Seating }
 import ./core/small
 import ./core/swaps { Anchor, Link }
@@ -242,6 +242,7 @@ fn separate(
   clashes = avoids.map(others => others.map(other => Link { other, cost: 1 }))
   proof bars_are_right(clashes, no_links(avoids), avoids, 1)
   seats = swaps.improve(start, clashes, [], max_steps, edit rng)
+  prove swaps.total_pull(seats.groups(), []) == 0
   proof cheap_is_apart(seats.groups(), clashes, no_links(avoids), avoids, 1)
   if swaps.cost(seats, clashes, []) == 0 { return seats }
   match exhaustive.search(seats, avoids, max_steps) {

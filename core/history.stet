@@ -21,6 +21,23 @@ pub fn Round.everyone(self) -> List<Text> {
   @groups.flat_map(group => copy group) + @sitting_out
 }
 
+// Puts the groups in another order. `order` has the present position of each.
+pub fn Round.reordered(self, order: [Size]) -> Round {
+  proved require is_permutation(order, range_list(0, @groups.size))
+  claim result.sitting_out == @sitting_out and result.groups.size == @groups.size
+  claim every at, group in result.groups {
+    order[at] < @groups.size and group == @groups[order[at]]
+  }
+
+  claim every name: Text { result.places_of(name) == @places_of(name) }
+
+  groups = order.map(at => copy @groups[at])
+  proof permutation_map(order, range_list(0, @groups.size), at => @groups[at])
+  prove range_list(0, @groups.size).map(at => @groups[at]) == @groups
+  prove is_permutation(groups, @groups)
+  Round { groups, sitting_out: @sitting_out }
+}
+
 // True if a round has both of these names in one group.
 pub spec fn Round.joins(self, first: Text, second: Text) -> Bool {
   any group in @groups { group.has(first) and group.has(second) }
@@ -47,6 +64,11 @@ pub data History { rounds: List<Round> }
 pub History is Json
 
 pub fn History.new() -> History { History { rounds: [] } }
+
+// The rounds that count when the last one is amended.
+pub spec fn History.before_last(self) -> History {
+  History { rounds: @rounds[..max(@rounds.size - 1, 0)] }
+}
 
 // Each round that has this person on the bench is one turn, however long ago it was. The rule about
 // fair turns is stated with this, and not with the code that the draw itself counts by.

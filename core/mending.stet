@@ -97,7 +97,7 @@ fn attempt(
   edit steps_left: Int,
   edit rng: random.Rng,
 ) -> Plan {
-  proved require task.is_sound()
+  proved require task.is_sound() and duties.size == task.homes.size
   claim result.seating.rearranges(task.start) and result.tables.rearranges(tables)
   claim steps_left < old steps_left
 
@@ -115,10 +115,12 @@ fn attempt(
   // The rest is a rough count, of a few passes over everything, and a sweep for those who move.
   group_at = plan.tables.groups()
   settled = task.homes.count(home => home is :group(table) and group_at[table] is not none)
+  link_count: Size = task.links.sum(own => own.size)
+  sweep_steps: Size = duties.size * (duties.size - settled)
   steps_left -= search_steps
     + 100 * (duties.size + tables.order.size)
-    + 4 * task.links.sum(own => own.size)
-    + duties.size * (duties.size - settled)
+    + 4 * link_count
+    + sweep_steps
   Plan { seating: seats, tables: plan.tables }
 }
 

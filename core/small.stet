@@ -27,9 +27,12 @@ pub fn best_plan(task: Task, tables: Tables, edit rng: random.Rng) -> Plan? {
 
   var seatings = exhaustive.every_seating(task.start, task.avoids)
   rng.shuffle(edit seatings)
-  best = try seatings.min_by(
-    seats => (match_tables(task, seats, candidates).moves, swaps.cost(seats, task.links, []))
-  )
+  var scores = List<(Int, Int)>()
+  for seats in seatings {
+    scores.push((match_tables(task, seats, candidates).moves, swaps.cost(seats, task.links, [])))
+  }
+
+  best = seatings[try scores.find_min_by(score => score)]
 
   var rank: List<Int> = List.filled(tables.order.size, tables.open_count)
   for group, table in match_tables(task, best, candidates).table_of { rank[table] = group }

@@ -25,6 +25,8 @@ pub spec fn pull_on(anchors: [Anchor], person: Int, group: Size?) -> Int {
 }
 
 pub spec fn total_pull(groups: [Size?], anchors: [Anchor]) -> Int {
+  claim result >= 0 and (anchors.size > 0 or result == 0)
+
   range_list(0, groups.size).sum(person => pull_on(anchors, person, groups[person]))
 }
 
@@ -151,6 +153,25 @@ pub fn cost(seating: Seating, links: [List<Link>], anchors: [Anchor]) -> Int {
   Scored.new(seating, links, anchors).total
 }
 
+// Adds up every link, which is more than any seating could cost.
+pub fn cost_of_all(links: [List<Link>]) -> Int {
+  claim result == all_links(links)
+
+  var total = 0
+  for at, own in links {
+    invariant total == all_links(links[..at])
+
+    spec before = total
+    for done, link in own {
+      invariant total == before + own[..done].sum(each => each.cost)
+
+      total += link.cost
+    }
+  }
+
+  total
+}
+
 fn Scored.new(seating: Seating, links: [List<Link>], anchors: [Anchor]) -> Scored {
   proved require links.size == seating.order.size and are_balanced(links)
   proved require anchors.size <= links.size
@@ -226,11 +247,17 @@ fn Scored.sweep_place(
   proved require are_balanced(links) and @is_right(links)
   proved require if place is some(group) { group < @seating.layout.group_count }
   claim @is_right(links) and @seating.rearranges(old @seating) and @anchors == old @anchors
-  claim 0 <= @total <= old @total and result >= 0
+  claim @total <= old @total and result >= 0
   claim if accept is :only_gains
       and @total == old @total
-      and (old self).has_no_gain_before(@seating.layout.seats_of(place).0, links) {
-    @has_no_gain_before(@seating.layout.seats_of(place).1, links)
+      and (old self).has_no_gain_before(
+        if place is some(group) { @seating.layout.seats_before(group) } else { 0 },
+        links,
+      ) {
+    @has_no_gain_before(
+      @seating.layout.seats_before(if place is some(group) { group + 1 } else { 0 }),
+      links,
+    )
   }
 
   (first_seat, end) = @seating.layout.seats_of(place)

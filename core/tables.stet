@@ -1,9 +1,10 @@
 // Which table each group of an amended round sits at. The announced groups' tables have those
 // groups' numbers, and any new ones follow.
 
+part proofs/tables
+
 import random
-import ./changes { Place }
-import ./history { Round }
+import ./changes { Place, is_rising, is_same_place }
 import ./swaps { Anchor }
 
 // A seating's group `g` sits at `order[g]`, so the larger groups' tables come first. The tables
@@ -50,12 +51,39 @@ pub fn Tables.ranked(self, rank: [Int]) -> Tables {
 
 pub fn Tables.open(self) -> [Size] { @order[..@open_count] }
 
-pub fn Tables.closed(self) -> List<Size> { @order[@open_count..].sorted() }
+pub fn Tables.closed(self) -> List<Size> {
+  claim is_permutation(result, @order[@open_count..])
+  claim is_rising(result) and every table in result { table < @order.size }
+
+  proof @are_distinct()
+  closed = @order[@open_count..].sorted()
+  proof permutation_distinct(closed, @order[@open_count..], table => table)
+  closed
+}
 
 // Returns the group at each table, or none if it's closed.
 pub fn Tables.groups(self) -> List<Size?> {
+  claim result.size == @order.size and every table, group in result {
+    if group is some(at) {
+      at < @open_count and @order[at] == table
+    } else {
+      not @order[..@open_count].has(table)
+    }
+  }
+
   var group_at: List<Size?> = List.filled(@order.size, none)
-  for group, table in @open() { group_at[table] = group }
+  for group, table in @open() {
+    invariant group_at.size == @order.size and every each, found in group_at {
+      if found is some(at) {
+        at < group and @order[at] == each
+      } else {
+        not @order[..group].has(each)
+      }
+    }
+
+    group_at[table] = group
+  }
+
   group_at
 }
 
@@ -63,6 +91,7 @@ pub fn Tables.groups(self) -> List<Size?> {
 // has closed, are as well off in one place as in another.
 pub fn Tables.anchors(self, homes: [Place], cost: Int) -> List<Anchor> {
   claim result.size == homes.size
+    and every person, home in homes { @is_anchor(result[person], home, cost) }
 
   group_at = @groups()
   homes.map(home => match home {
@@ -72,8 +101,14 @@ pub fn Tables.anchors(self, homes: [Place], cost: Int) -> List<Anchor> {
   })
 }
 
-// Puts a seating's groups in the order of their tables.
-pub fn Tables.arrange(self, round: Round) -> Round {
-  by_table = List.filled_by(@open_count, group => group).sorted_by(group => @order[group])
-  Round { groups: by_table.map(group => copy round.groups[group]), sitting_out: round.sitting_out }
+// Returns a seating's groups in the order of their tables.
+pub fn Tables.groups_in_order(self) -> List<Size> {
+  claim @is_table_order(result)
+
+  groups = List.filled_by(@open_count, group => Size(group))
+  prove groups == range_list(0, @open_count)
+  sorted = groups.sorted_by(group => @order[group])
+  proof @are_distinct()
+  proof permutation_distinct(sorted, range_list(0, @open_count), group => group)
+  sorted
 }

@@ -277,5 +277,7 @@ proof fn freshest_by_name(
     swap_by_name(round, groups, roster, first, second)
     apart.apart_by_name(swapped, after, avoids, keep_apart, roster)
     prove swaps.is_fair_trade(groups, turns, first, second)
+    prove swaps.total_pull(after, []) == 0 and swaps.total_pull(groups, []) == 0
+    cost_by_name(swapped, after, links, roster, history)
   }
 }

@@ -221,7 +221,7 @@ proof fn trade_changes_cost(links: [List<Link>], groups: [Size?], first: Person,
   move_changes_weight(links[second], groups, first, groups[second], groups[first])
 }
 
-proof fn move_changes_pull(anchors: [Anchor], groups: [Size?], person: Person, to: Size?) {
+pub proof fn move_changes_pull(anchors: [Anchor], groups: [Size?], person: Person, to: Size?) {
   require person < groups.size
   claim total_pull(groups.with_item_at(person, to), anchors)
     == total_pull(groups, anchors)
@@ -279,6 +279,26 @@ proof fn trade_changes_group(
         - weight(links[leaving], person)
         + weight(links[joining], person)
   }
+}
+
+pub spec fn all_links(links: [List<Link>]) -> Int { links.sum(own => own.sum(link => link.cost)) }
+
+// No seating costs more than all of the links together.
+pub proof fn cost_is_bounded(groups: [Size?], links: [List<Link>]) {
+  require are_balanced(links), groups.size == links.size
+  claim 0 <= double_cost(groups, links) <= all_links(links)
+
+  prove every person, own in links {
+    0 <= weight_in(own, groups, groups[person]) <= own.sum(link => link.cost)
+  }
+
+  prove range_list(0, links.size).map(person => links[person]) == links
+
+  sum_le(
+    range_list(0, links.size),
+    person => weight_in(links[person], groups, groups[person]),
+    person => links[person].sum(link => link.cost),
+  )
 }
 
 // Two people who share a group add all of their links to its cost.

@@ -1,0 +1,420 @@
+// Carries what's proved about seats and anchors over to an amended round of names.
+
+part of freshgroups
+
+// True if a round has this layout, whichever of its groups are the larger ones.
+spec fn fits(round: Round, shape: Layout) -> Bool {
+  round.groups.size == shape.group_count
+    and round.sitting_out.size == shape.sitting_out
+    and every group in round.groups {
+      shape.base_size <= group.size <= shape.base_size + Int(shape.larger_count > 0)
+    }
+}
+
+proof fn even_round_fits(
+  round: Round,
+  shape: Layout,
+  roster: [Text],
+  keep_apart: [Pair],
+  history: History,
+) {
+  require shape.people() == roster.size,
+    roster.size <= 1 << 48,
+    every name: Text { roster.count_of(name) <= 1 }
+  require every name in roster { name.size <= 1 << 48 }
+  claim if round.groups.size == shape.group_count
+      and round.sitting_out.size == shape.sitting_out
+      and keeps_rules(round, roster, keep_apart, history) {
+    fits(round, shape)
+  }
+
+  if round.groups.size == shape.group_count
+      and round.sitting_out.size == shape.sitting_out
+      and keeps_rules(round, roster, keep_apart, history) {
+    groups = round.groups.sorted_by(group => -group.size)
+    permutation_has_same_items(groups, round.groups)
+    places_match_lists(groups + [round.sitting_out], roster)
+    even_sizes_match(groups, shape)
+  }
+}
+
+proof fn seated_keeps_rules(
+  round: Round,
+  seats: Seating,
+  avoids: [List<Person>],
+  roster: [Text],
+  keep_apart: [Pair],
+  history: History,
+) {
+  require is_by_position(seats.turns, avoids, roster, keep_apart, history)
+  require seating.is_named(round, seats.groups(), roster), apart.separates(seats.groups(), avoids)
+  require fits(round, seats.layout),
+    every name: Text { round.places_of(name) == roster.count_of(name) }
+  require every seat, name in round.sitting_out { name == roster[seats.order[seat]] }
+  claim keeps_rules(round, roster, keep_apart, history)
+
+  apart.apart_by_name(round, seats.groups(), avoids, keep_apart, roster)
+  prove every person, name in roster {
+    round.sitting_out.has(name) or seats.seat_of(person) >= seats.layout.sitting_out
+  }
+}
+
+// True if `round` is `seated` with its groups in this order, and the names in each in any order.
+spec fn is_rearranged(round: Round, seated: Round, order: [Size]) -> Bool {
+  round.groups.size == seated.groups.size
+    and order.size == seated.groups.size
+    and (every name: Text { round.places_of(name) == seated.places_of(name) })
+    and is_permutation(round.sitting_out, seated.sitting_out)
+    and every at, group in round.groups {
+      order[at] < seated.groups.size and is_permutation(group, seated.groups[order[at]])
+    }
+}
+
+proof fn has_same_names(names: [Text], others: [Text]) {
+  require is_permutation(names, others)
+  claim names.size == others.size and every name: Text { names.has(name) == others.has(name) }
+}
+
+proof fn rearranged_keeps_rules(
+  round: Round,
+  seated: Round,
+  order: [Size],
+  shape: Layout,
+  roster: [Text],
+  keep_apart: [Pair],
+  history: History,
+) {
+  require is_rearranged(round, seated, order),
+    fits(seated, shape),
+    keeps_rules(seated, roster, keep_apart, history)
+  claim fits(round, shape) and keeps_rules(round, roster, keep_apart, history)
+
+  has_same_names(round.sitting_out, seated.sitting_out)
+  prove every at, group in round.groups {
+    group.size == seated.groups[order[at]].size
+      and every name: Text { group.has(name) == seated.groups[order[at]].has(name) }
+  } by {
+    has_same_names(group, seated.groups[order[at]])
+  }
+}
+
+// Counts those whom a seating's groups take from their homes.
+spec fn moves_at(groups: [Size?], tables: Tables, homes: [Place]) -> Int {
+  require groups.size == homes.size
+
+  range_list(0, homes.size).count(
+    person => homes[person] is not :away and homes[person] != tables.place_of(groups[person])
+  )
+}
+
+// True if no fair swap that keeps the pairs apart would move fewer, or as few at a lower cost.
+spec fn is_closest_nearby(
+  groups: [Size?],
+  turns: [Size],
+  links: [List<Link>],
+  avoids: [List<Person>],
+  tables: Tables,
+  homes: [Place],
+) -> Bool {
+  groups.size == links.size
+    and turns.size == links.size
+    and homes.size == links.size
+    and every first in 0..links.size {
+      every second in 0..links.size {
+        swapped = seating.traded(groups, first, second)
+        if swaps.is_fair_trade(groups, turns, first, second) and apart.separates(swapped, avoids) {
+          moves_at(swapped, tables, homes) > moves_at(groups, tables, homes)
+            or (moves_at(swapped, tables, homes) == moves_at(groups, tables, homes)
+              and swaps.double_cost(swapped, links) >= swaps.double_cost(groups, links))
+        }
+      }
+    }
+}
+
+// An anchor pulls by `cost` for a move, unless its owner has to move anyway.
+proof fn pull_is_moves(
+  groups: [Size?],
+  anchors: [Anchor],
+  tables: Tables,
+  homes: [Place],
+  cost: Int,
+  person: Person,
+  to: Size?,
+) {
+  require groups.size == homes.size, anchors.size == homes.size, person < homes.size
+  require tables.is_anchor(anchors[person], homes[person], cost)
+  require (groups[person] else -1) < tables.open_count, (to else -1) < tables.open_count
+
+  spec moved = groups.with_item_at(person, to)
+  spec extra = moves_at(moved, tables, homes) - moves_at(groups, tables, homes)
+  claim -1 <= extra <= 1
+  claim swaps.total_pull(moved, anchors) - swaps.total_pull(groups, anchors)
+    == if extra > 0 { cost } else if extra < 0 { -cost } else { 0 }
+
+  tables.are_distinct()
+  swaps.move_changes_pull(anchors, groups, person, to)
+  count_differs_at(
+    range_list(0, homes.size),
+    person,
+    each => homes[each] is not :away and homes[each] != tables.place_of(groups[each]),
+    each => homes[each] is not :away and homes[each] != tables.place_of(moved[each]),
+  )
+}
+
+// A move costs more than any change in the links could save.
+proof fn moves_come_first(
+  groups: [Size?],
+  turns: [Size],
+  links: [List<Link>],
+  anchors: [Anchor],
+  avoids: [List<Person>],
+  tables: Tables,
+  homes: [Place],
+  cost: Int,
+) {
+  require is_best_nearby(groups, turns, links, anchors, avoids), swaps.are_balanced(links)
+  require cost > swaps.all_links(links), links.size <= 1 << 48
+  require homes.size == links.size, anchors.size == links.size
+  require every person, home in homes { tables.is_anchor(anchors[person], home, cost) }
+  require every group in groups { (group else -1) < tables.open_count }
+  claim is_closest_nearby(groups, turns, links, avoids, tables, homes)
+
+  swaps.cost_is_bounded(groups, links)
+  prove every first in 0..links.size {
+    every second in 0..links.size {
+      swapped = seating.traded(groups, first, second)
+      if swaps.is_fair_trade(groups, turns, first, second) and apart.separates(swapped, avoids) {
+        moves_at(swapped, tables, homes) > moves_at(groups, tables, homes)
+          or (moves_at(swapped, tables, homes) == moves_at(groups, tables, homes)
+            and swaps.double_cost(swapped, links) >= swaps.double_cost(groups, links))
+      }
+    }
+  } by {
+    pull_is_moves(groups, anchors, tables, homes, cost, first, groups[second])
+    pull_is_moves(
+      groups.with_item_at(first, groups[second]),
+      anchors,
+      tables,
+      homes,
+      cost,
+      second,
+      groups[first],
+    )
+    swaps.cost_is_bounded(seating.traded(groups, first, second), links)
+  }
+}
+
+// True if `numbered` has the same groups as `groups`, numbered by their positions in `order`.
+spec fn is_numbered(numbered: [Size?], groups: [Size?], order: [Size]) -> Bool {
+  numbered.size == groups.size and every person, group in numbered {
+    if group is some(at) {
+      at < order.size and groups[person] == order[at]
+    } else {
+      groups[person] is none
+    }
+  }
+}
+
+proof fn numbers_change_nothing(
+  numbered: [Size?],
+  groups: [Size?],
+  order: [Size],
+  links: [List<Link>],
+  avoids: [List<Person>],
+) {
+  require is_numbered(numbered, groups, order),
+    order.all_distinct(group => group),
+    groups.size == links.size
+  claim swaps.double_cost(numbered, links) == swaps.double_cost(groups, links)
+  claim apart.separates(numbered, avoids) == apart.separates(groups, avoids)
+
+  prove every first in 0..groups.size {
+    every second in 0..groups.size {
+      (numbered[first] == numbered[second]) == (groups[first] == groups[second])
+    }
+  }
+
+  prove every person, own in links {
+    swaps.weight_in(own, numbered, numbered[person]) == swaps.weight_in(own, groups, groups[person])
+  }
+}
+
+// True if these are the people's places in the announced round, and it has no more groups than
+// there are tables.
+spec fn are_homes(homes: [Place], announced: Round, roster: [Text], tables: Tables) -> Bool {
+  homes.size == roster.size and every person, name in roster {
+    homes[person] == place_in(announced, name)
+      and if homes[person] is :group(table) { table < tables.order.size }
+  }
+}
+
+proof fn moves_by_name(
+  round: Round,
+  numbered: [Size?],
+  groups: [Size?],
+  tables: Tables,
+  order: [Size],
+  closed: [Size],
+  announced: Round,
+  homes: [Place],
+  roster: [Text],
+) {
+  require seating.is_named(round, numbered, roster), is_numbered(numbered, groups, order)
+  require tables.is_table_order(order), is_permutation(closed, tables.order[tables.open_count..])
+  require are_homes(homes, announced, roster, tables)
+  claim changes.moves(announced, round, closed, roster) == moves_at(groups, tables, homes)
+
+  changes.places_by_name(round, numbered, roster)
+  prove every person, name in roster {
+    changes.is_same_place(place_in(announced, name), place_in(round, name), closed)
+      == (homes[person] == tables.place_of(groups[person]))
+  } by {
+    if homes[person] is :group(table) and numbered[person] is some(at) {
+      tables.same_place_is_same_table(order, closed, table, at)
+    }
+  }
+
+  prove range_list(0, roster.size).map(person => roster[person]) == roster
+}
+
+proof fn rearranged_is_numbered(
+  round: Round,
+  seated: Round,
+  groups: [Size?],
+  order: [Size],
+  roster: [Text],
+) {
+  require is_rearranged(round, seated, order), seating.is_named(seated, groups, roster)
+  require seating.is_named(round, changes.groups_in(round, roster), roster)
+  claim is_numbered(changes.groups_in(round, roster), groups, order)
+
+  has_same_names(round.sitting_out, seated.sitting_out)
+  numbered = changes.groups_in(round, roster)
+  prove every person, name in roster {
+    if numbered[person] is some(at) {
+      round.groups[at].has(name) and seated.groups[order[at]].has(name)
+    }
+  } by {
+    if numbered[person] is some(at) { has_same_names(round.groups[at], seated.groups[order[at]]) }
+  }
+}
+
+proof fn best_by_name(
+  round: Round,
+  seated: Round,
+  seats: Seating,
+  tables: Tables,
+  order: [Size],
+  closed: [Size],
+  announced: Round,
+  homes: [Place],
+  links: [List<Link>],
+  avoids: [List<Person>],
+  roster: [Text],
+  keep_apart: [Pair],
+  history: History,
+) {
+  require is_by_position(seats.turns, avoids, roster, keep_apart, history),
+    are_penalties(links, roster, history)
+  require is_rearranged(round, seated, order), seating.is_named(seated, seats.groups(), roster)
+  require tables.is_table_order(order), is_permutation(closed, tables.order[tables.open_count..])
+  require are_homes(homes, announced, roster, tables),
+    keeps_rules(round, roster, keep_apart, history)
+  require is_closest_nearby(seats.groups(), seats.turns, links, avoids, tables, homes)
+  claim has_no_better_swap(round, closed, announced, roster, keep_apart, history)
+
+  groups = seats.groups()
+  numbered = changes.groups_in(round, roster)
+  changes.groups_are_named(round, roster)
+  rearranged_is_numbered(round, seated, groups, order, roster)
+  prove order.all_distinct(group => group)
+  numbers_change_nothing(numbered, groups, order, links, avoids)
+  cost_by_name(round, numbered, links, roster, history)
+  moves_by_name(round, numbered, groups, tables, order, closed, announced, homes, roster)
+  prove every first in 0..roster.size {
+    every second in 0..roster.size {
+      is_no_better(
+        round.with_swap(roster[first], roster[second]),
+        round,
+        closed,
+        announced,
+        roster,
+        keep_apart,
+        history,
+      )
+    }
+  } by {
+    swapped = round.with_swap(roster[first], roster[second])
+    after = seating.traded(numbered, first, second)
+    traded = seating.traded(groups, first, second)
+    swap_by_name(round, numbered, roster, first, second)
+    prove is_numbered(after, traded, order)
+    numbers_change_nothing(after, traded, order, links, avoids)
+    cost_by_name(swapped, after, links, roster, history)
+    moves_by_name(swapped, after, traded, tables, order, closed, announced, homes, roster)
+    apart.apart_by_name(swapped, after, avoids, keep_apart, roster)
+    if keeps_rules(swapped, roster, keep_apart, history) {
+      prove swaps.is_fair_trade(numbered, seats.turns, first, second)
+      prove swaps.is_fair_trade(groups, seats.turns, first, second)
+    }
+  }
+}
+
+// If nobody has moved, a swap either moves someone or changes nothing.
+proof fn unmoved_is_best(
+  round: Round,
+  closed: [Size],
+  announced: Round,
+  links: [List<Link>],
+  roster: [Text],
+  keep_apart: [Pair],
+  history: History,
+) {
+  require every name: Text { round.places_of(name) == Int(roster.has(name)) }
+  require roster.all_distinct(name => name),
+    roster.size <= 1 << 48,
+    every name in roster { name.size <= 1 << 48 }
+  require are_penalties(links, roster, history)
+  require every name in roster {
+    changes.is_same_place(place_in(announced, name), place_in(round, name), closed)
+  }
+
+  claim changes.moves(announced, round, closed, roster) == 0
+  claim has_no_better_swap(round, closed, announced, roster, keep_apart, history)
+
+  groups = changes.groups_in(round, roster)
+  changes.groups_are_named(round, roster)
+  changes.places_by_name(round, groups, roster)
+  cost_by_name(round, groups, links, roster, history)
+  prove changes.moves(announced, round, closed, roster) == 0
+  prove every first in 0..roster.size {
+    every second in 0..roster.size {
+      is_no_better(
+        round.with_swap(roster[first], roster[second]),
+        round,
+        closed,
+        announced,
+        roster,
+        keep_apart,
+        history,
+      )
+    }
+  } by {
+    swapped = round.with_swap(roster[first], roster[second])
+    after = seating.traded(groups, first, second)
+    swap_by_name(round, groups, roster, first, second)
+    changes.places_by_name(swapped, after, roster)
+    if groups[first] == groups[second] {
+      prove after == groups
+      cost_by_name(swapped, groups, links, roster, history)
+    } else {
+      prove place_in(announced, roster[first]) is not :away
+        and not changes.is_same_place(
+          place_in(announced, roster[first]),
+          place_in(swapped, roster[first]),
+          closed,
+        )
+      prove changes.moves(announced, swapped, closed, roster) > 0
+    }
+  }
+}
