@@ -18,7 +18,20 @@ pub fn Round.everyone(self) -> List<Text> {
   claim result == @in_order()
   claim every name: Text { result.count_of(name) == @places_of(name) }
 
+  proof joined_counts(@groups)
   @groups.flat_map(group => copy group) + @sitting_out
+}
+
+proof fn joined_counts(groups: [List<Text>]) {
+  claim every name: Text {
+    groups.flat_map(group => group).count_of(name) == groups.sum(group => group.count_of(name))
+  }
+
+  if groups.last() is some(last) {
+    rest = groups[..groups.size - 1]
+    joined_counts(rest)
+    prove groups.flat_map(group => group) == rest.flat_map(group => group) + last
+  }
 }
 
 // Puts the groups in another order. `order` has the present position of each.

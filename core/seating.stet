@@ -60,6 +60,17 @@ pub spec fn Seating.rearranges(self, other: Seating) -> Bool {
   @layout == other.layout and @turns == other.turns
 }
 
+pub proof fn has_every_number(order: [Size], number: Int) {
+  require is_permutation(order, range_list(0, order.size))
+  claim if 0 <= number < order.size { order.find_where(each => each == number) is not none }
+
+  if 0 <= number < order.size {
+    prove range_list(0, order.size)[number] == number
+    prove range_list(0, order.size).count(each => each == number) > 0
+    prove order.count(each => each == number) > 0
+  }
+}
+
 // The seat that a person has.
 pub spec fn Seating.seat_of(self, person: Int) -> Int {
   opaque
@@ -70,7 +81,7 @@ pub spec fn Seating.seat_of(self, person: Int) -> Int {
   }
 
   proof permutation_distinct(@order, range_list(0, @turns.size), each => each)
-  proof permutation_has_same_items(@order, range_list(0, @turns.size))
+  proof has_every_number(@order, person)
 
   @order.find_where(seated => seated == person) else 0
 }

@@ -232,6 +232,8 @@ fn Scored.sweep(edit self, links: [List<Link>], accept: Accept, edit rng: random
     steps += @sweep_place(links, group, accept, edit rng)
   }
 
+  // This shows that the total isn't negative, which otherwise takes a long search.
+  proof cost_is_bounded(@group_of, links)
   proof no_gain_is_settled(self, links)
   steps
 }

@@ -5,6 +5,7 @@ part proofs/tables
 
 import random
 import ./changes { Place, is_rising, is_same_place }
+import ./seating
 import ./swaps { Anchor }
 
 // A seating's group `g` sits at `order[g]`, so the larger groups' tables come first. The tables

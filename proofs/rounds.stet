@@ -34,8 +34,27 @@ spec fn places_in(lists: [List<Text>], roster: [Text]) -> [Size] {
   roster.map(name => Size(lists.find_where(names => names.has(name)) else 0))
 }
 
+// Someone who is listed is on the roster, and someone on the roster is in just one list.
+proof fn is_listed_once(lists: [List<Text>], roster: [Text], name: Text) {
+  require roster.count_of(name) <= 1,
+    lists.sum(names => names.count_of(name)) == Int(roster.has(name))
+  claim (lists.find_where(each => each.has(name)) is not none) == roster.has(name)
+  claim every at, names in lists {
+    names.count_of(name) == Int(lists.find_where(each => each.has(name)) == at)
+      and names.has(name) == (lists.find_where(each => each.has(name)) == at)
+      and if names.has(name) { roster.count_of(name) == 1 }
+  }
+
+  has_one_list(lists, name)
+}
+
 proof fn places_match_lists(lists: [List<Text>], roster: [Text]) {
   require lists.size <= Size.largest(), every name: Text { roster.count_of(name) <= 1 }
+  require every name in roster { name.size <= 1 << 48 }
+  require every names in lists {
+    every name in names { name.size <= 1 << 48 }
+  }
+
   require every name: Text {
     lists.sum(names => names.count_of(name)) == Int(roster.has(name))
   }
@@ -50,18 +69,27 @@ proof fn places_match_lists(lists: [List<Text>], roster: [Text]) {
 
   claim lists.sum(names => names.size) == roster.size
 
-  prove every name: Text {
-    every at, names in lists {
-      names.count_of(name) == Int(lists.find_where(each => each.has(name)) == at)
-    } and (lists.find_where(each => each.has(name)) is not none) == roster.has(name)
+  // A name has one place, so the first list that has it is the only one.
+  prove every person, name in roster {
+    place = places_in(lists, roster)[person]
+    place < lists.size and every at, names in lists {
+      names.has(name) == (at == place) and names.count_of(name) == Int(at == place)
+    }
   } by {
-    // A name has one place, so the first list that has it is the only one.
-    has_one_list(lists, name)
+    is_listed_once(lists, roster, name)
   }
 
   // Every name that's listed is on the roster, so the roster can count them all.
+  prove every name: Text {
+    every names in lists {
+      if names.has(name) { roster.count_of(name) == 1 }
+    }
+  } by {
+    is_listed_once(lists, roster, name)
+  }
+
   prove every names in lists {
-    every name in names { roster.count_of(name) == 1 }
+    every name in names { names.has(name) and roster.count_of(name) == 1 }
   }
 
   prove every names in lists { roster.sum(name => names.count_of(name)) == names.size } by {

@@ -82,13 +82,11 @@ pub proof fn Tables.same_place_is_same_table(
   claim is_same_place(:group(table), :group(at), closed) == (@order[groups[at]] == table)
 
   number_drops(self, groups, closed, at)
-  permutation_has_same_items(@order, range_list(0, @order.size))
-  permutation_has_same_items(groups, range_list(0, @open_count))
   permutation_has_same_items(closed, @order[@open_count..])
-  prove range_list(0, @order.size)[table] == table and @order.has(table)
+  seating.has_every_number(@order, table)
   group = @order.find_where(each => each == table) else 0
   if group < @open_count {
-    prove range_list(0, @open_count)[group] == group and any each in groups { each == group }
+    seating.has_every_number(groups, group)
     number_drops(self, groups, closed, groups.find_where(each => each == group) else 0)
   } else {
     prove @order[@open_count..][group - @open_count] == table
