@@ -118,7 +118,6 @@ pub fn amend(
   }
 
   past = History { rounds: history.rounds[..history.rounds.size - 1] }
-  prove past == earlier and last == announced
   (people, shape) = read_request(roster, group_size, keep_apart, leftovers)
   avoids = apart.avoided(people, keep_apart)
   proof apart.avoided_is_right(avoids, people, roster, keep_apart)

@@ -242,7 +242,6 @@ fn separate(
   clashes = avoids.map(others => others.map(other => Link { other, cost: 1 }))
   proof bars_are_right(clashes, no_links(avoids), avoids, 1)
   seats = swaps.improve(start, clashes, [], max_steps, edit rng)
-  prove swaps.total_pull(seats.groups(), []) == 0
   proof cheap_is_apart(seats.groups(), clashes, no_links(avoids), avoids, 1)
   if swaps.cost(seats, clashes, []) == 0 { return seats }
   match exhaustive.search(seats, avoids, max_steps) {
@@ -292,10 +291,6 @@ fn with_bars(take base: List<List<Link>>, avoids: [List<Person>], cost: Int) -> 
     and every person, own in result { own == (old base)[person] + bars(avoids[person], cost) }
 
   for person, others in avoids {
-    invariant base.size == avoids.size and every each, own in base {
-      own == (old base)[each] + if each < person { bars(avoids[each], cost) } else { [] }
-    }
-
     base[person].extend(others.map(other => Link { other, cost }))
   }
 

@@ -30,7 +30,6 @@ proof fn joined_counts(groups: [List<Text>]) {
   if groups.last() is some(last) {
     rest = groups[..groups.size - 1]
     joined_counts(rest)
-    prove groups.flat_map(group => group) == rest.flat_map(group => group) + last
   }
 }
 
@@ -45,9 +44,6 @@ pub fn Round.reordered(self, order: [Size]) -> Round {
   claim every name: Text { result.places_of(name) == @places_of(name) }
 
   groups = order.map(at => copy @groups[at])
-  proof permutation_map(order, range_list(0, @groups.size), at => @groups[at])
-  prove range_list(0, @groups.size).map(at => @groups[at]) == @groups
-  prove is_permutation(groups, @groups)
   Round { groups, sitting_out: @sitting_out }
 }
 

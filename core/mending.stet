@@ -52,7 +52,6 @@ pub fn propose(task: Task, tables: Tables, max_steps: Size, edit rng: random.Rng
   var dead_ends = 0
   while best_score != (0, 0, 0) and steps_left > 0 and dead_ends < patience {
     decreases max(steps_left, 0)
-    invariant best.seating.rearranges(task.start) and best.tables.rearranges(tables)
 
     opening = if rng.chance(0.5) { Opening.choose } else { Opening.trade_two }
     plan = attempt(task, duties, best.tables, opening, edit steps_left, edit rng)

@@ -64,11 +64,7 @@ pub proof fn has_every_number(order: [Size], number: Int) {
   require is_permutation(order, range_list(0, order.size))
   claim if 0 <= number < order.size { order.find_where(each => each == number) is not none }
 
-  if 0 <= number < order.size {
-    prove range_list(0, order.size)[number] == number
-    prove range_list(0, order.size).count(each => each == number) > 0
-    prove order.count(each => each == number) > 0
-  }
+  if 0 <= number < order.size { prove range_list(0, order.size)[number] == number }
 }
 
 // The seat that a person has.

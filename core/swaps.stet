@@ -120,7 +120,6 @@ pub fn improve(
     // A shake can make `current` worse, but `best` never costs more than the start did.
     invariant best.is_right(links)
       and 2 * best.total <= double_total(start.groups(), links, anchors)
-    invariant best.anchors == anchors and current.anchors == anchors
 
     before = current.total
     steps += current.sweep(links, :also_even, edit rng)
@@ -136,7 +135,6 @@ pub fn improve(
   loop {
     decreases best.total
     invariant 2 * best.total <= double_total(start.groups(), links, anchors)
-    invariant best.anchors == anchors
 
     before = best.total
     _ = best.sweep(links, :only_gains, edit rng)
@@ -158,15 +156,8 @@ pub fn cost_of_all(links: [List<Link>]) -> Int {
   claim result == all_links(links)
 
   var total = 0
-  for at, own in links {
-    invariant total == all_links(links[..at])
-
-    spec before = total
-    for done, link in own {
-      invariant total == before + own[..done].sum(each => each.cost)
-
-      total += link.cost
-    }
+  for own in links {
+    for link in own { total += link.cost }
   }
 
   total
@@ -188,8 +179,6 @@ fn Scored.new(seating: Seating, links: [List<Link>], anchors: [Anchor]) -> Score
 
   for person, group in seating.group_of_each() {
     invariant scored.has_right_totals(links) and scored.seating == seating
-    invariant scored.anchors == anchors
-    invariant every done in 0..person { scored.group_of[done] == seating.groups()[done] }
 
     scored.move(links, person, group)
   }
@@ -224,7 +213,6 @@ fn Scored.sweep(edit self, links: [List<Link>], accept: Accept, edit rng: random
   var steps = links.size + @sweep_place(links, none, accept, edit rng)
   for group in 0..@seating.layout.group_count {
     invariant @is_right(links) and @seating.rearranges(old @seating) and @total <= old @total
-    invariant @anchors == old @anchors
     invariant accept is :also_even
       or @total < old @total
       or @has_no_gain_before(@seating.layout.seats_before(group), links)

@@ -17,7 +17,6 @@ pub fn Tables.new(announced_count: Size, open_count: Size) -> Tables {
   claim result.open_count == open_count and result.order.size == max(announced_count, open_count)
 
   order = List.filled_by(max(announced_count, open_count), table => Size(table))
-  prove order == range_list(0, order.size)
   Tables { order, open_count }
 }
 
@@ -56,10 +55,7 @@ pub fn Tables.closed(self) -> List<Size> {
   claim is_permutation(result, @order[@open_count..])
   claim is_rising(result) and every table in result { table < @order.size }
 
-  proof @are_distinct()
-  closed = @order[@open_count..].sorted()
-  proof permutation_distinct(closed, @order[@open_count..], table => table)
-  closed
+  @order[@open_count..].sorted()
 }
 
 // Returns the group at each table, or none if it's closed.
@@ -73,17 +69,7 @@ pub fn Tables.groups(self) -> List<Size?> {
   }
 
   var group_at: List<Size?> = List.filled(@order.size, none)
-  for group, table in @open() {
-    invariant group_at.size == @order.size and every each, found in group_at {
-      if found is some(at) {
-        at < group and @order[at] == each
-      } else {
-        not @order[..group].has(each)
-      }
-    }
-
-    group_at[table] = group
-  }
+  for group, table in @open() { group_at[table] = group }
 
   group_at
 }
@@ -108,8 +94,5 @@ pub fn Tables.groups_in_order(self) -> List<Size> {
 
   groups = List.filled_by(@open_count, group => Size(group))
   prove groups == range_list(0, @open_count)
-  sorted = groups.sorted_by(group => @order[group])
-  proof @are_distinct()
-  proof permutation_distinct(sorted, range_list(0, @open_count), group => group)
-  sorted
+  groups.sorted_by(group => @order[group])
 }

@@ -32,7 +32,6 @@ proof fn even_round_fits(
       and round.sitting_out.size == shape.sitting_out
       and keeps_rules(round, roster, keep_apart, history) {
     groups = round.groups.sorted_by(group => -group.size)
-    permutation_has_same_items(groups, round.groups)
     places_match_lists(groups + [round.sitting_out], roster)
     even_sizes_match(groups, shape)
   }
@@ -54,9 +53,6 @@ proof fn seated_keeps_rules(
   claim keeps_rules(round, roster, keep_apart, history)
 
   apart.apart_by_name(round, seats.groups(), avoids, keep_apart, roster)
-  prove every person, name in roster {
-    round.sitting_out.has(name) or seats.seat_of(person) >= seats.layout.sitting_out
-  }
 }
 
 // True if `round` is `seated` with its groups in this order, and the names in each in any order.
@@ -68,11 +64,6 @@ spec fn is_rearranged(round: Round, seated: Round, order: [Size]) -> Bool {
     and every at, group in round.groups {
       order[at] < seated.groups.size and is_permutation(group, seated.groups[order[at]])
     }
-}
-
-proof fn has_same_names(names: [Text], others: [Text]) {
-  require is_permutation(names, others)
-  claim names.size == others.size and every name: Text { names.has(name) == others.has(name) }
 }
 
 proof fn rearranged_keeps_rules(
@@ -88,14 +79,6 @@ proof fn rearranged_keeps_rules(
     fits(seated, shape),
     keeps_rules(seated, roster, keep_apart, history)
   claim fits(round, shape) and keeps_rules(round, roster, keep_apart, history)
-
-  has_same_names(round.sitting_out, seated.sitting_out)
-  prove every at, group in round.groups {
-    group.size == seated.groups[order[at]].size
-      and every name: Text { group.has(name) == seated.groups[order[at]].has(name) }
-  } by {
-    has_same_names(group, seated.groups[order[at]])
-  }
 }
 
 // Counts those whom a seating's groups take from their homes.
@@ -151,7 +134,6 @@ proof fn pull_is_moves(
   claim swaps.total_pull(moved, anchors) - swaps.total_pull(groups, anchors)
     == if extra > 0 { cost } else if extra < 0 { -cost } else { 0 }
 
-  tables.are_distinct()
   swaps.move_changes_pull(anchors, groups, person, to)
   count_differs_at(
     range_list(0, homes.size),
@@ -200,7 +182,6 @@ proof fn moves_come_first(
       second,
       groups[first],
     )
-    swaps.cost_is_bounded(seating.traded(groups, first, second), links)
   }
 }
 
@@ -227,12 +208,6 @@ proof fn numbers_change_nothing(
     groups.size == links.size
   claim swaps.double_cost(numbered, links) == swaps.double_cost(groups, links)
   claim apart.separates(numbered, avoids) == apart.separates(groups, avoids)
-
-  prove every first in 0..groups.size {
-    every second in 0..groups.size {
-      (numbered[first] == numbered[second]) == (groups[first] == groups[second])
-    }
-  }
 
   prove every person, own in links {
     swaps.weight_in(own, numbered, numbered[person]) == swaps.weight_in(own, groups, groups[person])
@@ -264,7 +239,6 @@ proof fn moves_by_name(
   require are_homes(homes, announced, roster, tables)
   claim changes.moves(announced, round, closed, roster) == moves_at(groups, tables, homes)
 
-  changes.places_by_name(round, numbered, roster)
   prove every person, name in roster {
     changes.is_same_place(place_in(announced, name), place_in(round, name), closed)
       == (homes[person] == tables.place_of(groups[person]))
@@ -272,30 +246,6 @@ proof fn moves_by_name(
     if homes[person] is :group(table) and numbered[person] is some(at) {
       tables.same_place_is_same_table(order, closed, table, at)
     }
-  }
-
-  prove range_list(0, roster.size).map(person => roster[person]) == roster
-}
-
-proof fn rearranged_is_numbered(
-  round: Round,
-  seated: Round,
-  groups: [Size?],
-  order: [Size],
-  roster: [Text],
-) {
-  require is_rearranged(round, seated, order), seating.is_named(seated, groups, roster)
-  require seating.is_named(round, changes.groups_in(round, roster), roster)
-  claim is_numbered(changes.groups_in(round, roster), groups, order)
-
-  has_same_names(round.sitting_out, seated.sitting_out)
-  numbered = changes.groups_in(round, roster)
-  prove every person, name in roster {
-    if numbered[person] is some(at) {
-      round.groups[at].has(name) and seated.groups[order[at]].has(name)
-    }
-  } by {
-    if numbered[person] is some(at) { has_same_names(round.groups[at], seated.groups[order[at]]) }
   }
 }
 
@@ -326,10 +276,7 @@ proof fn best_by_name(
   groups = seats.groups()
   numbered = changes.groups_in(round, roster)
   changes.groups_are_named(round, roster)
-  rearranged_is_numbered(round, seated, groups, order, roster)
-  prove order.all_distinct(group => group)
   numbers_change_nothing(numbered, groups, order, links, avoids)
-  cost_by_name(round, numbered, links, roster, history)
   moves_by_name(round, numbered, groups, tables, order, closed, announced, homes, roster)
   prove every first in 0..roster.size {
     every second in 0..roster.size {
@@ -348,7 +295,6 @@ proof fn best_by_name(
     after = seating.traded(numbered, first, second)
     traded = seating.traded(groups, first, second)
     swap_by_name(round, numbered, roster, first, second)
-    prove is_numbered(after, traded, order)
     numbers_change_nothing(after, traded, order, links, avoids)
     cost_by_name(swapped, after, links, roster, history)
     moves_by_name(swapped, after, traded, tables, order, closed, announced, homes, roster)
@@ -384,8 +330,6 @@ proof fn unmoved_is_best(
 
   groups = changes.groups_in(round, roster)
   changes.groups_are_named(round, roster)
-  changes.places_by_name(round, groups, roster)
-  cost_by_name(round, groups, links, roster, history)
   prove changes.moves(announced, round, closed, roster) == 0
   prove every first in 0..roster.size {
     every second in 0..roster.size {
@@ -405,15 +349,8 @@ proof fn unmoved_is_best(
     swap_by_name(round, groups, roster, first, second)
     changes.places_by_name(swapped, after, roster)
     if groups[first] == groups[second] {
-      prove after == groups
       cost_by_name(swapped, groups, links, roster, history)
     } else {
-      prove place_in(announced, roster[first]) is not :away
-        and not changes.is_same_place(
-          place_in(announced, roster[first]),
-          place_in(swapped, roster[first]),
-          closed,
-        )
       prove changes.moves(announced, swapped, closed, roster) > 0
     }
   }

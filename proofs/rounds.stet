@@ -15,18 +15,6 @@ proof fn count_through_roster(roster: [Text], names: [Text]) {
   }
 }
 
-proof fn has_one_list(lists: [List<Text>], name: Text) {
-  require lists.sum(names => names.count_of(name)) <= 1
-  claim every at, names in lists {
-    names.count_of(name) == Int(lists.find_where(each => each.has(name)) == at)
-  }
-
-  claim (lists.find_where(each => each.has(name)) is none)
-    == (lists.sum(names => names.count_of(name)) == 0)
-
-  if lists.size > 0 { has_one_list(lists[..lists.size - 1], name) }
-}
-
 // Which list each person is in.
 spec fn places_in(lists: [List<Text>], roster: [Text]) -> [Size] {
   require lists.size <= Size.largest()
@@ -44,8 +32,6 @@ proof fn is_listed_once(lists: [List<Text>], roster: [Text], name: Text) {
       and names.has(name) == (lists.find_where(each => each.has(name)) == at)
       and if names.has(name) { roster.count_of(name) == 1 }
   }
-
-  has_one_list(lists, name)
 }
 
 proof fn places_match_lists(lists: [List<Text>], roster: [Text]) {
@@ -84,20 +70,10 @@ proof fn places_match_lists(lists: [List<Text>], roster: [Text]) {
     every names in lists {
       if names.has(name) { roster.count_of(name) == 1 }
     }
-  } by {
-    is_listed_once(lists, roster, name)
-  }
-
-  prove every names in lists {
-    every name in names { names.has(name) and roster.count_of(name) == 1 }
   }
 
   prove every names in lists { roster.sum(name => names.count_of(name)) == names.size } by {
     count_through_roster(roster, names)
-  }
-
-  prove every at, names in lists {
-    places_in(lists, roster).count(place => place == at) == roster.sum(name => names.count_of(name))
   }
 
   sum_by_rows_or_columns(
@@ -305,7 +281,6 @@ proof fn freshest_by_name(
     swap_by_name(round, groups, roster, first, second)
     apart.apart_by_name(swapped, after, avoids, keep_apart, roster)
     prove swaps.is_fair_trade(groups, turns, first, second)
-    prove swaps.total_pull(after, []) == 0 and swaps.total_pull(groups, []) == 0
     cost_by_name(swapped, after, links, roster, history)
   }
 }

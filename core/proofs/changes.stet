@@ -50,20 +50,6 @@ proof fn next_is_renumbered(
   } else {
     are_renumbered(groups + [group], before + [group], closed)
   }
-
-  prove closed.count(each => each < before.size) == closed.size
-}
-
-proof fn is_in_one_list(lists: [List<Text>], name: Text) {
-  require lists.sum(names => names.count_of(name)) <= 1
-  claim every at, names in lists {
-    names.has(name) == (lists.find_where(each => each.has(name)) == at)
-  }
-
-  claim (lists.find_where(each => each.has(name)) is none)
-    == (lists.sum(names => names.count_of(name)) == 0)
-
-  if lists.size > 0 { is_in_one_list(lists[..lists.size - 1], name) }
 }
 
 pub spec fn is_only_place(round: Round, name: Text) -> Bool {
@@ -77,13 +63,11 @@ pub spec fn is_only_place(round: Round, name: Text) -> Bool {
 proof fn has_one_place(round: Round, name: Text) {
   require round.places_of(name) <= 1
   claim is_only_place(round, name)
-
-  is_in_one_list(round.groups, name)
 }
 
 pub proof fn all_have_one_place(round: Round) {
   require every name: Text { round.places_of(name) <= 1 }
-  claim every name: Text { is_only_place(round, name) } by { has_one_place(round, name) }
+  claim every name: Text { is_only_place(round, name) }
 }
 
 pub proof fn groups_are_named(round: Round, roster: [Text]) {
@@ -92,15 +76,6 @@ pub proof fn groups_are_named(round: Round, roster: [Text]) {
   claim seating.is_named(round, groups_in(round, roster), roster)
 
   all_have_one_place(round)
-  prove every names in round.groups {
-    every name in names { is_only_place(round, name) and roster.has(name) }
-  }
-
-  prove every person, name in roster {
-    is_only_place(round, name)
-      and round.places_of(name) == 1
-      and place_in(round, name) == place_at(groups_in(round, roster)[person])
-  }
 }
 
 pub proof fn places_by_name(round: Round, groups: [Size?], roster: [Text]) {

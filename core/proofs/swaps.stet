@@ -291,14 +291,6 @@ pub proof fn cost_is_bounded(groups: [Size?], links: [List<Link>]) {
   prove every person, own in links {
     0 <= weight_in(own, groups, groups[person]) <= own.sum(link => link.cost)
   }
-
-  prove range_list(0, links.size).map(person => links[person]) == links
-
-  sum_le(
-    range_list(0, links.size),
-    person => weight_in(links[person], groups, groups[person]),
-    person => links[person].sum(link => link.cost),
-  )
 }
 
 // Two people who share a group add all of their links to its cost.

@@ -23,27 +23,14 @@ pub spec fn Tables.is_table_order(self, groups: [Size]) -> Bool {
     }
 }
 
-pub proof fn Tables.are_distinct(self) {
-  claim @order.all_distinct(table => table) and every table in @order { table < @order.size }
-
-  permutation_distinct(@order, range_list(0, @order.size), table => table)
-  permutation_has_same_items(@order, range_list(0, @order.size))
-}
-
 proof fn count_below(end: Int, limit: Int) {
   require 0 <= limit <= end
   claim range_list(0, end).count(each => each < limit) == limit
-
-  prove range_list(0, end)[..limit].count(each => each < limit) == limit
-  prove range_list(0, end)[limit..].count(each => each < limit) == 0
 }
 
 proof fn position_is_count(numbers: [Size], at: Int) {
   require is_rising(numbers), 0 <= at < numbers.size
   claim numbers.count(each => each < numbers[at]) == at
-
-  prove numbers[..at].count(each => each < numbers[at]) == at
-  prove numbers[at..].count(each => each < numbers[at]) == 0
 }
 
 // An open table's number in the amended round is its own, less the closed ones before it.
@@ -54,13 +41,8 @@ proof fn number_drops(tables: Tables, groups: [Size], closed: [Size], at: Int) {
   spec table = tables.order[groups[at]]
   claim not closed.has(table) and at == table - closed.count(each => each < table)
 
-  tables.are_distinct()
-  permutation_has_same_items(closed, tables.order[tables.open_count..])
   open = groups.map(group => tables.order[group])
   permutation_map(groups, range_list(0, tables.open_count), group => tables.order[group])
-  prove range_list(0, tables.open_count).map(group => tables.order[group])
-    == tables.order[..tables.open_count]
-  prove is_permutation(open, tables.order[..tables.open_count])
   position_is_count(open, at)
   count_below(tables.order.size, table)
   prove tables.order.count(each => each < table) == table
@@ -81,15 +63,9 @@ pub proof fn Tables.same_place_is_same_table(
   require at < groups.size, table < @order.size
   claim is_same_place(:group(table), :group(at), closed) == (@order[groups[at]] == table)
 
-  number_drops(self, groups, closed, at)
-  permutation_has_same_items(closed, @order[@open_count..])
   seating.has_every_number(@order, table)
   group = @order.find_where(each => each == table) else 0
   if group < @open_count {
-    seating.has_every_number(groups, group)
     number_drops(self, groups, closed, groups.find_where(each => each == group) else 0)
-  } else {
-    prove @order[@open_count..][group - @open_count] == table
-    prove closed.has(table)
   }
 }
