@@ -74,6 +74,18 @@ test "an arrival who has had his turn takes someone's place, and it could be any
   expect benched.keys().sorted() == named("Ann Bo Cy Di")
 }
 
+test "a tie goes by an even lottery in a larger round too" {
+  history = history_of([round_of("", "12"), round_of("0 1 2 / 3 4 5 / 6 7 8 / 9 10 11")])
+  var benched = Map<Text, Int>()
+  for seed in 0..1_200 {
+    benched.increment(
+      amend(people(13), 3, [], history, seed, max_steps: 20_000).round.sitting_out[0]
+    )
+  }
+
+  expect benched.size == 12 and benched.all((_, count) => 70 <= count <= 130)
+}
+
 test "an arrival joins the freshest group that he may" (seed: Int) {
   history = history_of([round_of("Ann Ed / Bo Cy"), round_of("Ann Bo / Cy Di")])
   roster = named("Ann Bo Cy Di Ed")
