@@ -1,5 +1,5 @@
 # freshgroups
-Draws people into small random groups round after round. It steers away from repeat meetings, keeps chosen pairs apart, and shares out the turns at sitting out, while attendance changes from one round to the next.
+Draws people into small random groups round after round. It steers away from repeat meetings, keeps chosen pairs apart, and shares out the turns at sitting out, while attendance changes from one round to the next. If someone arrives late or leaves, it amends the round with as few moves as it can.
 
 Add it to a Stet program with `stet add PATH/TO/THIS/FOLDER workshop/freshgroups`.
 
@@ -20,7 +20,7 @@ fn main() {
 }
 ```
 
-demo/main.stet runs a longer workshop, with absences and a saved history. Build it with `stet build demo/main.stet -o tmp/demo`, and run `tmp/demo 7`.
+demo/main.stet runs a longer workshop, with absences, a saved history and an amendment. Build it with `stet build demo/main.stet -o tmp/demo`, and run `tmp/demo 7`.
 
 ## Drawing a round
 `draw` reads no files, clock or randomness of its own, so the same arguments give the same round.
@@ -62,8 +62,63 @@ The draw starts from a shuffle, and swaps people to split up the forbidden pairs
 
 It plans one round at a time, and doesn't promise the best round there is. A schedule that's designed in advance for a fixed roster can go longer without a repeat. Ten thousand people in fours take some 30 to 60 ms a round over their first 20 rounds. Time and memory grow with the number of pairs who have met, so in groups of 200 they take seconds.
 
+## Amending a round
+`amend` takes the same arguments as `draw`, with the roster of those who are here now. The history's last round is the announced one, whether it was drawn, amended or written by hand. The size, `leftovers` and the pairs may have changed too.
+
+```stet
+import workshop/freshgroups { History, Place, Round }
+
+fn describe(place: Place) -> Text {
+  match place {
+    :group(at) => "group {at + 1}"
+    :bench => "the bench"
+    :away => "outside"
+  }
+}
+
+fn main() {
+  announced = Round { groups: [["Ann", "Bo", "Cy"], ["Di", "Ed", "Flo"]], sitting_out: ["Gus"] }
+  here: List<Text> = ["Ann", "Cy", "Di", "Ed", "Flo", "Gus"]
+  amended = freshgroups.amend(here, 3, [], History { rounds: [announced] }, 7)
+
+  // This prints "Gus: the bench to group 1", and then "Bo: group 1 to outside".
+  for change in amended.changes {
+    Console.print("{change.name}: {describe(change.from)} to {describe(change.to)}")
+  }
+}
+```
+
+The result has:
+- `round` and `repeats`, as from a draw. Only the rounds before the announced one count for turns, costs and repeats.
+- `history`, which is yours with this round in place of the announced one.
+- `closed`, the announced groups that closed. Any may close if fewer are needed, and the others keep their order. If more are needed, new ones come last.
+- `changes`, the list to read out. It has each person who moved or arrived, in the roster's order, and then those who left, in the announced order. Each has a `name`, and a `from` and a `to` that are `:group(at)`, `:bench` or `:away`.
+
+**A group goes by its position in `groups`, so the first is 0.** `closed` and `from` go by the announced round's positions, and `to` by the amended round's.
+
+It fails with a `Problem`, as a draw does, or with a `HistoryProblem`:
+
+| HistoryProblem | When |
+|-|-|
+| `:nothing_to_amend` | The history is empty. |
+| `:announced_twice(name)` | Its last round lists someone twice. |
+
+The rules come first, then the fewest moves, then the freshest round, then chance. Someone who is still here has moved if she changes group, goes to the bench or comes off it. Staying in a group whose number drops isn't a move. With the default `max_steps`:
+
+| Who is here | What they get |
+|-|-|
+| Up to ten people, with any pairs | The fewest moves possible, and the freshest such round |
+| Up to 200, with no forbidden pair wholly here | The fewest moves possible |
+| Any number, with a lone arrival who needs no moves | The freshest such place for her |
+
+**Those are the limits of what it promises.** Beyond them it searches, and may miss a better round that's more than one swap away:
+- With no forbidden pair here, a larger roster still gets the fewest moves, unless a great many groups close at once. It then takes no more extra moves than there are people sitting out.
+- With forbidden pairs there's no bound. In 278 trials of 12 to 200 people, with up to a third of all pairs forbidden, a far longer search never found fewer moves. With nearly half forbidden among 30 or 40 people, it did in 9 of 142, by up to six moves.
+
+When one of ten thousand people in fours leaves after 20 rounds, amending takes about 0.15 s. Time grows with the number who move, so turning those fours into twos takes some 5 s.
+
 ## What's proved
-The claims are at the top of `draw` in freshgroups.stet, and hold for a roster and a history of any size. Their lemmas are in proofs/ and core/proofs/.
+The claims are at the top of `draw` in freshgroups.stet and of `amend` in amend.stet, and hold for a roster and a history of any size. Their lemmas are in proofs/ and core/proofs/.
 
 For every round that `draw` returns:
 - Everyone on the roster is in exactly one group or sits out, and nobody else is listed.
@@ -74,25 +129,35 @@ For every round that `draw` returns:
 - `repeats` has every pair in a group who have met before, and no others, with the right `times_met` and `rounds_ago`. Each pair is listed once, in the roster's order.
 - No swap of two people that keeps these rules would lower the round's cost, as "How it chooses" gives it.
 
-For every request:
-- One with a mistake or too few people is refused, with a `Problem` that's true of it. Any other is only refused as `:impossible` or `:gave_up`, and not at all unless both people in some forbidden pair are here.
+For every round that `amend` returns:
+- The first four points above hold, and so does the one about `repeats`, counting only the earlier rounds. There are as many groups as a draw would give.
+- The new history is the old one with this round in place of its last.
+- `closed` has just as many of the announced groups as have to close, in order.
+- `changes` has exactly those who moved, arrived or left, in the order given above and with the right places.
+- If the announced round keeps the rules once those who left are taken out, along with any group that they all left, it comes back as it is, at any `max_steps`.
+- No swap of two people that keeps the rules would move fewer people, or as few at a lower cost.
+
+For every request, to draw or to amend:
+- One with a mistake or too few people is refused, with a `Problem` or a `HistoryProblem` that's true of it. Any other is only refused as `:impossible` or `:gave_up`, and not at all unless both people in some forbidden pair are here.
 - If it's refused as `:impossible`, no round with that many groups and that many sitting out keeps the pairs apart, with even groups and a fair bench.
-- The draw comes to an end.
+- The call comes to an end.
 
 `times_sat_out` and `times_met` are proved to count every round of the history.
 
 **Where the proofs stop:**
 - They're about calls that end without a panic. The exhaustive search and the final check are proved never to panic, if memory doesn't run out. In the rest, indexes and sums are checked at run time.
-- They would allow `:gave_up` for any request in which a forbidden pair is here, and they don't say how long a draw takes.
-- They say nothing about chance, or about a fresher round that's more than one swap away.
+- They would allow `:gave_up` for any request in which a forbidden pair is here, and they don't say how long a call takes.
+- They say nothing about chance, or about a fresher round or one with fewer moves that's more than one swap away.
 - They take Stet's own libraries to work as documented.
 
 **Only tested:**
-- Draws don't panic, for up to 10,000 people.
+- Draws and amendments don't panic, for up to 10,000 people.
 - A past group that lists the same people a million times is quickly read.
 - The search finds a round on a few crowded lists of forbidden pairs. It can give up on others that have one, as it does on some for 60 people with over half of all pairs forbidden.
 - Ties go by an even lottery when there are no forbidden pairs, in the first round and in later ones, and one seed gives a new shuffle each round.
 - Small rosters get the freshest round there is, in a few cases where that's known.
+- Amendments get what the table of promises says, on generated requests that are compared with a slow search of every choice.
+- In an amended group, those who stayed keep their order. A tie in an amendment can go either way, depending on the seed.
 - A history reads back from JSON.
 
-A program that imports the package proves these claims again, under stricter conditions. After you change a proof, run slow/importer.sh, which tries that with the example above. It takes about a minute.
+A program that imports the package proves these claims again, under stricter conditions. After you change a proof, run slow/importer.sh, which tries that with the examples above. It takes a few minutes.

@@ -1,5 +1,5 @@
 #!/bin/sh
-# Adds this package to a new program, and proves and runs the README's example there.
+# Adds this package to a new program, and proves and runs the README's examples there.
 #
 # An importer proves the package's claims again, without its saved proofs, and without supposing
 # that a lemma's lists are small enough for code to hold. So a proof can pass here and fail there.
@@ -11,7 +11,11 @@ trap 'rm -rf "$folder"' EXIT
 stet new "$folder/host" tool empty
 cd "$folder/host"
 stet add "$package" workshop/freshgroups
-sed -n '/^```stet/,/^```$/p' "$package/README.md" | grep -v '^```' > src/main.stet
-stet prove
+for example in 1 2; do
+  awk -v wanted="$example" '/^```/ { inside = /^```stet/ && ++seen == wanted; next } inside' \
+    "$package/README.md" > src/main.stet
+  stet prove
+  stet run src/main.stet
+done
+
 stet prove deps
-stet run src/main.stet
