@@ -246,8 +246,9 @@ pub spec fn is_list(
 }
 
 fn stays(from: Place, to: Place, closed: [Size]) -> Bool {
-  proved require is_rising(closed)
-  claim result == is_same_place(from, to, closed)
+  // As a `proved require`, the condition would burden the proof of the `filter` that calls this,
+  // which a program that imports the package then can't always finish.
+  claim if is_rising(closed) { result == is_same_place(from, to, closed) }
 
   :group(before) = from else return to == from
   closed_earlier = closed.partition_point(each => each < before)

@@ -8,6 +8,9 @@ package=$(cd "$(dirname "$0")/.." && pwd)
 folder=$(mktemp -d)
 trap 'rm -rf "$folder"' EXIT
 
+# A cache could hold a proof that a new importer wouldn't find.
+export STET_CACHE="$folder/cache"
+
 stet new "$folder/host" tool empty
 cd "$folder/host"
 stet add "$package" workshop/freshgroups
