@@ -15,6 +15,7 @@ import ./core/history as records
 import ./core/layout { GroupSize, Layout, plan }
 import ./core/meetings { Acquaintance }
 import ./core/mending { Plan }
+import ./core/offers as offering
 import ./core/seating { Person, Seating }
 import ./core/small
 import ./core/swaps { Anchor, Link }
@@ -28,6 +29,15 @@ pub type Leftovers = layout.Leftovers
 
 // `history` is the one that was passed in, with `round` added at its end.
 pub data Draw { round: Round, repeats: List<Repeat>, history: History }
+
+// `offers_not_taken` has those who offered to sit out and are in a group, in the roster's order.
+// It isn't a field of Draw, since a caller's pattern that takes one apart would stop compiling.
+pub data DrawWithOffers {
+  round: Round,
+  repeats: List<Repeat>,
+  history: History,
+  offers_not_taken: List<Text>,
+}
 
 // `impossible` means that no fair round keeps every pair apart. `gave_up` means that the search ran
 // out of steps first, so another seed or a larger `max_steps` may find one, if there is one.
@@ -161,18 +171,41 @@ pub fn draw(
     }
   }
 
+  drawn = draw_with_offers(roster, group_size, keep_apart, history, seed, [], leftovers, max_steps)
+  Draw { round: take drawn.round, repeats: take drawn.repeats, history: take drawn.history }
+}
+
+// Draws the next round as `draw` does, and takes up the `offers` to sit out wherever the rules
+// allow. Nobody sits out ahead of their turn, even if they offered.
+pub fn draw_with_offers(
+  roster: [Text],
+  group_size: Int,
+  keep_apart: [Pair],
+  history: History,
+  seed: Int,
+  offers: [Text],
+  leftovers: Leftovers = :sit_out,
+  max_steps: Size = 20_000_000,
+) -> DrawWithOffers fails Problem {
   (people, shape) = read_request(roster, group_size, keep_apart, leftovers)
   avoids = apart.avoided(people, keep_apart)
   proof apart.avoided_is_right(avoids, people, roster, keep_apart)
   known = meetings.acquaintances(people, history)
 
-  // Each round has its own stream, so a host who keeps to one seed still gets a new shuffle.
-  var rng = random.stream(seed, history.rounds.size)
-  start = Seating.random(shape, roster.map(name => history.times_sat_out(name)), edit rng)
-  proof impossible_by_name(shape, start.turns, avoids, roster, keep_apart, history)
-  separated = separate(start, avoids, max_steps, edit rng)
   proof penalties_are_right(known, roster, history)
-  seats = freshen(separated, known, avoids, [], max_steps, edit rng)
+  turns: List<Size> = roster.map(name => history.times_sat_out(name))
+  proof impossible_by_name(shape, turns, avoids, roster, keep_apart, history)
+  offered = offering.by_person(offers, roster)
+
+  // Each round has its own stream, so a host who keeps to one seed still gets a new shuffle.
+  rng = random.stream(seed, history.rounds.size)
+  seats = arrange(shape, offering.ranks(turns, offered), known, avoids, max_steps, rng) catch e {
+    if not offered.has(true) { fail e }
+
+    // Someone who didn't offer may have to sit out, to keep a pair apart.
+    arrange(shape, turns, known, avoids, max_steps, rng)
+  }
+
   round = seats.round(roster)
   proof apart.apart_by_name(round, seats.groups(), avoids, keep_apart, roster)
   apart.confirm(round, keep_apart)
@@ -180,7 +213,7 @@ pub fn draw(
   proof freshest_by_name(
     round,
     seats.groups(),
-    seats.turns,
+    turns,
     penalties(known),
     avoids,
     roster,
@@ -189,7 +222,26 @@ pub fn draw(
   )
   repeats = meetings.repeats(seats.group_of_each(), known, roster)
   proof meetings.repeats_by_name(repeats, seats.groups(), known, round, roster, history)
-  Draw { round, repeats, history: History { rounds: history.rounds + [round] } }
+  DrawWithOffers {
+    round,
+    repeats,
+    history: History { rounds: history.rounds + [round] },
+    offers_not_taken: offering.not_taken(offers, round, roster),
+  }
+}
+
+// Seats everyone, with the pairs apart and few repeats. The bench goes to the lowest ranks.
+fn arrange(
+  shape: Layout,
+  ranks: [Size],
+  known: [List<Acquaintance>],
+  avoids: [List<Person>],
+  max_steps: Size,
+  take rng: random.Rng,
+) -> Seating fails Problem {
+  start = Seating.random(shape, ranks, edit rng)
+  separated = separate(start, avoids, max_steps, edit rng)
+  freshen(separated, known, avoids, [], max_steps, edit rng)
 }
 
 // Refuses a request that has a mistake in it. Returns each name's position, and the round's layout.

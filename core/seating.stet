@@ -8,7 +8,8 @@ import ./layout { Layout }
 // A position in the roster.
 pub type Person = Size
 
-// `order` has the person in each seat, and `turns` has how often each person has sat out.
+// `order` has the person in each seat, and `turns` has how often each person has sat out. Only how
+// the turns compare matters, so a draw gives ranks in their place, which also favor offers.
 pub type Seating {
   pub readonly layout: Layout,
   pub readonly order: List<Person>,
