@@ -199,11 +199,11 @@ pub fn draw_with_offers(
 
   // Each round has its own stream, so a host who keeps to one seed still gets a new shuffle.
   rng = random.stream(seed, history.rounds.size)
-  seats = arrange(shape, offering.ranks(turns, offered), known, avoids, max_steps, rng) catch e {
+  seats = take_every_offer(shape, turns, offered, known, avoids, max_steps, rng) catch e {
     if not offered.has(true) { fail e }
 
-    // Someone who didn't offer may have to sit out, to keep a pair apart.
-    arrange(shape, turns, known, avoids, max_steps, rng)
+    // This starts again from the same stream, so it finds a round whenever a plain draw would.
+    take_some_offers(shape, turns, offered, known, avoids, max_steps, rng)
   }
 
   round = seats.round(roster)
@@ -230,18 +230,37 @@ pub fn draw_with_offers(
   }
 }
 
-// Seats everyone, with the pairs apart and few repeats. The bench goes to the lowest ranks.
-fn arrange(
+// Finds a seating that takes as many offers as the turns allow. It fails if the pairs prevent that.
+fn take_every_offer(
   shape: Layout,
-  ranks: [Size],
+  turns: [Size],
+  offered: [Bool],
   known: [List<Acquaintance>],
   avoids: [List<Person>],
   max_steps: Size,
   take rng: random.Rng,
 ) -> Seating fails Problem {
-  start = Seating.random(shape, ranks, edit rng)
+  start = Seating.random(shape, offering.ranks(turns, offered), edit rng)
   separated = separate(start, avoids, max_steps, edit rng)
   freshen(separated, known, avoids, [], max_steps, edit rng)
+}
+
+// Takes what offers it can, when someone who didn't offer may have to sit out to keep a pair apart.
+fn take_some_offers(
+  shape: Layout,
+  turns: [Size],
+  offered: [Bool],
+  known: [List<Acquaintance>],
+  avoids: [List<Person>],
+  max_steps: Size,
+  take rng: random.Rng,
+) -> Seating fails Problem {
+  start = Seating.random(shape, turns, edit rng)
+  separated = separate(start, avoids, max_steps, edit rng)
+
+  // One offer is worth more than all repeats together.
+  anchors = offering.anchors(offered, swaps.cost_of_all(links_of(known)) + 1)
+  freshen(separated, known, avoids, anchors, max_steps, edit rng)
 }
 
 // Refuses a request that has a mistake in it. Returns each name's position, and the round's layout.

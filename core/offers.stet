@@ -2,6 +2,7 @@
 // sit out ahead of their turn.
 
 import ./history { Round }
+import ./swaps { Anchor }
 
 // Says whether each person on the roster has offered.
 pub fn by_person(offers: [Text], roster: [Text]) -> List<Bool> {
@@ -13,6 +14,11 @@ pub fn by_person(offers: [Text], roster: [Text]) -> List<Bool> {
 // take these in place of the turns.
 pub fn ranks(turns: [Size], offered: [Bool]) -> List<Size> {
   List.filled_by(turns.size, person => 2 * turns[person] + Int(not offered[person]))
+}
+
+// Draws those who offered to the bench, so that each offer that isn't taken has this cost.
+pub fn anchors(offered: [Bool], cost: Int) -> List<Anchor> {
+  offered.map(has_offered => Anchor { group: none, cost: if has_offered { cost } else { 0 } })
 }
 
 // Lists those who offered and aren't sitting out, in the roster's order.

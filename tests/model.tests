@@ -1,4 +1,5 @@
-// A slow, plain reading of the rules for amending, which shares no code with the package.
+// A slow, plain reading of the rules for amending and for offers, which shares no code with the
+// package.
 
 import freshgroups { Amendment, Change, History, Leftovers, Pair, Place, Repeat, Round }
 import random
@@ -158,15 +159,18 @@ fn traded(names: [Text], first: Text, second: Text) -> List<Text> {
   })
 }
 
+fn with_trade(round: Round, first: Text, second: Text) -> Round {
+  Round {
+    groups: round.groups.map(group => traded(group, first, second)),
+    sitting_out: traded(round.sitting_out, first, second),
+  }
+}
+
 pub fn Request.has_better_swap(self, round: Round, closed: [Size]) -> Bool {
   score = @score(round, closed)
   for at, first in @roster {
     for second in @roster[..at] {
-      swapped = Round {
-        groups: round.groups.map(group => traded(group, first, second)),
-        sitting_out: traded(round.sitting_out, first, second),
-      }
-
+      swapped = with_trade(round, first, second)
       if @is_fair_and_apart(swapped) and @score(swapped, closed) < score { return true }
     }
   }
@@ -266,4 +270,54 @@ fn Request.try_all(self, edit round: Round, moves: Int, search: Search, edit bes
     @try_all(edit round, moves + Int(not stays), search, edit best)
     _ = round.groups[at].pop()
   }
+}
+
+pub fn count_taken(round: Round, offers: [Text]) -> Int {
+  round.sitting_out.count(name => offers.has(name))
+}
+
+// Says whether a swap that the rules allow would take more offers, or as many and be fresher.
+pub fn Request.has_better_swap_for(self, offers: [Text], round: Round) -> Bool {
+  score = (-count_taken(round, offers), @staleness(round))
+  for at, first in @roster {
+    for second in @roster[..at] {
+      swapped = with_trade(round, first, second)
+      if @is_fair_and_apart(swapped)
+          and (-count_taken(swapped, offers), @staleness(swapped)) < score {
+        return true
+      }
+    }
+  }
+
+  false
+}
+
+// The most offers that any round that keeps the rules takes, by trying every bench.
+pub fn Request.most_taken(self, offers: [Text]) -> Int? {
+  drawn = @drawn()
+  sizes = drawn.groups.map(group => group.size)
+  choices(@roster.size, drawn.sitting_out.size)
+    .filter_map(chosen => {
+      bench = chosen.map(at => copy @roster[at])
+      players = @roster.filter(name => not bench.has(name))
+      is_fair = bench.all(benched => players.all(name => @turns(benched) <= @turns(name)))
+      if is_fair and @can_split(players, sizes) {
+        some(bench.count(name => offers.has(name)))
+      } else {
+        none
+      }
+    })
+    .max()
+}
+
+// Says whether these people can make groups of these sizes, with the pairs apart.
+fn Request.can_split(self, names: [Text], sizes: [Int]) -> Bool {
+  max_depth 20
+
+  size = sizes.first() else return true
+  choices(names.size, size).any(chosen => {
+    group = chosen.map(at => copy names[at])
+    not @pairs.any(pair => group.has(pair.0) and group.has(pair.1))
+      and @can_split(names.filter(name => not group.has(name)), sizes[1..])
+  })
 }

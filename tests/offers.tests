@@ -98,6 +98,21 @@ test "an offer isn't taken if the bench is needed to keep pairs apart" (seed: In
   expect drawn.offers_not_taken == ["Gus"]
 }
 
+test "the seats that aren't needed to keep pairs apart still go to offers, by chance" {
+  // One of the three rivals has to sit out, which leaves two seats.
+  rivals: List<Pair> = [("0", "1"), ("0", "2"), ("1", "2")]
+  var turns = Map<Text, Int>()
+  for seed in 0..300 {
+    drawn =
+      draw_with_offers(people(11), 4, rivals, History.new(), seed, named("7 8 9"), max_steps: 5_000)
+    expect drawn.offers_not_taken.size == 1
+    for name in drawn.round.sitting_out { turns.increment(name) }
+  }
+
+  expect named("0 1 2").all(name => 70 <= turns[name] <= 130)
+  expect named("7 8 9").all(name => 170 <= turns[name] <= 230)
+}
+
 test "an offer from someone who is away changes nothing" (seed: Int) {
   earlier = history_of([round_of("Ann Bo Cy / Di Ed Flo", "Gus")])
   Draw { round, repeats, history } = draw(seven, 3, [("Ann", "Di")], earlier, seed)
