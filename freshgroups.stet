@@ -198,12 +198,13 @@ pub fn draw_with_offers(
   offered = offering.by_person(offers, roster)
 
   // Each round has its own stream, so a host who keeps to one seed still gets a new shuffle.
-  rng = random.stream(seed, history.rounds.size)
-  seats = take_every_offer(shape, turns, offered, known, avoids, max_steps, rng) catch e {
+  var rng = random.stream(seed, history.rounds.size)
+  seats = take_every_offer(shape, turns, offered, known, avoids, max_steps, edit rng) catch e {
     if not offered.has(true) { fail e }
 
-    // This starts again from the same stream, so it finds a round whenever a plain draw would.
-    take_some_offers(shape, turns, offered, known, avoids, max_steps, rng)
+    // With the stream started again, this finds a round whenever a draw with no offers would.
+    rng = random.stream(seed, history.rounds.size)
+    take_some_offers(shape, turns, offered, known, avoids, max_steps, edit rng)
   }
 
   round = seats.round(roster)
@@ -238,7 +239,7 @@ fn take_every_offer(
   known: [List<Acquaintance>],
   avoids: [List<Person>],
   max_steps: Size,
-  take rng: random.Rng,
+  edit rng: random.Rng,
 ) -> Seating fails Problem {
   start = Seating.random(shape, offering.ranks(turns, offered), edit rng)
   separated = separate(start, avoids, max_steps, edit rng)
@@ -253,7 +254,7 @@ fn take_some_offers(
   known: [List<Acquaintance>],
   avoids: [List<Person>],
   max_steps: Size,
-  take rng: random.Rng,
+  edit rng: random.Rng,
 ) -> Seating fails Problem {
   start = Seating.random(shape, turns, edit rng)
   separated = separate(start, avoids, max_steps, edit rng)
