@@ -262,7 +262,7 @@ fn revise(
   order = tables.groups_in_order()
   seated = seats.round(roster)
   round = changes.stayers_first(announced, seated.reordered(order), closed, roster)
-  proof seated_keeps_rules(seated, seats, avoids, roster, keep_apart, earlier)
+  proof seated_keeps_rules(seated, seats, turns, avoids, roster, keep_apart, earlier)
   proof rearranged_keeps_rules(round, seated, order, shape, roster, keep_apart, earlier)
   proof best_by_name(
     round,

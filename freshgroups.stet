@@ -5,7 +5,7 @@
 
 pub module
 
-part amend, proofs/amend, proofs/links, proofs/rounds
+part amend, proofs/amend, proofs/links, proofs/offers, proofs/rounds
 
 import random
 import ./core/apart
@@ -187,6 +187,78 @@ pub fn draw_with_offers(
   leftovers: Leftovers = :sit_out,
   max_steps: Size = 20_000_000,
 ) -> DrawWithOffers fails Problem {
+  claim terminates
+
+  // No offer bends a rule, so nobody sits out ahead of their turn.
+  claim if succeeds {
+    group_size >= 2
+      and is_sized(result.round, roster, group_size, leftovers)
+      and keeps_rules(result.round, roster, keep_apart, history)
+      and every group in result.round.groups {
+        layout.allows_size(leftovers, group_size, group.size)
+      }
+  }
+
+  // Each group's size comes from a plan that knows nothing of the offers.
+  claim if succeeds {
+    plan(roster.size, group_size, leftovers) is some(planned)
+      and result.round.groups.size == planned.group_count
+      and every at, group in result.round.groups { group.size == planned.size_of(at) }
+  }
+
+  // The history gains the round, and nothing about the offers.
+  claim if succeeds { result.history.rounds == history.rounds + [result.round] }
+  claim if succeeds {
+    meetings.are_repeats(result.repeats, result.round, roster, history)
+      and meetings.are_in_order(result.repeats, roster)
+  }
+
+  claim if succeeds {
+    result.offers_not_taken == roster.filter(
+      name => offers.has(name) and any group in result.round.groups { group.has(name) }
+    )
+  }
+
+  // Unless a pair has to be kept apart, an offer only gives way to another offer, or to a turn.
+  spec has_no_pair_here = every pair in keep_apart {
+    not (roster.has(pair.0) and roster.has(pair.1))
+  }
+
+  claim if succeeds and has_no_pair_here { offers_go_first(result.round, offers, roster, history) }
+
+  // No swap that keeps the rules would take more offers, or as many and be fresher.
+  claim if succeeds {
+    every first in roster {
+      every second in roster {
+        swapped = result.round.with_swap(first, second)
+        if keeps_rules(swapped, roster, keep_apart, history) {
+          serves_no_better(swapped, result.round, offers, roster, history)
+        }
+      }
+    }
+  }
+
+  // The failures mean what they do for `draw`, whatever the offers.
+  spec fewest_people = if leftovers is :smaller_groups { 2 } else { group_size }
+  spec makes_sense = group_size >= 2
+    and roster.size >= fewest_people
+    and (every name: Text { roster.count_of(name) <= 1 })
+    and (every pair in keep_apart { pair.0 != pair.1 })
+
+  claim makes_sense == (succeeds or fails :impossible or fails :gave_up)
+  claim if makes_sense and has_no_pair_here { succeeds }
+  claim if fails :group_size_below_two { group_size < 2 }
+  claim if fails :listed_twice(name) { roster.count_of(name) > 1 }
+  claim if fails :apart_from_self(name) { keep_apart.has((name, name)) }
+  claim if fails :too_few_people { roster.size < fewest_people }
+  claim if fails :impossible {
+    every round: Round {
+      if is_sized(round, roster, group_size, leftovers) {
+        not keeps_rules(round, roster, keep_apart, history)
+      }
+    }
+  }
+
   (people, shape) = read_request(roster, group_size, keep_apart, leftovers)
   avoids = apart.avoided(people, keep_apart)
   proof apart.avoided_is_right(avoids, people, roster, keep_apart)
@@ -194,6 +266,7 @@ pub fn draw_with_offers(
 
   proof penalties_are_right(known, roster, history)
   turns: List<Size> = roster.map(name => history.times_sat_out(name))
+  prove is_by_position(turns, avoids, roster, keep_apart, history)
   proof impossible_by_name(shape, turns, avoids, roster, keep_apart, history)
   offered = offering.by_person(offers, roster)
 
@@ -208,19 +281,22 @@ pub fn draw_with_offers(
   }
 
   round = seats.round(roster)
-  proof apart.apart_by_name(round, seats.groups(), avoids, keep_apart, roster)
+  proof seated_keeps_rules(round, seats, turns, avoids, roster, keep_apart, history)
   apart.confirm(round, keep_apart)
 
   proof freshest_by_name(
     round,
     seats.groups(),
     turns,
+    offered,
     penalties(known),
     avoids,
+    offers,
     roster,
     keep_apart,
     history,
   )
+  proof offers_go_first_by_name(round, seats.groups(), turns, offered, offers, roster, history)
   repeats = meetings.repeats(seats.group_of_each(), known, roster)
   proof meetings.repeats_by_name(repeats, seats.groups(), known, round, roster, history)
   DrawWithOffers {
@@ -229,6 +305,37 @@ pub fn draw_with_offers(
     history: History { rounds: history.rounds + [round] },
     offers_not_taken: offering.not_taken(offers, round, roster),
   }
+}
+
+// True if anyone who sits out without offering has had fewer turns than each who offered and plays.
+spec fn offers_go_first(round: Round, offers: [Text], roster: [Text], history: History) -> Bool {
+  every benched in roster {
+    every name in roster {
+      if round.sitting_out.has(benched) and not offers.has(benched) and offers.has(name) {
+        round.sitting_out.has(name) or history.turns_of(benched) < history.turns_of(name)
+      }
+    }
+  }
+}
+
+spec fn offers_taken(round: Round, offers: [Text], roster: [Text]) -> Int {
+  claim if offers.is_empty() { result == 0 }
+
+  roster.count(name => offers.has(name) and round.sitting_out.has(name))
+}
+
+// True if `other` takes fewer offers than `round`, or as many and is no fresher.
+spec fn serves_no_better(
+  other: Round,
+  round: Round,
+  offers: [Text],
+  roster: [Text],
+  history: History,
+) -> Bool {
+  extra_offers = offers_taken(other, offers, roster) - offers_taken(round, offers, roster)
+  extra_offers < 0
+    or (extra_offers == 0
+      and meetings.staleness(other, roster, history) >= meetings.staleness(round, roster, history))
 }
 
 // Finds a seating that takes as many offers as the turns allow. It fails if the pairs prevent that.
@@ -241,9 +348,30 @@ fn take_every_offer(
   max_steps: Size,
   edit rng: random.Rng,
 ) -> Seating fails Problem {
+  proved require shape.people() == turns.size and offered.size == turns.size
+  proved require known.size == turns.size and swaps.are_balanced(penalties(known))
+  proved require avoids.size == turns.size and apart.are_mutual(avoids)
+  claim if succeeds {
+    result.layout == shape
+      and respects_turns(result.turns, turns)
+      and apart.separates(result.groups(), avoids)
+      and is_best_for_offers(result.groups(), turns, offered, penalties(known), avoids)
+  } else {
+    fails :impossible or fails :gave_up
+  }
+
+  claim if succeeds { passes_over_no_offer(result.groups(), turns, offered) }
+  claim if avoids.all(others => others.is_empty()) { succeeds }
+  claim if fails :impossible and not offered.has(true) {
+    exhaustive.is_impossible(shape, turns, avoids)
+  }
+
   start = Seating.random(shape, offering.ranks(turns, offered), edit rng)
+  proof no_offers_no_difference(shape, start.turns, turns, offered, avoids)
   separated = separate(start, avoids, max_steps, edit rng)
-  freshen(separated, known, avoids, [], max_steps, edit rng)
+  seats = freshen(separated, known, avoids, [], max_steps, edit rng)
+  proof ranks_put_offers_first(seats, turns, offered, penalties(known), avoids)
+  seats
 }
 
 // Takes what offers it can, when someone who didn't offer may have to sit out to keep a pair apart.
@@ -256,12 +384,38 @@ fn take_some_offers(
   max_steps: Size,
   edit rng: random.Rng,
 ) -> Seating fails Problem {
+  proved require shape.people() == turns.size and offered.size == turns.size
+  proved require known.size == turns.size and swaps.are_balanced(penalties(known))
+  proved require avoids.size == turns.size and apart.are_mutual(avoids)
+  claim if succeeds {
+    result.layout == shape
+      and respects_turns(result.turns, turns)
+      and apart.separates(result.groups(), avoids)
+      and is_best_for_offers(result.groups(), turns, offered, penalties(known), avoids)
+  } else {
+    fails :impossible or fails :gave_up
+  }
+
+  claim if fails :impossible { exhaustive.is_impossible(shape, turns, avoids) }
+
   start = Seating.random(shape, turns, edit rng)
   separated = separate(start, avoids, max_steps, edit rng)
 
   // One offer is worth more than all repeats together.
-  anchors = offering.anchors(offered, swaps.cost_of_all(links_of(known)) + 1)
-  freshen(separated, known, avoids, anchors, max_steps, edit rng)
+  worth = swaps.cost_of_all(links_of(known)) + 1
+  proof swaps.cost_is_bounded(start.groups(), penalties(known))
+  anchors = offering.anchors(offered, worth)
+  seats = freshen(separated, known, avoids, anchors, max_steps, edit rng)
+  proof anchors_put_offers_first(
+    seats.groups(),
+    turns,
+    offered,
+    penalties(known),
+    anchors,
+    avoids,
+    worth,
+  )
+  seats
 }
 
 // Refuses a request that has a mistake in it. Returns each name's position, and the round's layout.

@@ -40,12 +40,14 @@ proof fn even_round_fits(
 proof fn seated_keeps_rules(
   round: Round,
   seats: Seating,
+  turns: [Size],
   avoids: [List<Person>],
   roster: [Text],
   keep_apart: [Pair],
   history: History,
 ) {
-  require is_by_position(seats.turns, avoids, roster, keep_apart, history)
+  require is_by_position(turns, avoids, roster, keep_apart, history),
+    respects_turns(seats.turns, turns)
   require seating.is_named(round, seats.groups(), roster), apart.separates(seats.groups(), avoids)
   require fits(round, seats.layout),
     every name: Text { round.places_of(name) == roster.count_of(name) }

@@ -243,44 +243,3 @@ proof fn swap_by_name(
     swapped_names_are(names, roster[first], roster[second])
   }
 }
-
-proof fn freshest_by_name(
-  round: Round,
-  groups: [Size?],
-  turns: [Size],
-  links: [List<Link>],
-  avoids: [List<Person>],
-  roster: [Text],
-  keep_apart: [Pair],
-  history: History,
-) {
-  require is_by_position(turns, avoids, roster, keep_apart, history),
-    are_penalties(links, roster, history)
-  require seating.is_named(round, groups, roster), is_best_nearby(groups, turns, links, [], avoids)
-  require keeps_rules(round, roster, keep_apart, history)
-  claim every first in roster {
-    every second in roster {
-      swapped = round.with_swap(first, second)
-      if keeps_rules(swapped, roster, keep_apart, history) {
-        meetings.staleness(swapped, roster, history) >= meetings.staleness(round, roster, history)
-      }
-    }
-  }
-
-  cost_by_name(round, groups, links, roster, history)
-  prove every first in 0..roster.size {
-    every second in 0..roster.size {
-      if keeps_rules(round.with_swap(roster[first], roster[second]), roster, keep_apart, history) {
-        meetings.staleness(round.with_swap(roster[first], roster[second]), roster, history)
-          >= meetings.staleness(round, roster, history)
-      }
-    }
-  } by {
-    swapped = round.with_swap(roster[first], roster[second])
-    after = seating.traded(groups, first, second)
-    swap_by_name(round, groups, roster, first, second)
-    apart.apart_by_name(swapped, after, avoids, keep_apart, roster)
-    prove swaps.is_fair_trade(groups, turns, first, second)
-    cost_by_name(swapped, after, links, roster, history)
-  }
-}
