@@ -1,5 +1,5 @@
 # freshgroups
-Draws people into small random groups round after round. It steers away from repeat meetings, keeps chosen pairs apart, and shares out the turns at sitting out, while attendance changes from one round to the next. If someone arrives late or leaves, it amends the round with as few moves as it can.
+Draws people into small random groups round after round. It steers away from repeat meetings, keeps chosen pairs apart, and shares out the turns at sitting out, while attendance changes from one round to the next. People can offer to sit out. If someone arrives late or leaves, it amends the round with as few moves as it can.
 
 Add it to a Stet program with `stet add PATH/TO/THIS/FOLDER workshop/freshgroups`.
 
@@ -62,6 +62,35 @@ The draw starts from a shuffle, and swaps people to split up the forbidden pairs
 
 It plans one round at a time, and doesn't promise the best round there is. A schedule that's designed in advance for a fixed roster can go longer without a repeat. Ten thousand people in fours take some 30 to 60 ms a round over their first 20 rounds. Time and memory grow with the number of pairs who have met, so in groups of 200 they take seconds.
 
+## Offering to sit out
+`draw_with_offers` takes the arguments of `draw`, and after `seed`, the names of those who offer to sit out this round.
+
+```stet
+import workshop/freshgroups { History }
+
+fn main() {
+  roster: List<Text> = ["Ann", "Bo", "Cy", "Di", "Ed", "Flo", "Gus"]
+  offers: List<Text> = ["Flo", "Cy"]
+  seed = Random.below(1_000_000_000)
+  drawn = freshgroups.draw_with_offers(roster, 3, [], History.new(), seed, offers)
+
+  // The bench has one seat, so either Cy or Flo sits out, and the other is told that she's playing.
+  Console.print("Sitting out: {drawn.round.sitting_out.join(", ")}")
+  for name in drawn.offers_not_taken { Console.print("Thanks, {name}, but you're playing") }
+}
+```
+
+The result has `round`, `repeats` and `history`, as from `draw`, and `offers_not_taken`, which lists those who offered and are in a group, in the roster's order.
+
+**An offer isn't a demand, and never goes ahead of a turn.** Among people who have sat out equally often, those who offered go to the bench first, even if that makes for more repeats. The draw then chooses among the offers, or fills the other seats, as usual. Someone who offers still plays if:
+- nobody has to sit out, or other offers fill the bench
+- the seats go to people who have sat out less often than she has
+- her seat is needed to keep a pair apart. The draw then searches for the most offers that it can take, and may miss a round with more that's over one swap away.
+
+Someone who offers and sits out has had a turn like any other. The offer itself isn't remembered, and `amend` takes none. A name that isn't on the roster is ignored, one that's given twice counts once, and their order means nothing. With no offers, the round is the one that `draw` gives.
+
+Offers add no time to speak of, unless forbidden pairs get in their way. Ten thousand people in fours then take about 0.25 s, or 1.3 s if nearly all of them offer.
+
 ## Amending a round
 `amend` takes the same arguments as `draw`, with the roster of those who are here now. The history's last round is the announced one, whether it was drawn, amended or written by hand. The size, `leftovers` and the pairs may have changed too.
 
@@ -118,7 +147,7 @@ The rules come first, then the fewest moves, then the freshest round, then chanc
 When one of ten thousand people in fours leaves after 20 rounds, amending takes about 0.15 s. Time grows with the number who move, so turning those fours into twos takes some 5 s.
 
 ## What's proved
-The claims are at the top of `draw` in freshgroups.stet and of `amend` in amend.stet, and hold for a roster and a history of any size. Their lemmas are in proofs/ and core/proofs/.
+The claims are at the top of `draw` and `draw_with_offers` in freshgroups.stet and of `amend` in amend.stet, and hold for a roster and a history of any size. Their lemmas are in proofs/ and core/proofs/.
 
 For every round that `draw` returns:
 - Everyone on the roster is in exactly one group or sits out, and nobody else is listed.
@@ -129,15 +158,21 @@ For every round that `draw` returns:
 - `repeats` has every pair in a group who have met before, and no others, with the right `times_met` and `rounds_ago`. Each pair is listed once, in the roster's order.
 - No swap of two people that keeps these rules would lower the round's cost, as "How it chooses" gives it.
 
+For every round that `draw_with_offers` returns:
+- All of those points hold but the last. The number who sit out and the size of each group don't depend on the offers.
+- `offers_not_taken` has exactly those who offered and are in a group, once each and in the roster's order.
+- If no forbidden pair is wholly here, anyone who sits out without offering has had fewer turns than everyone whose offer wasn't taken.
+- No swap of two people that keeps the rules would take more offers, or as many at a lower cost.
+
 For every round that `amend` returns:
-- The first four points above hold, and so does the one about `repeats`, counting only the earlier rounds. There are as many groups as a draw would give.
+- The first four points about `draw` hold, and so does the one about `repeats`, counting only the earlier rounds. There are as many groups as a draw would give.
 - The new history is the old one with this round in place of its last.
 - `closed` has just as many of the announced groups as have to close, in order.
 - `changes` has exactly those who moved, arrived or left, in the order given above and with the right places.
 - If the announced round keeps the rules once those who left are taken out, along with any group that they all left, it comes back as it is, at any `max_steps`.
 - No swap of two people that keeps the rules would move fewer people, or as few at a lower cost.
 
-For every request, to draw or to amend:
+For every request, to draw with or without offers or to amend:
 - One with a mistake or too few people is refused, with a `Problem` or a `HistoryProblem` that's true of it. Any other is only refused as `:impossible` or `:gave_up`, and not at all unless both people in some forbidden pair are here.
 - If it's refused as `:impossible`, no round with that many groups and that many sitting out keeps the pairs apart, with even groups and a fair bench.
 - The call comes to an end.
@@ -147,7 +182,7 @@ For every request, to draw or to amend:
 **Where the proofs stop:**
 - They're about calls that end without a panic. The exhaustive search and the final check are proved never to panic, if memory doesn't run out. In the rest, indexes and sums are checked at run time.
 - They would allow `:gave_up` for any request in which a forbidden pair is here, and they don't say how long a call takes.
-- They say nothing about chance, or about a fresher round or one with fewer moves that's more than one swap away.
+- They say nothing about chance, or about a fresher round or one with fewer moves that's more than one swap away. With a forbidden pair here, the same goes for one that takes more offers.
 - They take Stet's own libraries to work as documented.
 
 **Only tested:**
@@ -156,8 +191,10 @@ For every request, to draw or to amend:
 - The search finds a round on a few crowded lists of forbidden pairs. It can give up on others that have one, as it does on some for 60 people with over half of all pairs forbidden.
 - Ties go by an even lottery when there are no forbidden pairs, in the first round and in later ones, and one seed gives a new shuffle each round.
 - Small rosters get the freshest round there is, in a few cases where that's known.
+- With forbidden pairs, a draw takes as many offers as any round could, on generated requests for up to eleven people that are compared with a slow search of every bench.
+- Offers never turn a draw that would succeed into `:gave_up`. Their order, a name given twice and one that isn't on the roster change nothing. Ties among offers, and for the seats that they leave, go by an even lottery when there are no forbidden pairs.
 - Amendments get what the table of promises says, on generated requests that are compared with a slow search of every choice.
 - In an amended group, those who stayed keep their order. A tie in an amendment can go either way, depending on the seed.
 - A history reads back from JSON.
 
-A program that imports the package proves these claims again, under stricter conditions. After you change a proof, run slow/importer.sh, which tries that with the examples above. It takes a few minutes.
+A program that imports the package proves these claims again, under stricter conditions. After you change a proof, run slow/importer.sh, which tries that with the examples above, from an empty cache. It takes a few minutes.

@@ -14,7 +14,7 @@ export STET_CACHE="$folder/cache"
 stet new "$folder/host" tool empty
 cd "$folder/host"
 stet add "$package" workshop/freshgroups
-for example in 1 2; do
+for example in 1 2 3; do
   awk -v wanted="$example" '/^```/ { inside = /^```stet/ && ++seen == wanted; next } inside' \
     "$package/README.md" > src/main.stet
   stet prove
