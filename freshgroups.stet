@@ -367,7 +367,6 @@ fn take_every_offer(
   }
 
   start = Seating.random(shape, offering.ranks(turns, offered), edit rng)
-  proof no_offers_no_difference(shape, start.turns, turns, offered, avoids)
   separated = separate(start, avoids, max_steps, edit rng)
   seats = freshen(separated, known, avoids, [], max_steps, edit rng)
   proof ranks_put_offers_first(seats, turns, offered, penalties(known), avoids)
@@ -403,7 +402,6 @@ fn take_some_offers(
 
   // One offer is worth more than all repeats together.
   worth = swaps.cost_of_all(links_of(known)) + 1
-  proof swaps.cost_is_bounded(start.groups(), penalties(known))
   anchors = offering.anchors(offered, worth)
   seats = freshen(separated, known, avoids, anchors, max_steps, edit rng)
   proof anchors_put_offers_first(

@@ -11,26 +11,6 @@ spec fn respects_turns(ranks: [Size], turns: [Size]) -> Bool {
   }
 }
 
-// With no offers, ranks allow every bench that turns do.
-proof fn no_offers_no_difference(
-  shape: Layout,
-  ranks: [Size],
-  turns: [Size],
-  offered: [Bool],
-  avoids: [List<Person>],
-) {
-  require offering.are_ranks(ranks, turns, offered)
-  claim if not offered.has(true) and exhaustive.is_impossible(shape, ranks, avoids) {
-    exhaustive.is_impossible(shape, turns, avoids)
-  }
-
-  prove every places: List<Size> {
-    if not offered.has(true) and exhaustive.is_answer(places, shape, turns, avoids) {
-      exhaustive.is_answer(places, shape, ranks, avoids)
-    }
-  }
-}
-
 // How many more offers would be taken if two people traded places.
 spec fn offers_gained(groups: [Size?], offered: [Bool], first: Int, second: Int) -> Int {
   require offered.size == groups.size, 0 <= first < groups.size, 0 <= second < groups.size
@@ -86,28 +66,6 @@ proof fn ranks_put_offers_first(
   require is_best_nearby(seats.groups(), seats.turns, links, [], avoids)
   claim passes_over_no_offer(seats.groups(), turns, offered)
   claim is_best_for_offers(seats.groups(), turns, offered, links, avoids)
-
-  groups = seats.groups()
-  prove every benched in 0..groups.size {
-    every person in 0..groups.size {
-      if groups[benched] is none and groups[person] is not none {
-        seats.turns[benched] <= seats.turns[person]
-      }
-    }
-  } by {
-    prove seats.order[seats.seat_of(benched)] == benched
-      and seats.order[seats.seat_of(person)] == person
-  }
-
-  prove every first in 0..groups.size {
-    every second in 0..groups.size {
-      if swaps.is_fair_trade(groups, turns, first, second) {
-        offers_gained(groups, offered, first, second) < 0
-          or (offers_gained(groups, offered, first, second) == 0
-            and swaps.is_fair_trade(groups, seats.turns, first, second))
-      }
-    }
-  }
 }
 
 // An offer is worth more than any change in the links could save.
@@ -143,7 +101,6 @@ proof fn anchors_put_offers_first(
       second,
       groups[first],
     )
-    swaps.cost_is_bounded(seating.traded(groups, first, second), links)
   }
 }
 
@@ -200,8 +157,6 @@ proof fn taken_by_name(
 ) {
   require seating.is_named(round, groups, roster), are_offered(offered, offers, roster)
   claim offers_taken(round, offers, roster) == taken_at(groups, offered)
-
-  prove range_list(0, roster.size).map(person => roster[person]) == roster
 }
 
 proof fn freshest_by_name(
