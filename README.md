@@ -149,46 +149,54 @@ When one of ten thousand people in fours leaves after 20 rounds, amending takes 
 ## What's proved
 The claims are at the top of `draw` and `draw_with_offers` in freshgroups.stet and of `amend` in amend.stet, and hold for a roster and a history of any size. Their lemmas are in proofs/ and core/proofs/.
 
-For every round that `draw` returns:
-- Everyone on the roster is in exactly one group or sits out, and nobody else is listed.
-- Group sizes differ by at most one, and are within what `leftovers` allows.
-- No forbidden pair shares a group. The search is proved to see to that by itself. A check of the finished round still runs on every call, and is proved never to fail.
-- Nobody who sits out has done so more often than someone in a group, counting the whole history. Only those for whom the chosen `leftovers` has no room sit out.
-- The new history is the old one with this round at its end.
-- `repeats` has every pair in a group who have met before, and no others, with the right `times_met` and `rounds_ago`. Each pair is listed once, in the roster's order.
-- No swap of two people that keeps these rules would lower the round's cost, as "How it chooses" gives it.
+Below, a forbidden pair is "here" if both of its names are on the roster, spelled exactly the same. A pair with a misspelled name isn't refused, and keeps nobody apart.
 
-For every round that `draw_with_offers` returns:
-- All of those points hold but the last. The number who sit out and the size of each group don't depend on the offers.
+Every round, whether drawn or amended, keeps these rules:
+- Everyone on the roster is in exactly one group or sits out, and nobody else is listed.
+- There are as many groups, and as many sitting out, as `group_size` and `leftovers` call for.
+- Group sizes differ by at most one, and are within what `leftovers` allows.
+- No forbidden pair shares a group. A check of the finished round also runs on every call, and is proved never to fail.
+- Nobody who sits out has done so more often than someone in a group.
+
+Its `repeats` has every pair in a group who have met before, and no others, with the right `times_met` and `rounds_ago`. Each pair is listed once, in the roster's order. Turns and meetings are counted over the whole history, less the announced round when amending.
+
+For `draw`:
+- The new history is the old one with this round at its end.
+- No swap of two people that keeps the rules would lower the round's cost, as "How it chooses" gives it.
+
+For `draw_with_offers`:
+- The new history is the old one with this round at its end.
+- Offers don't change how many sit out, or the size of any group.
 - `offers_not_taken` has exactly those who offered and are in a group, once each and in the roster's order.
-- If no forbidden pair is wholly here, anyone who sits out without offering has had fewer turns than everyone whose offer wasn't taken.
+- If no forbidden pair is here, an offer is only passed over for another offer, or for someone who has sat out less often.
 - No swap of two people that keeps the rules would take more offers, or as many at a lower cost.
 
-For every round that `amend` returns:
-- The first four points about `draw` hold, and so does the one about `repeats`, counting only the earlier rounds. There are as many groups as a draw would give.
+For `amend`:
 - The new history is the old one with this round in place of its last.
 - `closed` has just as many of the announced groups as have to close, in order.
 - `changes` has exactly those who moved, arrived or left, in the order given above and with the right places.
-- If the announced round keeps the rules once those who left are taken out, along with any group that they all left, it comes back as it is, at any `max_steps`.
+- Take the announced round, less those who left and any group that's then empty. If that keeps all five rules, it comes back as it is, at any `max_steps`.
 - No swap of two people that keeps the rules would move fewer people, or as few at a lower cost.
 
-For every request, to draw with or without offers or to amend:
-- One with a mistake or too few people is refused, with a `Problem` or a `HistoryProblem` that's true of it. Any other is only refused as `:impossible` or `:gave_up`, and not at all unless both people in some forbidden pair are here.
-- If it's refused as `:impossible`, no round with that many groups and that many sitting out keeps the pairs apart, with even groups and a fair bench.
+For every request, to draw or to amend:
+- One with too few people, or with a mistake from the tables of problems above, is refused, and the reason that's given is true.
+- Any other gets a round if no forbidden pair is here. If one is, it gets a round, `:impossible` or `:gave_up`.
+- It's only refused as `:impossible` if no round could keep all five rules.
 - The call comes to an end.
 
 `times_sat_out` and `times_met` are proved to count every round of the history.
 
 **Where the proofs stop:**
-- They're about calls that end without a panic. The exhaustive search and the final check are proved never to panic, if memory doesn't run out. In the rest, indexes and sums are checked at run time.
-- They would allow `:gave_up` for any request in which a forbidden pair is here, and they don't say how long a call takes.
-- They say nothing about chance, or about a fresher round or one with fewer moves that's more than one swap away. With a forbidden pair here, the same goes for one that takes more offers.
+- They're about calls that end without a panic. Only the search that can answer `:impossible` and the check of the finished round are proved never to panic, if memory doesn't run out. In the rest, indexes and sums are checked at run time.
+- They don't promise a round when a forbidden pair is here, since they allow `:gave_up` even if there is one.
+- They don't rule out a better round that's more than one swap away: a fresher one, one with fewer moves, or, with a forbidden pair here, one that takes more offers. So the table of promises for amending is only tested.
+- They say nothing about chance, or about how long a call takes.
 - They take Stet's own libraries to work as documented.
 
 **Only tested:**
 - Draws and amendments don't panic, for up to 10,000 people.
 - A past group that lists the same people a million times is quickly read.
-- The search finds a round on a few crowded lists of forbidden pairs. It can give up on others that have one, as it does on some for 60 people with over half of all pairs forbidden.
+- The search finds a round on a few crowded lists of forbidden pairs. It can give up on others that have one, even where it's easy to find by hand, as with some 60 people in two camps who mustn't mix.
 - Ties go by an even lottery when there are no forbidden pairs, in the first round and in later ones, and one seed gives a new shuffle each round.
 - Small rosters get the freshest round there is, in a few cases where that's known.
 - With forbidden pairs, a draw takes as many offers as any round could, on generated requests for up to eleven people that are compared with a slow search of every bench.
