@@ -509,3 +509,36 @@ test "ten people get the best pairing there is, round after round" {
     history = drawn.history
   }
 }
+
+fn scaled(known: [List<Acquaintance>], factor: Int) -> List<List<Acquaintance>> {
+  known.map(own => own.map(met => Acquaintance { ..met, penalty: met.penalty * factor }))
+}
+
+test "costs as large as a vast crowd's get the answers that small ones do" (seed: Int) {
+  var rng = random.new(seed)
+  roster = people(rng.between(20, 40))
+  size = rng.between(4, roster.size / 2)
+  pairs = random_pairs(roster.size, each(0.05, 1.0), size, edit rng)
+  (index, shape) = read_request(roster, size, pairs, :sit_out)
+  avoids = apart.avoided(index, pairs)
+  past = List.filled_by(3, _ => only_groups([rng.sample(roster, roster.size / 2)]))
+  known = meetings.acquaintances(index, History { rounds: past })
+  turns = List.filled(roster.size, Size(0))
+  offered = roster.map(_ => rng.chance(0.9))
+  homes = roster.map(_ => if rng.chance(0.3) { Place.bench } else { Place.group(rng.below(2)) })
+  start = Seating.random(shape, turns, edit rng)
+  tables = Tables.new(2, shape.group_count)
+
+  // At this scale, what a single forbidden pair costs only just fits in an Int.
+  largest = Int.max_value() / (roster.size + 1) / swaps.cost_of_all(links_of(known))
+  var answers = List<(List<Person>, List<Person>)>()
+  for factor in [1_000_000, largest] {
+    costly = scaled(known, factor)
+    rng = random.new(seed)
+    drawn = take_some_offers(shape, turns, offered, costly, avoids, 50_000, edit rng)
+    mended = mend(start, tables, homes, costly, avoids, 50_000, edit rng)
+    answers.push((copy drawn.order, copy mended.seating.order))
+  }
+
+  expect answers[0] == answers[1]
+}
