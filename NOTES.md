@@ -16,6 +16,7 @@
 10. The list to read out has exactly those who moved, arrived or left, with the right places.
 11. Offers to sit out never change how many sit out, or the sizes of the groups.
 12. The list of offers not taken has exactly those who offered and are in a group.
+13. Offers never turn a draw that would succeed into a refusal or a crash.
 
 ## Other rules
 - Newcomers sit out first, since they never have. Someone who joins late sits out every round until they've caught up.
@@ -34,7 +35,7 @@
 
 ## Other rules for offers
 - The rules come first, then the most offers taken, then the freshest round, then chance.
-- An offer isn't taken if her seat on the bench is needed to keep a pair apart. Offers never get a request refused.
+- An offer isn't taken if her seat on the bench is needed to keep a pair apart.
 - Someone who offers and sits out has had a turn like any other. The offer itself isn't remembered, so an amendment may give her a place.
 - An offer from someone who isn't on the roster is ignored. A name given twice counts once, and the order of the offers means nothing.
 - With no offers, a seed gives the round that a plain draw does.

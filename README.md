@@ -194,7 +194,7 @@ For every request, to draw or to amend:
 - They take Stet's own libraries to work as documented.
 
 **Only tested:**
-- Draws and amendments don't panic, for up to 10,000 people.
+- Draws and amendments don't panic, for up to 10,000 people, even with offers and forbidden pairs in groups of thousands. slow/huge_groups.stet tries that, in about half a minute and 3 GB. The costs have room for a history of 400 billion meetings, which is 8,000 rounds with everyone in one group.
 - A past group that lists the same people a million times is quickly read.
 - The search finds a round on a few crowded lists of forbidden pairs. It can give up on others that have one, even where it's easy to find by hand, as with some 60 people in two camps who mustn't mix.
 - Ties go by an even lottery when there are no forbidden pairs, in the first round and in later ones, and one seed gives a new shuffle each round.

@@ -491,8 +491,9 @@ fn freshen(
   claim is_best_nearby(result.groups(), result.turns, penalties(known), anchors, avoids)
 
   // One forbidden pair costs more than the whole start does, so it's never part of an improvement.
+  // For ten thousand people, that fits in an Int until the history has over 400 billion meetings.
   base = links_of(known)
-  cost = swaps.cost(start, base, anchors) + 1
+  cost = Int(swaps.cost(start, base, anchors)) + 1
   links = with_bars(base, avoids, cost)
   proof bars_are_right(links, penalties(known), avoids, cost)
   proof apart_pays_no_bars(start.groups(), links, penalties(known), avoids, cost)

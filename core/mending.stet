@@ -67,7 +67,7 @@ pub fn propose(task: Task, tables: Tables, max_steps: Size, edit rng: random.Rng
 }
 
 // Counts the forbidden pairs who are together, then the moves, and then what the links cost.
-fn Task.score(self, plan: Plan) -> (Int, Int, Int) {
+fn Task.score(self, plan: Plan) -> (Int, Int, i128) {
   proved require @is_sound() and plan.seating.rearranges(@start)
 
   group_of = plan.seating.group_of_each()
@@ -193,7 +193,8 @@ fn Room.add(edit self, person: Person, table: Size) {
 
 // Gives a person a seat at the table where her links cost least, or the first of those.
 fn Room.add_cheapest(edit self, person: Person, own: [Link], open: [Size]) {
-  var cost_at = List.filled(@counts.size, 0)
+  // Many forbidden pairs at one table can cost more than an Int holds.
+  var cost_at = List.filled(@counts.size, i128(0))
   for link in own {
     if @table_of[link.other] is some(table) { cost_at[table] += link.cost }
   }

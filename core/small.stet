@@ -27,7 +27,7 @@ pub fn best_plan(task: Task, tables: Tables, edit rng: random.Rng) -> Plan? {
 
   var seatings = exhaustive.every_seating(task.start, task.avoids)
   rng.shuffle(edit seatings)
-  var scores = List<(Int, Int)>()
+  var scores = List<(Int, i128)>()
   for seats in seatings {
     scores.push((match_tables(task, seats, candidates).moves, swaps.cost(seats, task.links, [])))
   }

@@ -5,6 +5,7 @@ part proofs/swaps
 
 import random
 import ./seating { Person, Seating, traded }
+import ./totals { Total }
 
 // What it costs for one person to share a group with another.
 pub data Link { other: Person, cost: Int }
@@ -60,12 +61,12 @@ pub spec fn double_total(groups: [Size?], links: [List<Link>], anchors: [Anchor]
 
 // A seating with running totals. `own_cost` has the cost of each person's anchor and of their links
 // within their group, and `total` counts each of those pairs once.
-type Scored {
+type Scored<N: Number + Total> {
   seating: Seating,
   anchors: List<Anchor>,
   group_of: List<Size?>,
-  own_cost: List<Int>,
-  total: Int,
+  own_cost: List<N>,
+  total: N,
 }
 
 // True if no fair swap of two people would lower the cost.
@@ -108,7 +109,35 @@ pub fn improve(
     <= double_total(start.groups(), links, anchors)
   claim is_settled(result.groups(), result.turns, links, anchors)
 
-  var current = Scored.new(start, links, anchors), steps = 0
+  if fits_int(links, anchors) {
+    search<Int>(start, links, anchors, max_steps, edit rng)
+  } else {
+    search<i128>(start, links, anchors, max_steps, edit rng)
+  }
+}
+
+// True if all of the costs together fit in an Int, so that any total that a search keeps does.
+fn fits_int(links: [List<Link>], anchors: [Anchor]) -> Bool {
+  links.sum(own => own.sum(link => i128(link.cost))) + anchors.sum(anchor => i128(anchor.cost))
+    <= Int.max_value()
+}
+
+// Does the work of `improve`, and keeps its totals in an N.
+fn search<N: Number + Total>(
+  start: Seating,
+  links: [List<Link>],
+  anchors: [Anchor],
+  max_steps: Int,
+  edit rng: random.Rng,
+) -> Seating {
+  proved require links.size == start.order.size and are_balanced(links)
+  proved require anchors.size <= links.size
+  claim result.rearranges(start)
+  claim double_total(result.groups(), links, anchors)
+    <= double_total(start.groups(), links, anchors)
+  claim is_settled(result.groups(), result.turns, links, anchors)
+
+  var current = Scored<N>.new(start, links, anchors), steps = 0
   var best = copy current
 
   // A small roster has few seatings to find, so it needn't use all of its steps.
@@ -119,7 +148,7 @@ pub fn improve(
 
     // A shake can make `current` worse, but `best` never costs more than the start did.
     invariant best.is_right(links)
-      and 2 * best.total <= double_total(start.groups(), links, anchors)
+      and 2 * best.total.widened() <= double_total(start.groups(), links, anchors)
 
     before = current.total
     steps += current.sweep(links, :also_even, edit rng)
@@ -133,8 +162,8 @@ pub fn improve(
   }
 
   loop {
-    decreases best.total
-    invariant 2 * best.total <= double_total(start.groups(), links, anchors)
+    decreases best.total.widened()
+    invariant 2 * best.total.widened() <= double_total(start.groups(), links, anchors)
 
     before = best.total
     _ = best.sweep(links, :only_gains, edit rng)
@@ -143,12 +172,12 @@ pub fn improve(
 }
 
 // Adds up the links between people who share a group, and the anchors of those who are elsewhere.
-pub fn cost(seating: Seating, links: [List<Link>], anchors: [Anchor]) -> Int {
+pub fn cost(seating: Seating, links: [List<Link>], anchors: [Anchor]) -> i128 {
   proved require links.size == seating.order.size and are_balanced(links)
   proved require anchors.size <= links.size
   claim 2 * result == double_total(seating.groups(), links, anchors)
 
-  Scored.new(seating, links, anchors).total
+  Scored<i128>.new(seating, links, anchors).total
 }
 
 // Adds up every link, which is more than any seating could cost.
@@ -163,12 +192,12 @@ pub fn cost_of_all(links: [List<Link>]) -> Int {
   total
 }
 
-fn Scored.new(seating: Seating, links: [List<Link>], anchors: [Anchor]) -> Scored {
+fn Scored.new(seating: Seating, links: [List<Link>], anchors: [Anchor]) -> Scored<N> {
   proved require links.size == seating.order.size and are_balanced(links)
   proved require anchors.size <= links.size
   claim result.is_right(links) and result.seating == seating and result.anchors == anchors
 
-  own_cost = pulls(anchors, links.size, none)
+  own_cost = pulls<N>(anchors, links.size, none)
   var scored = Scored {
     seating,
     anchors,
@@ -187,13 +216,13 @@ fn Scored.new(seating: Seating, links: [List<Link>], anchors: [Anchor]) -> Score
 }
 
 // What each person's anchor would cost in this group.
-fn pulls(anchors: [Anchor], people: Size, group: Size?) -> List<Int> {
+fn pulls<N: Number + Total>(anchors: [Anchor], people: Size, group: Size?) -> List<N> {
   proved require anchors.size <= people
   claim result.size == people
-    and every person, each in result { each == pull_on(anchors, person, group) }
+    and every person, each in result { each.widened() == pull_on(anchors, person, group) }
 
-  var all = List.filled(people, 0)
-  for person in 0..anchors.size { all[person] = pull(anchors, person, group) }
+  var all = List.filled(people, N.of_cost(0))
+  for person in 0..anchors.size { all[person] = N.of_cost(pull(anchors, person, group)) }
   all
 }
 
@@ -254,11 +283,11 @@ fn Scored.sweep_place(
   if @seating.order[first_seat..end].all(person => @own_cost[person] == 0) { return 0 }
 
   // This has what each person's anchor and links would cost here.
-  var cost_here = pulls(@anchors, links.size, place), steps = 0
+  var cost_here = pulls<N>(@anchors, links.size, place), steps = 0
   if place is some(group) {
     for at, member in @seating.members(group) {
       invariant cost_here.size == links.size and every person, own in links {
-        cost_here[person]
+        cost_here[person].widened()
           == pull_on(@anchors, person, place) + weight_among(own, @seating.members(group)[..at])
       }
 
@@ -299,46 +328,52 @@ fn Scored.sweep_place(
 
 // Adds each link's cost to the total of the person at its other end, or takes it off if `sign`
 // is -1.
-inline fn add_links(edit totals: [Int], own: [Link], sign: Int) {
-  claim every other, total in totals { total == (old totals)[other] + sign * weight(own, other) }
+inline fn add_links<N: Number + Total>(edit totals: [N], own: [Link], sign: Int) {
+  claim every other, total in totals {
+    total.widened() == (old totals)[other].widened() + sign * weight(own, other)
+  }
 
-  for link in own { totals[link.other] += sign * link.cost }
+  for link in own { totals[link.other] += N.of_cost(sign * link.cost) }
 }
 
 // A seat to swap with, and what that would add to the total.
-type Swap { seat: Size, change: Int }
+type Swap<N: Number + Total> { seat: Size, change: N }
 
 // Finds the best swap to another place, for the person in `seat`. Ties are settled by chance.
 fn Scored.best_swap(
   self,
   links: [List<Link>],
   seat: Size,
-  cost_here: [Int],
+  cost_here: [N],
   edit rng: random.Rng,
-) -> Swap? {
+) -> Swap<N>? {
   proved require are_balanced(links) and @is_right(links) and seat < links.size
   proved require are_costs_in(cost_here, links, @anchors, @group_of, @seating.layout.group_at(seat))
   claim if result is some(swap) { @is_trade(links, seat, swap) }
   claim every other in @seating.order { @is_no_better(links, @seating.order[seat], other, result) }
 
   person = @seating.order[seat]
-  var cost_with = List.filled(links.size, 0)
-  var cost_in = List.filled_by(@seating.layout.group_count, group => pull(@anchors, person, group))
+  var cost_with = List.filled(links.size, N.of_cost(0))
+  var cost_in =
+    List.filled_by(@seating.layout.group_count, group => N.of_cost(pull(@anchors, person, group)))
   for at, link in links[person] {
-    invariant every other, total in cost_with { total == weight(links[person][..at], other) }
+    invariant every other, total in cost_with {
+      total.widened() == weight(links[person][..at], other)
+    }
+
     invariant every group, total in cost_in {
-      total
+      total.widened()
         == pull_on(@anchors, person, Size(group))
           + weight_in(links[person][..at], @group_of, Size(group))
     }
 
-    cost_with[link.other] += link.cost
-    if @group_of[link.other] is some(group) { cost_in[group] += link.cost }
+    cost_with[link.other] += N.of_cost(link.cost)
+    if @group_of[link.other] is some(group) { cost_in[group] += N.of_cost(link.cost) }
   }
 
-  cost_on_bench = pull(@anchors, person, none)
+  cost_on_bench = N.of_cost(pull(@anchors, person, none))
   is_playing = @group_of[person] is not none
-  var best: Swap? = none, ties = 0
+  var best: Swap<N>? = none, ties = 0
   for other_seat, other in @seating.order {
     invariant if best is some(swap) { @is_trade(links, seat, swap) }
     invariant every done in 0..other_seat {
@@ -406,24 +441,24 @@ fn Scored.move(edit self, links: [List<Link>], person: Person, to: Size?) {
     spec gained = weight_in(links[person][..at], @group_of, to)
       - weight_in(links[person][..at], @group_of, from)
 
-    invariant @total == old @total + gained
-      and @own_cost[person] == (old @own_cost)[person] + gained
+    invariant @total.widened() == (old @total).widened() + gained
+      and @own_cost[person].widened() == (old @own_cost)[person].widened() + gained
     invariant every other, own_cost in @own_cost {
       other == person
-        or own_cost
-          == (old @own_cost)[other]
+        or own_cost.widened()
+          == (old @own_cost)[other].widened()
             + shift(weight(links[person][..at], other), @group_of[other], from, to)
     }
 
     group = @group_of[link.other] else continue
-    change = link.cost * (Int(to == group) - Int(from == group))
+    change = N.of_cost(link.cost * (Int(to == group) - Int(from == group)))
     @own_cost[link.other] += change
     @own_cost[person] += change
     @total += change
   }
 
   proof move_changes_pull(@anchors, @group_of, person, to)
-  extra_pull = pull(@anchors, person, to) - pull(@anchors, person, from)
+  extra_pull = N.of_cost(pull(@anchors, person, to) - pull(@anchors, person, from))
   @own_cost[person] += extra_pull
   @total += extra_pull
   @group_of[person] = to

@@ -1,6 +1,6 @@
 // Draws and amends rounds in which costs are at their largest, for ten thousand people in two
-// groups. It takes about a minute and 4 GB. Build it with `stet build`, and run it after you change
-// how costs are weighed or added up.
+// groups. It takes about half a minute and 3 GB. Build it with `stet build`, and run it after you
+// change how costs are weighed or added up.
 
 import freshgroups { History, Pair, Round }
 

@@ -32,9 +32,9 @@ spec fn Scored.has_right_totals(self, links: [List<Link>]) -> Bool {
   @group_of.size == links.size
     and @own_cost.size == links.size
     and @anchors.size <= links.size
-    and 2 * @total == double_total(@group_of, links, @anchors)
+    and 2 * @total.widened() == double_total(@group_of, links, @anchors)
     and every person, own in links {
-      @own_cost[person]
+      @own_cost[person].widened()
         == pull_on(@anchors, person, @group_of[person])
           + weight_in(own, @group_of, @group_of[person])
     }
@@ -45,20 +45,20 @@ spec fn Scored.is_right(self, links: [List<Link>]) -> Bool {
 }
 
 // True if `costs` has what each person's anchor and links would cost in this place.
-spec fn are_costs_in(
-  costs: [Int],
+spec fn are_costs_in<N: Number + Total>(
+  costs: [N],
   links: [List<Link>],
   anchors: [Anchor],
   groups: [Size?],
   place: Size?,
 ) -> Bool {
   costs.size == links.size and every person, own in links {
-    costs[person] == pull_on(anchors, person, place) + weight_in(own, groups, place)
+    costs[person].widened() == pull_on(anchors, person, place) + weight_in(own, groups, place)
   }
 }
 
 // True if `swap` is a fair one out of this seat's group, and is right about what it would change.
-spec fn Scored.is_trade(self, links: [List<Link>], seat: Size, swap: Swap) -> Bool {
+spec fn Scored.is_trade(self, links: [List<Link>], seat: Size, swap: Swap<N>) -> Bool {
   require @is_right(links), seat < links.size
 
   swap.seat < links.size
@@ -68,7 +68,7 @@ spec fn Scored.is_trade(self, links: [List<Link>], seat: Size, swap: Swap) -> Bo
       traded(@group_of, @seating.order[seat], @seating.order[swap.seat]),
       links,
       @anchors,
-    ) == 2 * (@total + swap.change)
+    ) == 2 * (@total.widened() + swap.change.widened())
 }
 
 proof fn one_more_member(links: [List<Link>], seats: Seating, group: Size, at: Int) {
@@ -313,7 +313,7 @@ spec fn Scored.is_no_better(
   links: [List<Link>],
   person: Person,
   other: Person,
-  best: Swap?,
+  best: Swap<N>?,
 ) -> Bool {
   require @is_right(links), person < links.size, other < links.size
 
@@ -321,7 +321,7 @@ spec fn Scored.is_no_better(
     or not is_fair_trade(@group_of, @seating.turns, person, other)
     or (best is some(swap)
       and double_total(traded(@group_of, person, other), links, @anchors)
-        >= 2 * (@total + swap.change))
+        >= 2 * (@total.widened() + swap.change.widened()))
 }
 
 // True if nobody who has a cost and is in an earlier seat than `end` has a swap that would gain.
@@ -331,14 +331,14 @@ spec fn Scored.has_no_gain_before(self, end: Int, links: [List<Link>]) -> Bool {
   every seat, person in @seating.order {
     if seat < end and @own_cost[person] != 0 {
       every other in @seating.order {
-        @is_no_better(links, person, other, Swap { seat: 0, change: 0 })
+        @is_no_better(links, person, other, Swap<N> { seat: 0, change: 0 })
       }
     }
   }
 }
 
 // A swap can only gain if one of the two has a cost, so it's enough to look from their side.
-proof fn no_gain_is_settled(scored: Scored, links: [List<Link>]) {
+proof fn no_gain_is_settled<N: Number + Total>(scored: Scored<N>, links: [List<Link>]) {
   require are_balanced(links), scored.is_right(links)
   claim if scored.has_no_gain_before(links.size, links) {
     is_settled(scored.group_of, scored.seating.turns, links, scored.anchors)
