@@ -1,4 +1,4 @@
-import freshgroups { History, Round }
+import freshgroups { History, Pair, Round }
 
 // Reads names that are split by spaces.
 pub fn named(text: Str) -> List<Text> { text.words().map(name => copy name) }
@@ -12,3 +12,15 @@ pub fn history_of(rounds: [Round]) -> History { History { rounds } }
 
 // Returns the names "0", "1" and so on.
 pub fn people(count: Size) -> List<Text> { List.filled_by(count, number => "{number}") }
+
+// Forbids every pair across the camps.
+pub fn across(camps: [List<Text>]) -> List<Pair> {
+  var pairs = List<Pair>()
+  for at, camp in camps {
+    for other in camps[..at].flat_map(earlier => copy earlier) {
+      pairs.extend(camp.map(name => (copy other, copy name)))
+    }
+  }
+
+  pairs
+}
