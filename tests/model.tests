@@ -1,7 +1,9 @@
 // A slow, plain reading of the rules for amending and for offers, which shares no code with the
 // package.
 
-import freshgroups { Amendment, Change, History, Leftovers, Pair, Place, Repeat, Round }
+import freshgroups {
+  Amendment, Change, DrawWithOffers, History, Leftovers, Pair, Place, Repeat, Round,
+}
 import random
 import ./helpers { people }
 
@@ -17,6 +19,11 @@ pub data Request {
 pub fn Request.amend(self, seed: Int, max_steps: Size = 20_000_000) -> Amendment {
   history = History { rounds: @earlier + [@announced] }
   freshgroups.amend(@roster, @size, @pairs, history, seed, @leftovers, max_steps)
+}
+
+pub fn Request.draw(self, offers: [Text], seed: Int, max_steps: Size) -> DrawWithOffers {
+  history = History { rounds: @earlier }
+  freshgroups.draw_with_offers(@roster, @size, @pairs, history, seed, offers, @leftovers, max_steps)
 }
 
 // A round of the shape that an amendment has to have.

@@ -1,6 +1,6 @@
 // Compares draws with offers, on generated requests, with the model.
 
-import freshgroups { DrawWithOffers, History, Pair }
+import freshgroups { History, Pair }
 import random
 import ./helpers { people }
 import ./model { Request, count_taken, random_request }
@@ -8,14 +8,6 @@ import ./model { Request, count_taken, random_request }
 // Some of these are given twice, or are from people who are away.
 fn random_offers(request: Request, edit rng: random.Rng) -> List<Text> {
   List.filled_by(rng.below(request.roster.size + 2), _ => "{rng.below(request.roster.size + 4)}")
-}
-
-fn draw_for(request: Request, offers: [Text], seed: Int, max_steps: Size) -> DrawWithOffers {
-  history = History { rounds: request.earlier }
-  freshgroups.draw_with_offers(
-    request.roster, request.size, request.pairs, history, seed, offers, request.leftovers,
-    max_steps,
-  )
 }
 
 test "offers bend no rule and get no draw refused, and no swap is better, however short the search" (
@@ -26,8 +18,8 @@ test "offers bend no rule and get no draw refused, and no swap is better, howeve
     request = random_request(rng.between(2, 18), 6, rng.float() * 0.4, edit rng)
     offers = random_offers(request, edit rng)
     max_steps = if rng.chance(0.5) { 0 } else { 20_000 }
-    drawn = draw_for(request, offers, seed, max_steps) catch problem {
-      expect draw_for(request, [], seed, max_steps) fails problem
+    drawn = request.draw(offers, seed, max_steps) catch problem {
+      expect request.draw([], seed, max_steps) fails problem
       continue
     }
 
@@ -38,7 +30,7 @@ test "offers bend no rule and get no draw refused, and no swap is better, howeve
     expect drawn.offers_not_taken == request.roster.filter(
       name => offers.has(name) and round.groups.any(group => group.has(name))
     )
-    expect draw_for(request, offers.reversed() + offers, seed, max_steps) == drawn
+    expect request.draw(offers.reversed() + offers, seed, max_steps) == drawn
   }
 }
 
@@ -57,7 +49,7 @@ test "as many offers are taken as any round could take, in these cases" {
     }
 
     offers = random_offers(request, edit rng)
-    drawn = draw_for(request, offers, seed, 20_000_000) catch :impossible {
+    drawn = request.draw(offers, seed, 20_000_000) catch :impossible {
       expect request.most_taken(offers) is none
       continue
     }
