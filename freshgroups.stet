@@ -9,6 +9,7 @@ part amend, proofs/amend, proofs/links, proofs/offers, proofs/rounds
 
 import random
 import ./core/apart
+import ./core/camps
 import ./core/changes { Revision, place_in }
 import ./core/exhaustive
 import ./core/history as records
@@ -469,10 +470,19 @@ fn separate(
   proof cheap_is_apart(seats.groups(), clashes, no_links(avoids), avoids, 1)
   if swaps.cost(seats, clashes, []) == 0 { return seats }
   match exhaustive.search(seats, avoids, max_steps) {
-    :found(found) => found
+    :found(found) => return found
     :impossible => fail :impossible
-    :out_of_steps => fail :gave_up
+    :out_of_steps => {}
   }
+
+  // Once the camps have their own groups, a swap between two camps never gains. So with no steps to
+  // wander in, the swaps are sure to split a pair or two within each camp, if anything could.
+  shares = camps.share_out(start, avoids) else fail :gave_up
+  nearly = swaps.improve(camps.seat(start, shares, edit rng), clashes, [], 0, edit rng)
+  by_camp = swaps.improve(nearly, clashes, [], max_steps, edit rng)
+  proof cheap_is_apart(by_camp.groups(), clashes, no_links(avoids), avoids, 1)
+  if swaps.cost(by_camp, clashes, []) > 0 { fail :gave_up }
+  by_camp
 }
 
 // Lowers the cost of repeats and anchors, in a seating whose forbidden pairs are already apart.

@@ -25,6 +25,16 @@ pub fn plan(people: Size, size: GroupSize, leftovers: Leftovers) -> Layout? {
       and layout.group_count == groups_needed(people, size, leftovers)
   }
 
+  // These leave only one way to share out a round among camps.
+  claim if result is some(layout) and layout.sitting_out > 0 {
+    layout.larger_count == 0 and layout.sitting_out < layout.base_size
+  }
+
+  claim if result is some(layout) {
+    layout.larger_count < layout.base_size
+      or layout.group_count - layout.larger_count <= layout.base_size
+  }
+
   if leftovers is :smaller_groups and size > 2 {
     if people < 2 { return none }
     group_count = people.ceil_div(size)
