@@ -1,7 +1,7 @@
 // Rounds for camps who mustn't mix, whose answers were worked out by hand.
 
-import freshgroups { History, Leftovers, Pair, Round, amend, draw, draw_with_offers }
-import ./helpers { across, history_of }
+import freshgroups { Change, History, Pair, Round, amend, draw, draw_with_offers }
+import ./helpers { across, history_of, named }
 
 type Camps { roster: List<Text>, pairs: List<Pair> }
 
@@ -56,4 +56,45 @@ test "camps of 16, 18 and 27 make eights and nines" {
   Camps { roster, pairs } = camps_of([16, 18, 27])
   round = draw(roster, 8, pairs, History.new(), each(0..20), :join_groups, brief).round
   expect sizes(round) == "a8 a8 b9 b9 c9 c9 c9"
+}
+
+fn groups_of(size: Size, names: [Text]) -> List<List<Text>> {
+  names.chunks(size).map(group => copy group)
+}
+
+fn without(gone: Str, roster: [Text]) -> List<Text> {
+  roster.filter(name => not named(gone).has(name))
+}
+
+test "six moves mend camps of 25 and 42 when three people leave" {
+  set_time_limit(120s)
+  Camps { roster, pairs } = camps_of([25, 42])
+  groups = groups_of(5, roster[..25]) + groups_of(6, roster[25..37]) + groups_of(5, roster[37..])
+  history = history_of([Round { groups, sitting_out: [] }])
+  seed = each(0..20)
+  max_steps = if seed == 0 { 20_000_000 } else { brief }
+  amended = amend(without("a0 b12 b17", roster), 5, pairs, history, seed, :join_groups, max_steps)
+  expect amended.closed == [0] and amended.changes.size == 9
+  expect amended.changes[..4].map(change => change.name) == named("a1 a2 a3 a4")
+  expect sizes(amended.round) == "a6 a6 a6 a6 b5 b5 b5 b5 b5 b5 b5 b5"
+  expect amended.changes[4..6].map(change => change.from) == [:group(5), :group(6)]
+  expect amended.changes[4..6].all(change => change.to is :group(6) | :group(7))
+}
+
+test "eight moves mend camps of 57 and 59 when they need another group" {
+  set_time_limit(120s)
+  Camps { roster, pairs } = camps_of([57, 59])
+  groups = groups_of(8, roster[..56] + roster[57..113])
+  history = history_of([Round { groups, sitting_out: named("a56 b56 b57 b58") }])
+  seed = each(0..20)
+  max_steps = if seed == 2 { 20_000_000 } else { brief }
+  amended =
+    amend(without("a16 b1 b37", roster), 8, pairs, history, seed, :smaller_groups, max_steps)
+  expect amended.changes.count(change => change.to is not :away) == 8
+  expect amended.changes[0] == Change { name: "a56", from: :bench, to: :group(2) }
+
+  joined = amended.changes.filter(change => change.to == :group(14))
+  expect amended.round.groups.size == 15 and joined.size == 7
+  expect joined[4..].map(change => change.name) == named("b56 b57 b58")
+  expect Set.of(joined[..4].map(change => change.from)).size == 4
 }
