@@ -2,8 +2,9 @@
 
 import freshgroups { History, Round }
 import random
+import ./camp_model
 import ./helpers { across }
-import ./model { Request, count_taken, random_request }
+import ./model { Request, count_moves, count_taken, random_request }
 
 // Most rosters are small, so that many are tried.
 fn random_count(edit rng: random.Rng) -> Size {
@@ -56,4 +57,42 @@ test "camps get a round whenever there is one, however short the search" (seed: 
   enough = offers + planted.sitting_out
   expect count_taken(request.draw(enough, seed, max_steps).round, enough)
     == planted.sitting_out.size
+}
+
+// Makes up camps that the announced round kept apart, and that have a round now. Returns none if it
+// doesn't come upon any.
+fn Request.find_camps(edit self, edit rng: random.Rng) -> List<List<Text>>? {
+  goal = camp_model.goal_of(self)
+  seated = @announced.groups.map(group => group.filter(name => @roster.has(name)))
+  others = @roster.filter(name => not seated.any(group => group.has(name)))
+  for _ in 0..100 {
+    var camps = List.filled(rng.between(2, 3), List<Text>())
+    for group in seated { camps[rng.below(camps.size)].extend(group) }
+    for name in others { camps[rng.below(camps.size)].push(name) }
+    if camps.any(camp => camp.is_empty()) or goal.ways(camps).is_empty() { continue }
+    @pairs = across(camps)
+    return camps
+  }
+
+  none
+}
+
+test "up to 200 people in camps that were kept apart get the fewest moves there are" (seed: Int) {
+  set_time_limit(120s)
+  var rng = random.new(seed)
+  for _ in 0..3 {
+    count = random_count(edit rng)
+    var request = random_request(count, if rng.chance(0.7) { 9 } else { count / 3 }, 0.0, edit rng)
+    camps = request.find_camps(edit rng) else continue
+    amended = request.amend(seed, 50_000)
+    expect request.keeps_rules(amended.round)
+    expect count_moves(amended.changes) == camp_model.fewest_moves(request, camps)
+  }
+}
+
+test "the model for camps agrees with trying every round" (seed: Int) {
+  set_time_limit(120s)
+  var rng = random.new(seed), request = random_request(rng.between(5, 10), 4, 0.0, edit rng)
+  camps = request.find_camps(edit rng) else return
+  expect camp_model.fewest_moves(request, camps) == request.best_score()?.0
 }
