@@ -18,6 +18,7 @@
 12. The list of offers not taken has exactly those who offered and are in a group.
 13. Offers never turn a draw that would succeed into a refusal or a crash.
 14. Up to 200 people in two or three camps get a round whenever one keeps the rules, even with a forbidden pair or two within a camp.
+15. If the announced round kept such camps apart, and no other pair is forbidden, an amendment moves as few people as any could.
 
 ## Other rules
 - Newcomers sit out first, since they never have. Someone who joins late sits out every round until they've caught up.

@@ -11,6 +11,17 @@ import ./seating { Person, Seating }
 // that may be all of them.
 pub data Share { people: List<Person>, sitting_out: Size, group_count: Size, larger_count: Size }
 
+// Everyone, as if in one camp.
+pub fn Share.whole(start: Seating) -> Share {
+  Layout { sitting_out, group_count, larger_count, .. } = start.layout
+  Share { people: start.order, sitting_out, group_count, larger_count }
+}
+
+pub fn Share.among(self, people: [Person]) -> List<Person> {
+  own = Set.of(@people)
+  people.filter(person => own.has(person))
+}
+
 // Returns each camp's share, or none if everyone is in one camp or no fair round keeps the camps
 // apart. `start` is any fair seating.
 pub fn share_out(start: Seating, avoids: [List<Person>]) -> List<Share>? {

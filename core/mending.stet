@@ -3,6 +3,7 @@
 
 import random
 import ./apart
+import ./camps { Share }
 import ./changes { Place }
 import ./closing { Stayers }
 import ./exhaustive { Duty }
@@ -43,8 +44,13 @@ pub fn propose(task: Task, tables: Tables, max_steps: Size, edit rng: random.Rng
   claim result.seating.rearranges(task.start) and result.tables.rearranges(tables)
 
   duties = exhaustive.duties(task.start)
+  first = match camps.share_out(task.start, task.avoids) {
+    some(shares) => Opening.by_camp(shares)
+    none => Opening.choose
+  }
+
   var steps_left: Int = max_steps
-  var best = attempt(task, duties, tables, :choose, edit steps_left, edit rng)
+  var best = attempt(task, duties, tables, first, edit steps_left, edit rng)
   var best_score = task.score(best)
 
   // A small roster has few plans to find, so it needn't use all of its steps.
@@ -53,7 +59,14 @@ pub fn propose(task: Task, tables: Tables, max_steps: Size, edit rng: random.Rng
   while best_score != (0, 0, 0) and steps_left > 0 and dead_ends < patience {
     decreases max(steps_left, 0)
 
-    opening = if rng.chance(0.5) { Opening.choose } else { Opening.trade_two }
+    opening = if first is :by_camp(_) and rng.chance(0.5) {
+      first
+    } else if rng.chance(0.5) {
+      Opening.choose
+    } else {
+      Opening.trade_two
+    }
+
     plan = attempt(task, duties, best.tables, opening, edit steps_left, edit rng)
     score = task.score(plan)
     dead_ends = if score < best_score { 0 } else { dead_ends + 1 }
@@ -85,8 +98,9 @@ fn Task.score(self, plan: Plan) -> (Int, Int, i128) {
 
 // An attempt can choose the tables that suit those who stay, and let any of them take an extra
 // person. But forbidden pairs can make that a poor choice for those who move, so it may instead
-// take the best plan's tables and their sizes, with two of them traded.
-type Opening = choose | trade_two
+// take the best plan's tables and their sizes, with two of them traded. If there are camps, it can
+// choose for each camp.
+type Opening = choose | trade_two | by_camp(List<Share>)
 
 fn attempt(
   task: Task,
@@ -101,12 +115,24 @@ fn attempt(
   claim steps_left < old steps_left
 
   stayers = who_can_stay(task, duties, edit rng)
-  chosen = match opening {
-    :choose => close_tables(task, duties, stayers, tables.shuffled(edit rng), edit steps_left)
-    :trade_two => tables.with_trade(edit rng)
+  everyone = Share.whole(task.start)
+  plan = match opening {
+    :choose => {
+      shuffled = tables.shuffled(edit rng)
+      chosen = close_tables(task, duties, everyone, stayers, shuffled, edit steps_left)
+      plan_of(task, seat(task, duties, everyone, stayers, chosen, opening, edit rng), chosen)
+    }
+    :trade_two => {
+      traded = tables.with_trade(edit rng)
+      plan_of(task, seat(task, duties, everyone, stayers, traded, opening, edit rng), traded)
+    }
+    :by_camp(shares) => {
+      table_of =
+        seat_by_camp(task, duties, shares, stayers, tables.order.size, edit steps_left, edit rng)
+      plan_of(task, table_of, tables)
+    }
   }
 
-  plan = seat(task, duties, stayers, chosen, opening, edit rng)
   anchors = plan.tables.anchors(task.homes, task.move_cost)
   search_steps = 500 * duties.size
   seats = swaps.improve(plan.seating, task.links, anchors, min(search_steps, steps_left), edit rng)
@@ -120,17 +146,21 @@ fn attempt(
     + 100 * (duties.size + tables.order.size)
     + 4 * link_count
     + sweep_steps
-  Plan { seating: seats, tables: plan.tables }
+
+  // The swaps may join a forbidden pair to save many moves, which would lose the camps' best plan.
+  improved = Plan { seating: seats, tables: plan.tables }
+  if opening is :by_camp(_) and task.score(plan) < task.score(improved) { plan } else { improved }
 }
 
 // How many of those who may sit out are left to play once the bench is full.
-fn count_optional_players(task: Task, duties: [Duty]) -> Int {
-  duties.count(duty => duty is not :must_play) - task.start.layout.sitting_out
+fn count_optional_players(share: Share, duties: [Duty]) -> Int {
+  share.people.count(person => duties[person] is not :must_play) - share.sitting_out
 }
 
 fn close_tables(
   task: Task,
   duties: [Duty],
+  share: Share,
   stayers: [Person],
   tables: Tables,
   edit steps_left: Int,
@@ -145,7 +175,7 @@ fn close_tables(
     at_table[table].optional += Int(duties[person] is :may_sit_out)
   }
 
-  closing.choose(tables, at_table, count_optional_players(task, duties), edit steps_left)
+  closing.choose(tables, at_table, count_optional_players(share, duties), edit steps_left)
 }
 
 // Returns those who could keep their tables if there were room, with no forbidden pair among them.
@@ -203,17 +233,17 @@ fn Room.add_cheapest(edit self, person: Person, own: [Link], open: [Size]) {
   @add(person, cheapest else panic("the layout has a seat for everyone who plays"))
 }
 
-// Leaves as many people in their places as these open tables allow, and then fits in the rest.
+// Leaves as many of a share's people in their places as these open tables allow, and then fits in
+// the rest. Returns each one's table, and none for anyone else.
 fn seat(
   task: Task,
   duties: [Duty],
+  share: Share,
   stayers: [Person],
   tables: Tables,
   opening: Opening,
   edit rng: random.Rng,
-) -> Plan {
-  claim result.seating.rearranges(task.start) and result.tables.rearranges(tables)
-
+) -> List<Size?> {
   layout = task.start.layout
   var room = Room {
     table_of: List.filled(duties.size, none),
@@ -223,10 +253,10 @@ fn seat(
       none => 0
     }),
     base_size: layout.base_size,
-    larger_left: layout.larger_count,
+    larger_left: share.larger_count,
   }
 
-  var optional_players = count_optional_players(task, duties)
+  var optional_players = count_optional_players(share, duties)
   for person in stayers {
     :group(table) = task.homes[person] else panic("a stayer has a table")
     is_optional = duties[person] is :may_sit_out
@@ -237,15 +267,65 @@ fn seat(
   }
 
   // The bench goes to those whose turn it is, and among those, to whoever is already there.
-  var rest = task.start.order.filter(person => room.table_of[person] is none)
+  var rest = share.people.filter(person => room.table_of[person] is none)
   var open = copy tables.open()
   rng.shuffle(edit rest)
   rng.shuffle(edit open)
   rest.sort_by(person => (task.start.turns[person], task.homes[person] is not :bench))
-  for person in rest[layout.sitting_out..] { room.add_cheapest(person, task.links[person], open) }
+  for person in rest[share.sitting_out..] { room.add_cheapest(person, task.links[person], open) }
+  room.table_of
+}
 
-  largest_first = tables.ranked(room.counts.map(count => -count))
+// Seats each camp at tables of its own. A table's stayers are all from one camp, so no two camps
+// want the same table. If the announced round kept them apart, no seating has fewer moves.
+fn seat_by_camp(
+  task: Task,
+  duties: [Duty],
+  shares: [Share],
+  stayers: [Person],
+  table_count: Size,
+  edit steps_left: Int,
+  edit rng: random.Rng,
+) -> List<Size?> {
+  claim steps_left <= old steps_left
+
+  // First each camp keeps the best of the tables that it has.
+  var camp_at: List<Size?> = List.filled(table_count, none)
+  for camp, share in shares {
+    own = share.among(stayers)
+    tables = Tables.new(table_count, share.group_count).shuffled(edit rng)
+    group_at = close_tables(task, duties, share, own, tables, edit steps_left).groups()
+    for person in own {
+      if task.homes[person] is :group(table) and group_at[table] is not none {
+        camp_at[table] = camp
+      }
+    }
+  }
+
+  // Then one that needs more takes any that are free.
+  var table_of: List<Size?> = List.filled(duties.size, none)
+  for camp, share in shares {
+    rank = camp_at.map(owner => if owner == camp { 0 } else if owner is none { 1 } else { 2 })
+    tables = Tables.new(table_count, share.group_count).shuffled(edit rng).ranked(rank)
+    for table in tables.open() { camp_at[table] = camp }
+    seated = seat(task, duties, share, share.among(stayers), tables, :choose, edit rng)
+    for person in share.people { table_of[person] = seated[person] }
+  }
+
+  table_of
+}
+
+// Opens the tables that people have been given. Those of one size keep their order.
+fn plan_of(task: Task, table_of: [Size?], tables: Tables) -> Plan {
+  claim result.seating.rearranges(task.start) and result.tables.rearranges(tables)
+
+  var rank = List.filled(tables.order.size, 0)
+  for table in table_of {
+    if table is some(at) { rank[at] -= 1 }
+  }
+
+  largest_first = tables.ranked(rank)
   groups = largest_first.groups()
-  seating = task.start.regrouped(room.table_of.map(table => groups[try table]))
+  seating = task.start.regrouped(table_of.map(table => groups[try table]))
   Plan { seating, tables: largest_first }
 }

@@ -1,7 +1,7 @@
 // Rounds for camps who mustn't mix, whose answers were worked out by hand.
 
 import freshgroups { Change, History, Pair, Round, amend, draw, draw_with_offers }
-import ./helpers { across, history_of, named }
+import ./helpers { across, history_of, named, round_of }
 
 type Camps { roster: List<Text>, pairs: List<Pair> }
 
@@ -97,4 +97,19 @@ test "eight moves mend camps of 57 and 59 when they need another group" {
   expect amended.round.groups.size == 15 and joined.size == 7
   expect joined[4..].map(change => change.name) == named("b56 b57 b58")
   expect Set.of(joined[..4].map(change => change.from)).size == 4
+}
+
+test "a new pair within a camp only costs the two moves that split it" (seed: Int) {
+  Camps { roster, pairs } = camps_of([32, 36])
+  groups = groups_of(8, roster[..32]) + groups_of(9, roster[32..])
+  history = history_of([Round { groups, sitting_out: [] }])
+  amended = amend(roster, 8, pairs + [("a0", "a1")], history, seed, :join_groups, brief)
+  expect amended.changes.size == 2
+}
+
+test "a lone arrival joins the freshest group of her camp" (seed: Int) {
+  Camps { roster, pairs } = camps_of([7, 6])
+  history = history_of([round_of("a0 a6"), round_of("a0 a1 a2 / b0 b1 b2 / a3 a4 a5 / b3 b4 b5")])
+  expect amend(roster, 3, pairs, history, seed, :join_groups, each(0, brief)).changes
+    == [Change { name: "a6", from: :away, to: :group(2) }]
 }
