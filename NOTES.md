@@ -1,13 +1,10 @@
 # Notes
 
-## Open questions
-- Should an offer ever go ahead of a turn? The ticket on offers says to take them up "where you can, before benching anyone who didn't offer", but it doesn't lift rule 4, and SPEC.md says the same as that rule. So rule 4 stands: an offer isn't taken if that would give a place to someone who has sat out less often, and a newcomer still sits out ahead of a regular who offers.
-
 ## Rules that must always hold
 1. Everyone who is here is in exactly one group or sits out, and nobody else is listed.
 2. No group is more than one person larger than another.
 3. Two people whom I asked to keep apart are never in the same group.
-4. Nobody sits out while someone who has sat out less often gets a place.
+4. Nobody sits out while someone who has sat out less often gets a place, even if she offers to.
 5. The history gains this round and forgets nothing, even about people who are away. An amendment takes out only the round that it replaces.
 6. I'm told of every pair who meet again, and no single swap that the rules allow would have made a drawn round fresher, unless it would take fewer offers to sit out.
 7. I'm only told that a round is impossible when it is, for the size and `leftovers` that I asked for.

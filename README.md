@@ -62,6 +62,11 @@ The draw starts from a shuffle, and swaps people to split up the forbidden pairs
 
 It plans one round at a time, and doesn't promise the best round there is. A schedule that's designed in advance for a fixed roster can go longer without a repeat. Ten thousand people in fours take some 30 to 60 ms a round over their first 20 rounds. Time and memory grow with the number of pairs who have met, so in groups of 200 they take seconds.
 
+**Pairing off two sides of unequal size only works for a few rounds.** Take four mentors and three learners in twos, with every pair within a side forbidden. Rounds 1 to 4 each bench a different mentor. It's then a learner's turn, which would leave two mentors together, so every further draw is `:impossible`, even if all the mentors offer to sit out. To go on, do one of these:
+- Leave a mentor off the roster, so that the sides are equal. Being away isn't a turn, so share that out yourself.
+- Allow two mentors to pair up, by taking them off `keep_apart`.
+- Empty `sitting_out` in each of the history's rounds. The turns start again for everyone, and the meetings are still remembered.
+
 ## Offering to sit out
 `draw_with_offers` takes the arguments of `draw`, and after `seed`, the names of those who offer to sit out this round.
 

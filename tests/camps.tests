@@ -113,3 +113,25 @@ test "a lone arrival joins the freshest group of her camp" (seed: Int) {
   expect amend(roster, 3, pairs, history, seed, :join_groups, each(0, brief)).changes
     == [Change { name: "a6", from: :away, to: :group(2) }]
 }
+
+const mentors = named("Ann Bo Cy Di")
+const learners = named("Ed Flo Gus")
+
+// Forbids every pair of these people.
+fn within(side: [Text]) -> List<Pair> { across(side.map(name => [copy name].list())) }
+
+test "two sides of unequal size can't be paired off once it's the smaller one's turn" (seed: Int) {
+  roster = mentors + learners
+  pairs = within(mentors) + within(learners)
+  var history = History.new()
+  for _ in 0..4 { history = draw(roster, 2, pairs, history, seed).history }
+  expect history.rounds.flat_map(round => copy round.sitting_out).sorted() == mentors
+  expect draw(roster, 2, pairs, history, seed) fails :impossible
+  expect draw_with_offers(roster, 2, pairs, history, seed, mentors) fails :impossible
+
+  // These are the ways out that README.md gives.
+  expect draw(roster[1..], 2, pairs, history, seed).round.sitting_out.is_empty()
+  expect learners.has(draw(roster, 2, pairs[1..], history, seed).round.sitting_out[0])
+  for edit round in history.rounds { round.sitting_out.clear() }
+  expect mentors.has(draw(roster, 2, pairs, history, seed).round.sitting_out[0])
+}
