@@ -67,6 +67,19 @@ It plans one round at a time, and doesn't promise the best round there is. A sch
 - Allow two mentors to pair up, by taking them off `keep_apart`.
 - Empty `sitting_out` in each of the history's rounds. The turns start again for everyone, and the meetings are still remembered.
 
+## Camps who mustn't mix
+To keep camps apart, such as minors and adults, forbid every pair across them. There's nothing else to pass. For up to 200 people in two or three camps, with the default `max_steps` and any seed:
+- **You get a round whenever one keeps the rules,** from `draw`, `draw_with_offers` or `amend`. That holds with up to two forbidden pairs within each camp, too.
+- **An amendment moves as few people as any could,** if the announced round kept the camps apart and no other pair is forbidden.
+
+**Those are the limits of what it promises.**
+- The groups' sizes and the bench still come from the whole roster, so camps may not fit them. Camps of 10 and 10 have no round in fours. Such a request gets `:impossible` or `:gave_up`, and another `group_size` or `leftovers` may work.
+- More people or more camps are seated in the same way, but that's barely tested. With more pairs within a camp, it searches, and may give up.
+- If the announced round mixed the camps, or a pair within one is forbidden, an amendment may move more people than it has to.
+- Someone who may sit with two camps, such as an interpreter, makes them one. They're then just a long list of pairs, on which the search may give up.
+
+A call for 200 people in camps takes well under a second.
+
 ## Offering to sit out
 `draw_with_offers` takes the arguments of `draw`, and after `seed`, the names of those who offer to sit out this round.
 
@@ -143,11 +156,12 @@ The rules come first, then the fewest moves, then the freshest round, then chanc
 |-|-|
 | Up to ten people, with any pairs | The fewest moves possible, and the freshest such round |
 | Up to 200, with no forbidden pair wholly here | The fewest moves possible |
+| Up to 200 in two or three camps that the announced round kept apart, with no other forbidden pair | The fewest moves possible |
 | Any number, with a lone arrival who needs no moves | The freshest such place for her |
 
 **Those are the limits of what it promises.** Beyond them it searches, and may miss a better round that's more than one swap away:
 - With no forbidden pair here, a larger roster still gets the fewest moves, unless a great many groups close at once. It then takes no more extra moves than there are people sitting out.
-- With forbidden pairs there's no bound. In 278 trials of 12 to 200 people, with up to a third of all pairs forbidden, a far longer search never found fewer moves. With nearly half forbidden among 30 or 40 people, it did in 9 of 142, by up to six moves.
+- With other forbidden pairs there's no bound. In 278 trials of 12 to 200 people, with up to a third of all pairs forbidden, a far longer search never found fewer moves. With nearly half forbidden among 30 or 40 people, it did in 9 of 142, by up to six moves.
 
 When one of ten thousand people in fours leaves after 20 rounds, amending takes about 0.15 s. Time grows with the number who move, so turning those fours into twos takes some 5 s.
 
@@ -193,7 +207,7 @@ For every request, to draw or to amend:
 
 **Where the proofs stop:**
 - They're about calls that end without a panic. Only the search that can answer `:impossible` and the check of the finished round are proved never to panic, if memory doesn't run out. In the rest, indexes and sums are checked at run time.
-- They don't promise a round when a forbidden pair is here, since they allow `:gave_up` even if there is one.
+- They don't promise a round when a forbidden pair is here, since they allow `:gave_up` even if there is one. So the promises for camps are only tested.
 - They don't rule out a better round that's more than one swap away: a fresher one, one with fewer moves, or, with a forbidden pair here, one that takes more offers. So the table of promises for amending is only tested.
 - They say nothing about chance, or about how long a call takes.
 - They take Stet's own libraries to work as documented.
@@ -201,7 +215,8 @@ For every request, to draw or to amend:
 **Only tested:**
 - Draws and amendments don't panic, for up to 10,000 people, even with offers and forbidden pairs in groups of thousands. slow/huge_groups.stet tries that, in about half a minute and 3 GB. The costs have room for a history of 400 billion meetings, which is 8,000 rounds with everyone in one group.
 - A past group that lists the same people a million times is quickly read.
-- The search finds a round on a few crowded lists of forbidden pairs. It can give up on others that have one, even where it's easy to find by hand, as with some 60 people in two camps who mustn't mix.
+- The search finds a round on a few crowded lists of forbidden pairs. It can give up on others that have one.
+- Camps get a round, on generated requests for up to 200 people that have one planted in them.
 - Ties go by an even lottery when there are no forbidden pairs, in the first round and in later ones, and one seed gives a new shuffle each round.
 - Small rosters get the freshest round there is, in a few cases where that's known.
 - With forbidden pairs, a draw takes as many offers as any round could, on generated requests for up to eleven people that are compared with a slow search of every bench.

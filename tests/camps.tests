@@ -1,6 +1,6 @@
 // Rounds for camps who mustn't mix, whose answers were worked out by hand.
 
-import freshgroups { Change, History, Pair, Round, amend, draw, draw_with_offers }
+import freshgroups { Change, History, Leftovers, Pair, Round, amend, draw, draw_with_offers }
 import ./helpers { across, history_of, named, round_of }
 
 type Camps { roster: List<Text>, pairs: List<Pair> }
@@ -134,4 +134,10 @@ test "two sides of unequal size can't be paired off once it's the smaller one's 
   expect learners.has(draw(roster, 2, pairs[1..], history, seed).round.sitting_out[0])
   for edit round in history.rounds { round.sitting_out.clear() }
   expect mentors.has(draw(roster, 2, pairs, history, seed).round.sitting_out[0])
+}
+
+test "camps that don't fit the groups' sizes are refused" {
+  Camps { roster, pairs } = camps_of([10, 10])
+  leftovers = each(Leftovers.all)
+  expect draw(roster, 4, pairs, History.new(), 0, leftovers, brief) fails :impossible | :gave_up
 }
