@@ -392,6 +392,10 @@ fn Scored.best_swap(
     other_cost = cost_here[other] - if is_playing { cost_with[other] } else { 0 }
     change = cost_there + other_cost - @own_cost[person] - @own_cost[other]
     proof trade_changes_total(links, @anchors, @group_of, person, other)
+
+    // A program that imports the package has no saved proofs, and needs this step.
+    prove double_total(traded(@group_of, person, other), links, @anchors)
+      == 2 * (@total.widened() + change.widened())
     if best is some(swap) and change > swap.change { continue }
     ties = if best?.change == change { ties + 1 } else { 1 }
     if rng.below(ties) == 0 { best = Swap { seat: other_seat, change } }
