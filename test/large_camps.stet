@@ -16,6 +16,9 @@ fn run(counts: [Int], seed: Int) {
   drawn = freshgroups.draw(roster, 8, pairs, History.new(), seed, :join_groups)
   amended = freshgroups.amend(roster[1..], 8, pairs, drawn.history, seed, :join_groups)
   moves = amended.changes.count(change => change.to is not :away)
+
+  // A fresh draw is hard for swaps alone, since all of the nines have to go to the first camp.
+  _ = freshgroups.draw(roster[1..], 8, pairs, History.new(), seed, :join_groups)
   Console.print("camps of {counts}: {moves} moves, {Clock.monotonic() - started}")
   if moves != 7 { panic("the number of moves is wrong") }
 }
