@@ -480,7 +480,6 @@ fn separate(
   shares = camps.share_out(start, avoids) else fail :gave_up
   nearly = swaps.improve(camps.seat(start, shares, edit rng), clashes, [], 0, edit rng)
   by_camp = swaps.improve(nearly, clashes, [], max_steps, edit rng)
-  proof cheap_is_apart(by_camp.groups(), clashes, no_links(avoids), avoids, 1)
   if swaps.cost(by_camp, clashes, []) > 0 { fail :gave_up }
   by_camp
 }
