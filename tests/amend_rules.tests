@@ -45,7 +45,10 @@ test "an amendment keeps the rules, and no swap would better it, however short t
     }
 
     expect_rules(request, amended)
-    expect not request.has_better_swap(amended.round, amended.closed)
+    expect not request.has_better_swap(
+      amended.round,
+      other => request.amend_score(other, amended.closed),
+    )
     expect request.amend(seed, max_steps) == amended
   }
 }
@@ -119,10 +122,10 @@ test "a lone arrival who needs no moves gets the freshest place that she may hav
 
   best = options
     .filter(option => request.keeps_rules(option))
-    .map(option => request.score(option, []))
+    .map(option => request.amend_score(option, []))
     .min()
   amended = request.amend(seed, each(0, 10_000))
-  expect request.score(amended.round, amended.closed) == best
+  expect request.amend_score(amended.round, amended.closed) == best
 }
 
 test "with no forbidden pairs, up to 200 people get the fewest moves there are" (seed: Int) {
@@ -171,7 +174,7 @@ test "up to ten people get the fewest moves, and then the freshest round, with a
   }
 
   expect_rules(request, amended)
-  expect request.score(amended.round, amended.closed) == request.best_score()
+  expect request.amend_score(amended.round, amended.closed) == request.best_score()
 }
 
 test "a few more than ten people get the fewest moves too, in these cases" {
@@ -181,5 +184,5 @@ test "a few more than ten people get the fewest moves too, in these cases" {
   request = random_request(rng.between(11, 12), 5, 0.2, edit rng)
   if request.announced.groups.size > 5 or request.size == 2 { return }
   amended = request.amend(seed, 2_000_000) catch :impossible { return }
-  expect request.score(amended.round, amended.closed) == request.best_score()
+  expect request.amend_score(amended.round, amended.closed) == request.best_score()
 }

@@ -137,8 +137,8 @@ pub fn count_moves(changes: [Change]) -> Int {
   changes.count(change => change.from is not :away and change.to is not :away)
 }
 
-// The moves and then the staleness, so that the lower score is the better round.
-pub fn Request.score(self, round: Round, closed: [Size]) -> (Int, Int) {
+// The moves and then the staleness, so that the lower score is the better amendment.
+pub fn Request.amend_score(self, round: Round, closed: [Size]) -> (Int, Int) {
   (count_moves(@changes(round, closed)), @staleness(round))
 }
 
@@ -173,12 +173,13 @@ fn with_trade(round: Round, first: Text, second: Text) -> Round {
   }
 }
 
-pub fn Request.has_better_swap(self, round: Round, closed: [Size]) -> Bool {
-  score = @score(round, closed)
+// Says whether a swap that the rules allow would give a round with a lower score.
+pub fn Request.has_better_swap(self, round: Round, score_of: fn(Round) -> (Int, Int)) -> Bool {
+  score = score_of(round)
   for at, first in @roster {
     for second in @roster[..at] {
       swapped = with_trade(round, first, second)
-      if @is_fair_and_apart(swapped) and @score(swapped, closed) < score { return true }
+      if @is_fair_and_apart(swapped) and score_of(swapped) < score { return true }
     }
   }
 
@@ -256,7 +257,7 @@ fn Request.try_all(self, edit round: Round, moves: Int, search: Search, edit bes
   name = @roster.get(round.sitting_out.size + round.groups.sum(group => group.size)) else {
     if round.groups.map(group => group.size).sorted() == search.sizes
         and @is_fair_and_apart(round) {
-      score = @score(round, search.closed)
+      score = @amend_score(round, search.closed)
       if score < (best else (score.0 + 1, 0)) { best = score }
     }
 
@@ -283,20 +284,9 @@ pub fn count_taken(round: Round, offers: [Text]) -> Int {
   round.sitting_out.count(name => offers.has(name))
 }
 
-// Says whether a swap that the rules allow would take more offers, or as many and be fresher.
-pub fn Request.has_better_swap_for(self, offers: [Text], round: Round) -> Bool {
-  score = (-count_taken(round, offers), @staleness(round))
-  for at, first in @roster {
-    for second in @roster[..at] {
-      swapped = with_trade(round, first, second)
-      if @is_fair_and_apart(swapped)
-          and (-count_taken(swapped, offers), @staleness(swapped)) < score {
-        return true
-      }
-    }
-  }
-
-  false
+// The offers taken and then the staleness, so that the lower score is the better draw.
+pub fn Request.draw_score(self, round: Round, offers: [Text]) -> (Int, Int) {
+  (-count_taken(round, offers), @staleness(round))
 }
 
 // The most offers that any round that keeps the rules takes, by trying every bench.

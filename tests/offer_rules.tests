@@ -24,7 +24,8 @@ test "offers bend no rule and get no draw refused, and no swap is better, howeve
     }
 
     round = drawn.round
-    expect request.keeps_rules(round) and not request.has_better_swap_for(offers, round)
+    expect request.keeps_rules(round)
+    expect not request.has_better_swap(round, other => request.draw_score(other, offers))
     expect drawn.repeats == request.repeats(round)
     expect drawn.history.rounds == request.earlier + [round]
     expect drawn.offers_not_taken == request.roster.filter(
