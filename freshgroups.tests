@@ -1,10 +1,7 @@
 import json
 import random
-
-// Returns the names "0", "1" and so on.
-fn people(count: Size) -> List<Text> { List.filled_by(count, number => "{number}") }
-
-fn sizes(round: Round) -> List<Int> { round.groups.map(group => Int(group.size)) }
+import ./tests/helpers { history_of, loner, only_groups, people, random_pairs, sizes }
+import ./tests/model { Request, splits_all }
 
 test "everyone gets one place" {
   round = draw(people(11), 4, [], History.new(), each(0..5)).round
@@ -218,17 +215,11 @@ type SmallSize = Int where 2 <= it <= 4
 
 fn names(guests: [Guest]) -> List<Text> { guests.map(guest => "{guest}") }
 
-fn history_of(past: [PastRound]) -> History {
-  History {
-    rounds: past.map(round => Round {
-      groups: round.groups.map(group => names(group)),
-      sitting_out: names(round.sitting_out),
-    }),
-  }
-}
-
-fn share_group(groups: [List<Text>], first: Text, second: Text) -> Bool {
-  groups.any(group => group.has(first) and group.has(second))
+fn rounds_of(past: [PastRound]) -> List<Round> {
+  past.map(round => Round {
+    groups: round.groups.map(group => names(group)),
+    sitting_out: names(round.sitting_out),
+  })
 }
 
 test "the repeats are just those that a plain reading of the history finds" (
@@ -238,21 +229,11 @@ test "the repeats are just those that a plain reading of the history finds" (
   leftovers: Leftovers,
   seed: Int,
 ) {
-  roster = people(count)
-  history = history_of(past)
-  drawn = draw(roster, size, [], history, seed, leftovers: leftovers)
-  var expected = List<Repeat>()
-  for at, first in roster {
-    for second in roster[at + 1..] {
-      if not share_group(drawn.round.groups, first, second) { continue }
-      last = history.rounds.find_last_where(round => share_group(round.groups, first, second))
-        else continue
-      times_met = history.times_met(first, second)
-      expected.push(Repeat { first, second, times_met, rounds_ago: history.rounds.size - last })
-    }
-  }
-
-  expect drawn.repeats == expected
+  request = Request { roster: people(count), size, leftovers, earlier: rounds_of(past) }
+  history = history_of(request.earlier)
+  drawn = draw(request.roster, size, [], history, seed, leftovers: leftovers)
+  expect drawn.repeats == request.repeats(drawn.round)
+  expect drawn.repeats.all(each => each.times_met == history.times_met(each.first, each.second))
 }
 
 test "a large group's repeats are each listed once, in the roster's order" {
@@ -273,8 +254,6 @@ test "a past group that lists its people a million times is one meeting, and is 
   expect draw(people(2), 2, [], history, 0).repeats
     == [Repeat { first: "0", second: "1", times_met: 1, rounds_ago: 1 }]
 }
-
-fn only_groups(groups: List<List<Text>>) -> Round { Round { groups, sitting_out: [] } }
 
 test "four people meet in all three ways, and then go back to the oldest" {
   seed = each(0..10)
@@ -308,50 +287,6 @@ test "when turns are level, the bench is chosen to avoid a repeat" {
   expect draw(people(3), 2, [], history, each(0..10)).round.sitting_out == ["0"]
 }
 
-// The cost of some groups, worked out from the words of README.md.
-fn staleness(groups: [List<Text>], history: History) -> Int {
-  var total = 0
-  for group in groups {
-    for at, first in group {
-      for second in group[..at] {
-        for index, round in history.rounds {
-          if share_group(round.groups, first, second) {
-            total += 1_000 + 4_000 / (history.rounds.size - index)
-          }
-        }
-      }
-    }
-  }
-
-  total
-}
-
-fn traded(name: Text, first: Text, second: Text) -> Text {
-  if name == first { second } else if name == second { first } else { name }
-}
-
-fn splits_all(groups: [List<Text>], pairs: [Pair]) -> Bool {
-  pairs.all(pair => not share_group(groups, pair.0, pair.1))
-}
-
-// Says whether any swap that the rules allow would lower a round's cost.
-fn has_better_swap(round: Round, roster: [Text], pairs: [Pair], history: History) -> Bool {
-  cost = staleness(round.groups, history)
-  for at, first in roster {
-    for second in roster[..at] {
-      changes_bench = round.sitting_out.has(first) != round.sitting_out.has(second)
-      if changes_bench and history.times_sat_out(first) != history.times_sat_out(second) {
-        continue
-      }
-
-      groups = round.groups.map(group => group.map(name => traded(name, first, second)))
-      if splits_all(groups, pairs) and staleness(groups, history) < cost { return true }
-    }
-  }
-
-  false
-}
-
 test "no fair swap would make a round fresher, however short the search" (
   past: List<PastRound>,
   count: Attendance,
@@ -360,10 +295,11 @@ test "no fair swap would make a round fresher, however short the search" (
   max_steps: u8,
   seed: Int,
 ) {
-  roster = people(count)
-  history = history_of(past)
-  round = draw(roster, size, [], history, seed, leftovers, max_steps).round
-  expect not has_better_swap(round, roster, [], history)
+  request = Request { roster: people(count), size, leftovers, earlier: rounds_of(past) }
+  history = history_of(request.earlier)
+  round = draw(request.roster, size, [], history, seed, leftovers, max_steps).round
+  expect request.is_fair_and_apart(round)
+  expect not request.has_better_swap(round, other => request.draw_score(other))
 }
 
 test "a forbidden pair stays apart, even when they're the only strangers left" {
@@ -374,11 +310,6 @@ test "a forbidden pair stays apart, even when they're the only strangers left" {
 
   expect history.times_met("0", "1") == 0
   expect people(6)[2..].all(name => history.times_met("0", name) > 0)
-}
-
-// Pairs one person with each of the others.
-fn loner(name: Text, roster: [Text]) -> List<Pair> {
-  roster.filter(other => other != name).map(other => (copy name, copy other))
 }
 
 test "someone who can't join any group sits out, if it may be their turn" {
@@ -404,7 +335,7 @@ test "every table gets one person from each team" {
   var history = History.new()
   for seed in 0..3 {
     drawn = draw(roster, 6, teammates, history, seed)
-    expect splits_all(drawn.round.groups, teammates)
+    expect splits_all(drawn.round, teammates)
     expect drawn.repeats.is_empty()
     history = drawn.history
   }
@@ -435,25 +366,11 @@ test "a search that's cut short doesn't call the round impossible" {
   expect draw(roster, 2, loner("7", roster), History.new(), 0, max_steps: 0) fails :gave_up
 }
 
-// Forbids each pair with this chance, unless both are in the same run of `spared` people.
-fn random_pairs(count: Size, chance: F64, spared: Int, edit rng: random.Rng) -> List<Pair> {
-  var pairs = List<Pair>()
-  for first in 0..count {
-    for second in 0..first {
-      if first / spared != second / spared and rng.chance(chance) {
-        pairs.push(("{first}", "{second}"))
-      }
-    }
-  }
-
-  pairs
-}
-
 test "a round is found when half of all pairs are forbidden" {
   seed = each(0..5)
   var rng = random.new(seed)
   pairs = random_pairs(60, 0.5, 5, edit rng)
-  expect splits_all(draw(people(60), 5, pairs, History.new(), seed).round.groups, pairs)
+  expect splits_all(draw(people(60), 5, pairs, History.new(), seed).round, pairs)
 }
 
 test "the rules hold through a workshop whose attendance changes" {
@@ -474,8 +391,9 @@ test "the rules hold through a workshop whose attendance changes" {
     round = drawn.round
     playing = round.groups.flat_map(group => copy group)
     expect (playing + round.sitting_out).sorted() == roster.sorted()
-    expect splits_all(round.groups, pairs)
-    expect not has_better_swap(round, roster, pairs, history)
+    expect splits_all(round, pairs)
+    request = Request { roster, size, leftovers, pairs, earlier: history.rounds }
+    expect not request.has_better_swap(round, other => request.draw_score(other))
     for benched in round.sitting_out {
       expect playing.all(name => history.times_sat_out(benched) <= history.times_sat_out(name))
       expect drawn.history.times_sat_out(benched) == history.times_sat_out(benched) + 1
@@ -487,25 +405,13 @@ test "the rules hold through a workshop whose attendance changes" {
   expect history.rounds.size >= 15
 }
 
-// Tries every way to pair people off, and returns the lowest cost.
-fn freshest_pairing(roster: [Text], history: History) -> Int {
-  max_depth 10
-
-  first = roster.first() else return 0
-  costs = roster[1..].map(partner => {
-    rest = roster[1..].filter(name => name != partner)
-    staleness([[first, partner]], history) + freshest_pairing(rest, history)
-  })
-
-  costs.min() else panic("the roster's size is even")
-}
-
 test "ten people get the best pairing there is, round after round" {
   roster = people(10)
   var history = History.new()
   for seed in 0..25 {
     drawn = draw(roster, 2, [], history, seed)
-    expect staleness(drawn.round.groups, history) == freshest_pairing(roster, history)
+    request = Request { roster, size: 2, earlier: history.rounds }
+    expect request.staleness(drawn.round) == request.freshest_pairing(roster)
     history = drawn.history
   }
 }

@@ -15,7 +15,7 @@ fn camps_of(counts: [Int]) -> Camps {
 }
 
 // Gives each group's camp and size, as in "a4 a4 b5".
-fn sizes(round: Round) -> Text {
+fn camps_and_sizes(round: Round) -> Text {
   round.groups.map(group => "{Char(group[0][0])}{group.size}").sorted().join(" ")
 }
 
@@ -25,7 +25,7 @@ const brief = 20_000
 test "camps of 16 and 30 make fours and fives" {
   Camps { roster, pairs } = camps_of([16, 30])
   round = draw(roster, 5, pairs, History.new(), each(0..20), :smaller_groups, brief).round
-  expect sizes(round) == "a4 a4 a4 a4 b5 b5 b5 b5 b5 b5" and round.sitting_out.is_empty()
+  expect camps_and_sizes(round) == "a4 a4 a4 a4 b5 b5 b5 b5 b5 b5" and round.sitting_out.is_empty()
 }
 
 const eights_and_nines = "a8 a8 a8 a8 b9 b9 b9 b9"
@@ -37,7 +37,7 @@ test "camps of 32 and 36 make eights and nines, round after round, even with pai
   var history = History.new()
   for _ in 0..4 {
     drawn = draw(roster, 8, pairs + inside, history, seed, :join_groups, brief)
-    expect sizes(drawn.round) == eights_and_nines
+    expect camps_and_sizes(drawn.round) == eights_and_nines
     history = drawn.history
   }
 }
@@ -46,16 +46,16 @@ test "camps get their round at the default effort, with an offer or as an amendm
   set_time_limit(120s)
   Camps { roster, pairs } = camps_of([32, 36])
   drawn = draw_with_offers(roster, 8, pairs, History.new(), 0, ["a0"], :join_groups)
-  expect sizes(drawn.round) == eights_and_nines and drawn.offers_not_taken == ["a0"]
+  expect camps_and_sizes(drawn.round) == eights_and_nines and drawn.offers_not_taken == ["a0"]
 
   mixed = draw(roster, 8, [], History.new(), 0, :join_groups).history
-  expect sizes(amend(roster, 8, pairs, mixed, 0, :join_groups).round) == eights_and_nines
+  expect camps_and_sizes(amend(roster, 8, pairs, mixed, 0, :join_groups).round) == eights_and_nines
 }
 
 test "camps of 16, 18 and 27 make eights and nines" {
   Camps { roster, pairs } = camps_of([16, 18, 27])
   round = draw(roster, 8, pairs, History.new(), each(0..20), :join_groups, brief).round
-  expect sizes(round) == "a8 a8 b9 b9 c9 c9 c9"
+  expect camps_and_sizes(round) == "a8 a8 b9 b9 c9 c9 c9"
 }
 
 fn groups_of(size: Size, names: [Text]) -> List<List<Text>> {
@@ -76,7 +76,7 @@ test "six moves mend camps of 25 and 42 when three people leave" {
   amended = amend(without("a0 b12 b17", roster), 5, pairs, history, seed, :join_groups, max_steps)
   expect amended.closed == [0] and amended.changes.size == 9
   expect amended.changes[..4].map(change => change.name) == named("a1 a2 a3 a4")
-  expect sizes(amended.round) == "a6 a6 a6 a6 b5 b5 b5 b5 b5 b5 b5 b5"
+  expect camps_and_sizes(amended.round) == "a6 a6 a6 a6 b5 b5 b5 b5 b5 b5 b5 b5"
   expect amended.changes[4..6].map(change => change.from) == [:group(5), :group(6)]
   expect amended.changes[4..6].all(change => change.to is :group(6) | :group(7))
 }

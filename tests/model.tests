@@ -1,19 +1,20 @@
-// A slow, plain reading of the rules for amending and for offers, which shares no code with the
-// package.
+// A slow, plain reading of the rules for draws, offers and amendments, which shares no code with
+// the package.
 
 import freshgroups {
   Amendment, Change, DrawWithOffers, History, Leftovers, Pair, Place, Repeat, Round,
 }
 import random
-import ./helpers { people }
+import ./helpers { only_groups, people }
 
+// A draw takes no notice of `announced`.
 pub data Request {
   roster: List<Text>,
   size: Int,
-  leftovers: Leftovers,
-  pairs: List<Pair>,
+  leftovers: Leftovers = :sit_out,
+  pairs: List<Pair> = [],
   earlier: List<Round>,
-  announced: Round,
+  announced: Round = only_groups([]),
 }
 
 pub fn Request.amend(self, seed: Int, max_steps: Size = 20_000_000) -> Amendment {
@@ -85,6 +86,10 @@ fn joins(round: Round, first: Text, second: Text) -> Bool {
   round.groups.any(group => group.has(first) and group.has(second))
 }
 
+pub fn splits_all(round: Round, pairs: [Pair]) -> Bool {
+  not pairs.any(pair => joins(round, pair.0, pair.1))
+}
+
 fn everyone(round: Round) -> List<Text> {
   round.groups.flat_map(group => copy group) + round.sitting_out
 }
@@ -95,8 +100,7 @@ pub fn Request.turns(self, name: Text) -> Int {
 
 pub fn Request.is_fair_and_apart(self, round: Round) -> Bool {
   most = round.sitting_out.map(name => @turns(name)).max() else 0
-  round.groups.all(group => group.all(name => @turns(name) >= most))
-    and not @pairs.any(pair => joins(round, pair.0, pair.1))
+  round.groups.all(group => group.all(name => @turns(name) >= most)) and splits_all(round, @pairs)
 }
 
 pub fn Request.keeps_rules(self, round: Round) -> Bool {
@@ -106,6 +110,7 @@ pub fn Request.keeps_rules(self, round: Round) -> Bool {
     and @is_fair_and_apart(round)
 }
 
+// The cost of a round, worked out from the words of README.md.
 pub fn Request.staleness(self, round: Round) -> Int {
   var total = 0
   for group in round.groups {
@@ -119,6 +124,19 @@ pub fn Request.staleness(self, round: Round) -> Int {
   }
 
   total
+}
+
+// Tries every way to pair these people off, and returns the lowest cost.
+pub fn Request.freshest_pairing(self, names: [Text]) -> Int {
+  max_depth 10
+
+  first = names.first() else return 0
+  costs = names[1..].map(partner => {
+    rest = names[1..].filter(name => name != partner)
+    @staleness(only_groups([[first, partner]])) + @freshest_pairing(rest)
+  })
+
+  costs.min() else panic("the number of people is even")
 }
 
 // The list to read out.
@@ -285,7 +303,7 @@ pub fn count_taken(round: Round, offers: [Text]) -> Int {
 }
 
 // The offers taken and then the staleness, so that the lower score is the better draw.
-pub fn Request.draw_score(self, round: Round, offers: [Text]) -> (Int, Int) {
+pub fn Request.draw_score(self, round: Round, offers: [Text] = []) -> (Int, Int) {
   (-count_taken(round, offers), @staleness(round))
 }
 
