@@ -169,6 +169,16 @@ test "a history that can't be amended is refused" {
   expect "{HistoryProblem.announced_twice("Ann")}" == "the round to amend lists Ann twice"
 }
 
+test "a fault in the history is reported ahead of any other" (seed: Int) {
+  (history, message) = each(
+    (History.new(), "the history has no round to amend"),
+    (history_of([round_of("Cy Di", "Cy")]), "the round to amend lists Cy twice"),
+  )
+
+  expect amend(named("Ann Ann"), 1, [("Bo", "Bo")], history, seed) fails HistoryProblem(problem)
+    and "{problem}" == message
+}
+
 test "a request that a draw would refuse is refused in the same way" {
   history = history_of([round_of("Ann Bo Cy")])
   expect amend(named("Ann Bo"), 3, [], history, 0) fails :too_few_people

@@ -9,7 +9,7 @@ type Camps { roster: List<Text>, pairs: List<Pair> }
 fn camps_of(counts: [Int]) -> Camps {
   camps = List.filled_by(
     counts.size,
-    camp => List.filled_by(counts[camp], at => "{Char("abc"[camp])}{at}"),
+    camp => List.filled_by(counts[camp], at => "{Char("abcd"[camp])}{at}"),
   )
   Camps { roster: camps.flat_map(camp => copy camp), pairs: across(camps) }
 }
@@ -56,6 +56,36 @@ test "camps of 16, 18 and 27 make eights and nines" {
   Camps { roster, pairs } = camps_of([16, 18, 27])
   round = draw(roster, 8, pairs, History.new(), each(0..20), :join_groups, brief).round
   expect camps_and_sizes(round) == "a8 a8 b9 b9 c9 c9 c9"
+}
+
+test "four camps, of 16, 18, 27 and 8, make eights and nines" {
+  set_time_limit(120s)
+  Camps { roster, pairs } = camps_of([16, 18, 27, 8])
+  seed = each(0..20)
+  max_steps = if seed == 0 { 20_000_000 } else { brief }
+  round = draw(roster, 8, pairs, History.new(), seed, :join_groups, max_steps).round
+  expect camps_and_sizes(round) == "a8 a8 b9 b9 c9 c9 c9 d8"
+}
+
+test "each camp's seats on the bench go to its own offers" {
+  set_time_limit(120s)
+  Camps { roster, pairs } = camps_of([9, 10])
+  seed = each(0..20)
+  max_steps = if seed == 0 { 20_000_000 } else { brief }
+  offers = named("a0 a1 a2 b0")
+  drawn = draw_with_offers(roster, 4, pairs, History.new(), seed, offers, :sit_out, max_steps)
+  expect camps_and_sizes(drawn.round) == "a4 a4 b4 b4"
+
+  bench = drawn.round.sitting_out.sorted()
+  expect bench is ["a0" | "a1" | "a2", "b0", other] and other.starts_with("b")
+  expect drawn.offers_not_taken == offers[..3].filter(name => name != bench[0])
+}
+
+test "someone who may sit with either camp makes up the smaller one's group" (seed: Int) {
+  Camps { roster, pairs } = camps_of([3, 4])
+  round = draw(roster + ["Ivy"], 4, pairs, History.new(), seed).round
+  expect round.groups.map(group => group.sorted()).sorted()
+    == [named("Ivy a0 a1 a2"), named("b0 b1 b2 b3")]
 }
 
 fn groups_of(size: Size, names: [Text]) -> List<List<Text>> {

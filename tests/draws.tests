@@ -1,9 +1,9 @@
 // What a plain draw returns, and the requests that it refuses.
 
-import freshgroups { History, Leftovers, Problem, draw }
+import freshgroups { History, Leftovers, Pair, Problem, amend, draw, draw_with_offers }
 import json
 import random
-import ./helpers { people, random_pairs, sizes }
+import ./helpers { history_of, named, people, random_pairs, round_of, sizes }
 import ./model { Request, splits_all }
 
 test "everyone gets one place" {
@@ -41,6 +41,22 @@ test "a request that makes no sense is refused" {
     History.new(),
     0,
   ) fails :too_few_people
+}
+
+test "all three calls report the first of a request's mistakes" (seed: Int) {
+  history = history_of([round_of("Ann Bo")])
+  slip: List<Pair> = [("Bo", "Bo")]
+  (roster, size, pairs, message) = each(
+    (named("Ann Ann"), 1, slip, "the group size has to be at least 2"),
+    (named("Ann Ann"), 3, slip, "Ann is on the roster twice"),
+    (named("Ann Cy"), 3, slip, "a pair to keep apart names Bo twice"),
+    (named("Ann Cy"), 3, List<Pair>(), "there are too few people to make a group"),
+  )
+
+  expect draw(roster, size, pairs, history, seed) fails problem and "{problem}" == message
+  expect draw_with_offers(roster, size, pairs, history, seed, ["Ann"]) fails problem
+    and "{problem}" == message
+  expect amend(roster, size, pairs, history, seed) fails Problem(problem) and "{problem}" == message
 }
 
 test "a pair that names one person twice is a mistake, even if they're away" {

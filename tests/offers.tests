@@ -1,6 +1,6 @@
 // Draws with offers to sit out, whose answers were worked out by hand.
 
-import freshgroups { Draw, History, Pair, Repeat, amend, draw, draw_with_offers }
+import freshgroups { Change, Draw, History, Pair, Repeat, Round, amend, draw, draw_with_offers }
 import ./helpers { history_of, named, people, round_of }
 
 const seven = named("Ann Bo Cy Di Ed Flo Gus")
@@ -119,4 +119,31 @@ test "an offer from someone who is away changes nothing" (seed: Int) {
   drawn = draw_with_offers(seven, 3, [("Ann", "Di")], earlier, seed, ["Zed"])
   expect drawn.round == round and drawn.repeats == repeats and drawn.history == history
   expect drawn.offers_not_taken.is_empty()
+}
+
+test "a round that was written by hand is at most one turn and one meeting" (seed: Int) {
+  history = history_of([
+    round_of("Bo Cy / Cy Bo", "Ann Ann"),
+    Round { groups: [], sitting_out: ["Bo", "Cy"] },
+  ])
+  expect history.times_sat_out("Ann") == 1 and history.times_met("Bo", "Bo") == 1
+
+  drawn = draw_with_offers(named("Ann Bo Cy"), 2, [], history, seed, ["Ann"])
+  expect drawn.round.sitting_out == ["Ann"]
+  expect drawn.repeats == [Repeat { first: "Bo", second: "Cy", times_met: 1, rounds_ago: 2 }]
+}
+
+test "an amendment may give a place to someone who offered, and she has then had no turn" (
+  seed: Int,
+) {
+  drawn = draw_with_offers(seven, 3, [], History.new(), seed, ["Cy"])
+  expect drawn.round.sitting_out == ["Cy"]
+
+  at = drawn.round.groups.find_where(group => group.has("Bo")) else panic("Bo plays")
+  amended = amend(named("Ann Cy Di Ed Flo Gus"), 3, [], drawn.history, seed)
+  expect amended.changes == [
+    Change { name: "Cy", from: :bench, to: :group(at) },
+    Change { name: "Bo", from: :group(at), to: :away },
+  ]
+  expect amended.history.times_sat_out("Cy") == 0
 }

@@ -2,7 +2,7 @@
 
 import freshgroups { History, Pair, Round, draw }
 import random
-import ./helpers { loner, people, random_pairs, sizes }
+import ./helpers { loner, named, people, random_pairs, sizes }
 import ./model { splits_all }
 
 test "a forbidden pair stays apart, even when they're the only strangers left" {
@@ -13,6 +13,11 @@ test "a forbidden pair stays apart, even when they're the only strangers left" {
 
   expect history.times_met("0", "1") == 0
   expect people(6)[2..].all(name => history.times_met("0", name) > 0)
+}
+
+test "names are compared exactly, so a misspelled pair keeps nobody apart" (seed: Int) {
+  round = draw(named("Ann ann Bo"), 3, [("Ann", "bo")], History.new(), seed).round
+  expect round.groups.map(group => group.sorted()) == [named("Ann Bo ann")]
 }
 
 test "someone who can't join any group sits out, if it may be their turn" {
