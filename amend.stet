@@ -327,7 +327,7 @@ fn mend(
   proved require homes.size == start.order.size and tables.open_count == start.layout.group_count
   claim succeeds
     or fails :gave_up
-    or (fails :impossible and exhaustive.is_impossible(start.layout, start.turns, avoids))
+    or (fails :impossible and exhaustive.is_impossible(start.layout, start.ranks, avoids))
   claim if avoids.all(others => others.is_empty()) { succeeds }
   claim if succeeds {
     result.seating.rearranges(start)
@@ -335,7 +335,7 @@ fn mend(
       and apart.separates(result.seating.groups(), avoids)
       and is_closest_nearby(
         result.seating.groups(),
-        start.turns,
+        start.ranks,
         penalties(known),
         avoids,
         result.tables,
@@ -365,7 +365,7 @@ fn mend(
   seats = freshen(separated, known, avoids, anchors, max_steps, edit rng)
   proof moves_come_first(
     seats.groups(),
-    seats.turns,
+    seats.ranks,
     penalties(known),
     anchors,
     avoids,

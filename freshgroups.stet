@@ -354,7 +354,7 @@ fn take_every_offer(
   proved require avoids.size == turns.size and apart.are_mutual(avoids)
   claim if succeeds {
     result.layout == shape
-      and respects_turns(result.turns, turns)
+      and respects_turns(result.ranks, turns)
       and apart.separates(result.groups(), avoids)
       and is_best_for_offers(result.groups(), turns, offered, penalties(known), avoids)
   } else {
@@ -389,7 +389,7 @@ fn take_some_offers(
   proved require avoids.size == turns.size and apart.are_mutual(avoids)
   claim if succeeds {
     result.layout == shape
-      and respects_turns(result.turns, turns)
+      and respects_turns(result.ranks, turns)
       and apart.separates(result.groups(), avoids)
       and is_best_for_offers(result.groups(), turns, offered, penalties(known), avoids)
   } else {
@@ -461,7 +461,7 @@ fn separate(
   claim if succeeds { result.rearranges(start) } else { fails :impossible or fails :gave_up }
   claim if avoids.all(others => others.is_empty()) { succeeds }
   claim if succeeds { apart.separates(result.groups(), avoids) }
-  claim if fails :impossible { exhaustive.is_impossible(start.layout, start.turns, avoids) }
+  claim if fails :impossible { exhaustive.is_impossible(start.layout, start.ranks, avoids) }
 
   if avoids.all(others => others.is_empty()) { return start }
   clashes = avoids.map(others => others.map(other => Link { other, cost: 1 }))
@@ -497,7 +497,7 @@ fn freshen(
   proved require avoids.size == start.order.size and apart.are_mutual(avoids)
   proved require apart.separates(start.groups(), avoids) and anchors.size <= known.size
   claim result.rearranges(start) and apart.separates(result.groups(), avoids)
-  claim is_best_nearby(result.groups(), result.turns, penalties(known), anchors, avoids)
+  claim is_best_nearby(result.groups(), result.ranks, penalties(known), anchors, avoids)
 
   // One forbidden pair costs more than the whole start does, so it's never part of an improvement.
   // For ten thousand people, that fits in an Int until the history has over 400 billion meetings.
@@ -508,7 +508,7 @@ fn freshen(
   proof apart_pays_no_bars(start.groups(), links, penalties(known), avoids, cost)
   seats = swaps.improve(start, links, anchors, max_steps, edit rng)
   proof cheap_is_apart(seats.groups(), links, penalties(known), avoids, cost)
-  proof settled_is_best(seats.groups(), seats.turns, links, penalties(known), anchors, avoids, cost)
+  proof settled_is_best(seats.groups(), seats.ranks, links, penalties(known), anchors, avoids, cost)
   seats
 }
 

@@ -82,7 +82,7 @@ pub fn seat(start: Seating, shares: [Share], edit rng: random.Rng) -> Seating {
   for share in shares {
     var people = copy share.people
     rng.shuffle(edit people)
-    people.sort_by(person => start.turns[person])
+    people.sort_by(person => start.ranks[person])
     rng.shuffle(edit people[share.sitting_out..])
 
     var dealt = List.filled(share.group_count, List<Person>())

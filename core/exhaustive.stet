@@ -38,18 +38,18 @@ spec fn allows(duty: Duty, sits_out: Bool) -> Bool {
 
 // True if every way to fill this layout either benches someone ahead of their turn or puts a
 // forbidden pair together. `places` has each person's group, or the next number for the bench.
-pub spec fn is_impossible(layout: Layout, turns: [Size], avoids: [List<Person>]) -> Bool {
-  every places: List<Size> { not is_answer(places, layout, turns, avoids) }
+pub spec fn is_impossible(layout: Layout, ranks: [Size], avoids: [List<Person>]) -> Bool {
+  every places: List<Size> { not is_answer(places, layout, ranks, avoids) }
 }
 
 pub spec fn is_answer(
   places: [Size],
   layout: Layout,
-  turns: [Size],
+  ranks: [Size],
   avoids: [List<Person>],
 ) -> Bool {
   bench = layout.group_count
-  places.size == turns.size
+  places.size == ranks.size
     and (every place in places { place <= bench })
     and places.count(place => place == bench) == layout.sitting_out
     and (every group in 0..bench {
@@ -57,7 +57,7 @@ pub spec fn is_answer(
     })
     and (every benched, place in places {
       every player, other in places {
-        if place == bench and other != bench { turns[benched] <= turns[player] }
+        if place == bench and other != bench { ranks[benched] <= ranks[player] }
       }
     })
     and keeps_apart(places, bench, avoids)
@@ -80,7 +80,7 @@ pub fn search(start: Seating, avoids: [List<Person>], max_steps: Size) -> Outcom
     seating.rearranges(start) and separates(seating.groups(), avoids)
   }
 
-  claim if result is :impossible { is_impossible(start.layout, start.turns, avoids) }
+  claim if result is :impossible { is_impossible(start.layout, start.ranks, avoids) }
 
   var partial = Partial.new(start)
 
@@ -181,13 +181,13 @@ fn Partial.ways_to_place(self, person: Person, avoids: [Person]) -> List<Partial
 // Returns what fairness allows each person, given any one fair seating.
 pub fn duties(seating: Seating) -> List<Duty> {
   claim never panics
-  claim are_duties(result, seating.turns, seating.layout.sitting_out)
+  claim are_duties(result, seating.ranks, seating.layout.sitting_out)
 
-  cutoff = seating.order[..seating.layout.sitting_out].map(person => seating.turns[person]).max()
+  cutoff = seating.order[..seating.layout.sitting_out].map(person => seating.ranks[person]).max()
   proof cutoff_is_right(seating, cutoff)
-  seating.turns.map(turns => match cutoff {
-    some(most) if turns < most => Duty.must_sit_out
-    some(most) if turns == most => Duty.may_sit_out
+  seating.ranks.map(rank => match cutoff {
+    some(most) if rank < most => Duty.must_sit_out
+    some(most) if rank == most => Duty.may_sit_out
     else => Duty.must_play
   })
 }

@@ -3,24 +3,24 @@ import ./layout { Layout, Leftovers, plan }
 
 // Tries every order of the people who aren't yet seated, with no shortcuts. `places` has each
 // seat's group, or none for the bench.
-fn can_finish(seated: [Person], places: [Size?], turns: [Size], avoids: [List<Person>]) -> Bool {
+fn can_finish(seated: [Person], places: [Size?], ranks: [Size], avoids: [List<Person>]) -> Bool {
   max_depth 10
 
   if seated.size == places.size { return true }
   for person in 0..places.size {
     order = seated + [person]
-    if seated.has(person) or not is_allowed(order, places, turns, avoids) { continue }
-    if can_finish(order, places, turns, avoids) { return true }
+    if seated.has(person) or not is_allowed(order, places, ranks, avoids) { continue }
+    if can_finish(order, places, ranks, avoids) { return true }
   }
 
   false
 }
 
-fn is_allowed(order: [Person], places: [Size?], turns: [Size], avoids: [List<Person>]) -> Bool {
+fn is_allowed(order: [Person], places: [Size?], ranks: [Size], avoids: [List<Person>]) -> Bool {
   for seat, person in order {
     for other_seat, other in order {
       if places[seat] is none {
-        if places[other_seat] is not none and turns[person] > turns[other] { return false }
+        if places[other_seat] is not none and ranks[person] > ranks[other] { return false }
       } else if places[seat] == places[other_seat] and avoids[person].has(other) {
         return false
       }
@@ -55,16 +55,16 @@ test "it finds a seating exactly when trying every order does" {
   for _ in 0..1_500 {
     count = rng.between(4, 7)
     shape = plan(count, rng.between(2, 4), Leftovers.all[rng.below(3)]) else panic("4 make a group")
-    turns = List.filled_by(count, _ => Size(rng.below(3)))
+    ranks = List.filled_by(count, _ => Size(rng.below(3)))
     avoids = random_avoids(List.filled(count, none), rng.float() * 0.7, edit rng)
     places = places_of_seats(shape)
-    match search(Seating.random(shape, turns, edit rng), avoids, 1_000_000) {
+    match search(Seating.random(shape, ranks, edit rng), avoids, 1_000_000) {
       :found(seating) => {
-        expect is_allowed(seating.order, places, turns, avoids)
+        expect is_allowed(seating.order, places, ranks, avoids)
         found += 1
       }
       :impossible => {
-        expect not can_finish([], places, turns, avoids)
+        expect not can_finish([], places, ranks, avoids)
         impossible += 1
       }
       :out_of_steps => panic("seven people can't take a million steps")
@@ -97,7 +97,7 @@ fn has_person(set: Int, person: Person) -> Bool { ((set >> person) & 1) == 1 }
 
 // Lists every set of people who can fill the groups, and looks for one that leaves a fair bench.
 // That's quick enough for twice as many people as trying every order is.
-fn has_seating(shape: Layout, turns: [Size], avoids: [List<Person>]) -> Bool {
+fn has_seating(shape: Layout, ranks: [Size], avoids: [List<Person>]) -> Bool {
   var playing: List<Int> = [0]
   for group in 0..shape.group_count {
     var reached = Set<Int>()
@@ -110,10 +110,9 @@ fn has_seating(shape: Layout, turns: [Size], avoids: [List<Person>]) -> Bool {
     playing = reached.keys()
   }
 
-  playing.any(set => every benched, own_turns in turns {
-    has_person(set, benched) or every player, other_turns in turns {
-      not has_person(set, player) or own_turns <= other_turns
-    }
+  playing.any(set => every benched, own_rank in ranks {
+    has_person(set, benched)
+      or every player, other_rank in ranks { not has_person(set, player) or own_rank <= other_rank }
   })
 }
 
@@ -124,15 +123,15 @@ test "it agrees with trying every set of players, in up to seven groups or group
   for _ in 0..100 {
     count = rng.between(10, 15)
     shape = plan(count, size, Leftovers.all[rng.below(3)]) else panic("10 make a group")
-    turns = List.filled_by(count, _ => Size(rng.below(3)))
+    ranks = List.filled_by(count, _ => Size(rng.below(3)))
     avoids = random_avoids(List.filled(count, none), chance * (0.7 + rng.float() * 0.5), edit rng)
-    match search(Seating.random(shape, turns, edit rng), avoids, 100_000_000) {
+    match search(Seating.random(shape, ranks, edit rng), avoids, 100_000_000) {
       :found(seating) => {
-        expect is_allowed(seating.order, places_of_seats(shape), turns, avoids)
+        expect is_allowed(seating.order, places_of_seats(shape), ranks, avoids)
         found += 1
       }
       :impossible => {
-        expect not has_seating(shape, turns, avoids)
+        expect not has_seating(shape, ranks, avoids)
         impossible += 1
       }
       :out_of_steps => panic("fifteen people don't need this many steps")
@@ -146,14 +145,14 @@ test "it finds a seating that was planted among very many groups, or very large 
   (count, size) = each((45, 2), (203, 2), (100, 7), (150, 12), (131, 40), (205, 100))
   shape = plan(count, size, each(Leftovers.all)) else panic("there are enough for a group")
   var rng = random.new(count)
-  turns = List.filled_by(count, _ => Size(rng.below(3)))
+  ranks = List.filled_by(count, _ => Size(rng.below(3)))
 
   // All pairs are forbidden, apart from those who share a group in this seating.
-  planted = Seating.random(shape, turns, edit rng)
+  planted = Seating.random(shape, ranks, edit rng)
   avoids = random_avoids(planted.group_of_each(), 1.0, edit rng)
-  outcome = search(Seating.random(shape, turns, edit rng), avoids, 1_000_000)
+  outcome = search(Seating.random(shape, ranks, edit rng), avoids, 1_000_000)
   expect outcome is :found(seating)
-    and is_allowed(seating.order, places_of_seats(shape), turns, avoids)
+    and is_allowed(seating.order, places_of_seats(shape), ranks, avoids)
 }
 
 test "every way to group ten people is listed once" {

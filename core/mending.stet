@@ -271,7 +271,7 @@ fn seat(
   var open = copy tables.open()
   rng.shuffle(edit rest)
   rng.shuffle(edit open)
-  rest.sort_by(person => (task.start.turns[person], task.homes[person] is not :bench))
+  rest.sort_by(person => (task.start.ranks[person], task.homes[person] is not :bench))
   for person in rest[share.sitting_out..] { room.add_cheapest(person, task.links[person], open) }
   room.table_of
 }

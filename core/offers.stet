@@ -13,8 +13,7 @@ pub fn by_person(offers: [Text], roster: [Text]) -> List<Bool> {
   roster.map(name => names.has(name))
 }
 
-// Ranks people for the bench by their turns, and then puts those who offered first. A Seating can
-// take these in place of the turns.
+// Ranks people for the bench by their turns, and then puts those who offered first.
 pub fn ranks(turns: [Size], offered: [Bool]) -> List<Size> {
   proved require offered.size == turns.size
   claim are_ranks(result, turns, offered)

@@ -8,38 +8,38 @@ import ./layout { Layout }
 // A position in the roster.
 pub type Person = Size
 
-// `order` has the person in each seat, and `turns` has how often each person has sat out. Only how
-// the turns compare matters, so a draw gives ranks in their place, which also favor offers.
+// `order` has the person in each seat. `ranks` has each person's rank in the line for the bench,
+// where the lowest sit out first and equals may trade places. Only how the ranks compare matters.
 pub type Seating {
   pub readonly layout: Layout,
   pub readonly order: List<Person>,
-  pub readonly turns: List<Size>,
+  pub readonly ranks: List<Size>,
 }
-  claim @order.size == @turns.size and @layout.people() == @turns.size
-  claim every person in @order { person < @turns.size }
-  claim is_permutation(@order, range_list(0, @turns.size))
+  claim @order.size == @ranks.size and @layout.people() == @ranks.size
+  claim every person in @order { person < @ranks.size }
+  claim is_permutation(@order, range_list(0, @ranks.size))
   claim every benched in 0..@layout.sitting_out {
     every seat in @layout.sitting_out..@order.size {
-      @turns[@order[benched]] <= @turns[@order[seat]]
+      @ranks[@order[benched]] <= @ranks[@order[seat]]
     }
   }
 
-// Seats everyone at random, apart from giving the bench to those who have sat out least.
-pub fn Seating.random(layout: Layout, turns: [Size], edit rng: random.Rng) -> Seating {
-  proved require layout.people() == turns.size
-  claim result.layout == layout and result.turns == turns
+// Seats everyone at random, apart from giving the bench to those with the lowest ranks.
+pub fn Seating.random(layout: Layout, ranks: [Size], edit rng: random.Rng) -> Seating {
+  proved require layout.people() == ranks.size
+  claim result.layout == layout and result.ranks == ranks
 
-  var order = List.filled_by(turns.size, person => Person(person))
-  prove order == range_list(0, turns.size)
+  var order = List.filled_by(ranks.size, person => Person(person))
+  prove order == range_list(0, ranks.size)
   rng.shuffle(edit order)
-  order.sort_by(person => turns[person])
+  order.sort_by(person => ranks[person])
 
-  // Without this, people who have sat out equally often would tend to share a group.
+  // Without this, people of equal rank would tend to share a group.
   spec sorted = order
-  prove is_permutation(sorted, range_list(0, turns.size))
+  prove is_permutation(sorted, range_list(0, ranks.size))
   rng.shuffle(edit order[layout.sitting_out..])
   prove is_permutation(order, sorted)
-  Seating { layout, order, turns }
+  Seating { layout, order, ranks }
 }
 
 // Gives each person the group that `group_of` does, as long as that's fair and fits the layout.
@@ -48,17 +48,17 @@ pub fn Seating.regrouped(self, group_of: [Size?]) -> Seating {
 
   var order = copy @order
   order.sort_by(person => group_of[person] is not none)
-  order.sort_by(person => @turns[person])
+  order.sort_by(person => @ranks[person])
   spec sorted = order
-  prove is_permutation(sorted, range_list(0, @turns.size))
+  prove is_permutation(sorted, range_list(0, @ranks.size))
   order[@layout.sitting_out..].sort_by(person => group_of[person] else 0)
   prove is_permutation(order, sorted)
-  Seating { layout: @layout, order, turns: @turns }
+  Seating { layout: @layout, order, ranks: @ranks }
 }
 
 // True if two seatings differ only in who sits where.
 pub spec fn Seating.rearranges(self, other: Seating) -> Bool {
-  @layout == other.layout and @turns == other.turns
+  @layout == other.layout and @ranks == other.ranks
 }
 
 pub proof fn has_every_number(order: [Size], number: Int) {
@@ -77,7 +77,7 @@ pub spec fn Seating.seat_of(self, person: Int) -> Int {
     if seated == person { result == seat }
   }
 
-  proof permutation_distinct(@order, range_list(0, @turns.size), each => each)
+  proof permutation_distinct(@order, range_list(0, @ranks.size), each => each)
   proof has_every_number(@order, person)
 
   @order.find_where(seated => seated == person) else 0
@@ -101,10 +101,10 @@ pub spec fn are_together(groups: [Size?], first: Int, second: Int) -> Bool {
     and group == other
 }
 
-// Someone on the bench may only trade with a person in a group who has sat out equally often.
+// Someone on the bench may only trade with a person in a group who has the same rank.
 pub fn Seating.can_swap(self, first: Size, second: Size) -> Bool {
   (first < @layout.sitting_out) == (second < @layout.sitting_out)
-    or @turns[@order[first]] == @turns[@order[second]]
+    or @ranks[@order[first]] == @ranks[@order[second]]
 }
 
 // Each person's group after two of them have traded places.
@@ -187,7 +187,7 @@ pub proof fn joined_by_name(round: Round, groups: [Size?], roster: [Text]) {
 
 // Puts names to the seats.
 pub fn Seating.round(self, roster: [Text]) -> Round {
-  proved require roster.size == @turns.size
+  proved require roster.size == @ranks.size
   claim every name: Text { result.places_of(name) == roster.count_of(name) }
   claim result.sitting_out.size == @layout.sitting_out
   claim every seat, name in result.sitting_out { name == roster[@order[seat]] }

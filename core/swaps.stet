@@ -72,13 +72,13 @@ type Scored<N: Number + Total> {
 // True if no fair swap of two people would lower the cost.
 pub spec fn is_settled(
   groups: [Size?],
-  turns: [Size],
+  ranks: [Size],
   links: [List<Link>],
   anchors: [Anchor],
 ) -> Bool {
-  groups.size == links.size and turns.size == links.size and every person in 0..links.size {
+  groups.size == links.size and ranks.size == links.size and every person in 0..links.size {
     every other in 0..links.size {
-      if is_fair_trade(groups, turns, person, other) {
+      if is_fair_trade(groups, ranks, person, other) {
         double_total(traded(groups, person, other), links, anchors)
           >= double_total(groups, links, anchors)
       }
@@ -86,10 +86,10 @@ pub spec fn is_settled(
   }
 }
 
-pub spec fn is_fair_trade(groups: [Size?], turns: [Size], first: Int, second: Int) -> Bool {
-  require turns.size == groups.size, 0 <= first < groups.size, 0 <= second < groups.size
+pub spec fn is_fair_trade(groups: [Size?], ranks: [Size], first: Int, second: Int) -> Bool {
+  require ranks.size == groups.size, 0 <= first < groups.size, 0 <= second < groups.size
 
-  (groups[first] is none) == (groups[second] is none) or turns[first] == turns[second]
+  (groups[first] is none) == (groups[second] is none) or ranks[first] == ranks[second]
 }
 
 // Returns a seating that costs no more than `start`, and that no single fair swap would improve.
@@ -107,7 +107,7 @@ pub fn improve(
   claim result.rearranges(start)
   claim double_total(result.groups(), links, anchors)
     <= double_total(start.groups(), links, anchors)
-  claim is_settled(result.groups(), result.turns, links, anchors)
+  claim is_settled(result.groups(), result.ranks, links, anchors)
 
   if fits_int(links, anchors) {
     search<Int>(start, links, anchors, max_steps, edit rng)
@@ -135,7 +135,7 @@ fn search<N: Number + Total>(
   claim result.rearranges(start)
   claim double_total(result.groups(), links, anchors)
     <= double_total(start.groups(), links, anchors)
-  claim is_settled(result.groups(), result.turns, links, anchors)
+  claim is_settled(result.groups(), result.ranks, links, anchors)
 
   var current = Scored<N>.new(start, links, anchors), steps = 0
   var best = copy current
@@ -235,7 +235,7 @@ fn Scored.sweep(edit self, links: [List<Link>], accept: Accept, edit rng: random
   claim @is_right(links) and @seating.rearranges(old @seating) and @anchors == old @anchors
   claim 0 <= @total <= old @total and result > 0
   claim if accept is :only_gains and @total == old @total {
-    is_settled(@group_of, @seating.turns, links, @anchors)
+    is_settled(@group_of, @seating.ranks, links, @anchors)
   }
 
   // Those on the bench have no links to pay for, but they may be anchored somewhere else.

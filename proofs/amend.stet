@@ -47,7 +47,7 @@ proof fn seated_keeps_rules(
   history: History,
 ) {
   require is_by_position(turns, avoids, roster, keep_apart, history),
-    respects_turns(seats.turns, turns)
+    respects_turns(seats.ranks, turns)
   require seating.is_named(round, seats.groups(), roster), apart.separates(seats.groups(), avoids)
   require fits(round, seats.layout),
     every name: Text { round.places_of(name) == roster.count_of(name) }
@@ -95,19 +95,19 @@ spec fn moves_at(groups: [Size?], tables: Tables, homes: [Place]) -> Int {
 // True if no fair swap that keeps the pairs apart would move fewer, or as few at a lower cost.
 spec fn is_closest_nearby(
   groups: [Size?],
-  turns: [Size],
+  ranks: [Size],
   links: [List<Link>],
   avoids: [List<Person>],
   tables: Tables,
   homes: [Place],
 ) -> Bool {
   groups.size == links.size
-    and turns.size == links.size
+    and ranks.size == links.size
     and homes.size == links.size
     and every first in 0..links.size {
       every second in 0..links.size {
         swapped = seating.traded(groups, first, second)
-        if swaps.is_fair_trade(groups, turns, first, second) and apart.separates(swapped, avoids) {
+        if swaps.is_fair_trade(groups, ranks, first, second) and apart.separates(swapped, avoids) {
           moves_at(swapped, tables, homes) > moves_at(groups, tables, homes)
             or (moves_at(swapped, tables, homes) == moves_at(groups, tables, homes)
               and swaps.double_cost(swapped, links) >= swaps.double_cost(groups, links))
@@ -148,7 +148,7 @@ proof fn pull_is_moves(
 // A move costs more than any change in the links could save.
 proof fn moves_come_first(
   groups: [Size?],
-  turns: [Size],
+  ranks: [Size],
   links: [List<Link>],
   anchors: [Anchor],
   avoids: [List<Person>],
@@ -156,18 +156,18 @@ proof fn moves_come_first(
   homes: [Place],
   cost: Int,
 ) {
-  require is_best_nearby(groups, turns, links, anchors, avoids), swaps.are_balanced(links)
+  require is_best_nearby(groups, ranks, links, anchors, avoids), swaps.are_balanced(links)
   require cost > swaps.all_links(links), links.size <= 1 << 48
   require homes.size == links.size, anchors.size == links.size
   require every person, home in homes { tables.is_anchor(anchors[person], home, cost) }
   require every group in groups { (group else -1) < tables.open_count }
-  claim is_closest_nearby(groups, turns, links, avoids, tables, homes)
+  claim is_closest_nearby(groups, ranks, links, avoids, tables, homes)
 
   swaps.cost_is_bounded(groups, links)
   prove every first in 0..links.size {
     every second in 0..links.size {
       swapped = seating.traded(groups, first, second)
-      if swaps.is_fair_trade(groups, turns, first, second) and apart.separates(swapped, avoids) {
+      if swaps.is_fair_trade(groups, ranks, first, second) and apart.separates(swapped, avoids) {
         moves_at(swapped, tables, homes) > moves_at(groups, tables, homes)
           or (moves_at(swapped, tables, homes) == moves_at(groups, tables, homes)
             and swaps.double_cost(swapped, links) >= swaps.double_cost(groups, links))
@@ -266,13 +266,13 @@ proof fn best_by_name(
   keep_apart: [Pair],
   history: History,
 ) {
-  require is_by_position(seats.turns, avoids, roster, keep_apart, history),
+  require is_by_position(seats.ranks, avoids, roster, keep_apart, history),
     are_penalties(links, roster, history)
   require is_rearranged(round, seated, order), seating.is_named(seated, seats.groups(), roster)
   require tables.is_table_order(order), is_permutation(closed, tables.order[tables.open_count..])
   require are_homes(homes, announced, roster, tables),
     keeps_rules(round, roster, keep_apart, history)
-  require is_closest_nearby(seats.groups(), seats.turns, links, avoids, tables, homes)
+  require is_closest_nearby(seats.groups(), seats.ranks, links, avoids, tables, homes)
   claim has_no_better_swap(round, closed, announced, roster, keep_apart, history)
 
   groups = seats.groups()
@@ -302,8 +302,8 @@ proof fn best_by_name(
     moves_by_name(swapped, after, traded, tables, order, closed, announced, homes, roster)
     apart.apart_by_name(swapped, after, avoids, keep_apart, roster)
     if keeps_rules(swapped, roster, keep_apart, history) {
-      prove swaps.is_fair_trade(numbered, seats.turns, first, second)
-      prove swaps.is_fair_trade(groups, seats.turns, first, second)
+      prove swaps.is_fair_trade(numbered, seats.ranks, first, second)
+      prove swaps.is_fair_trade(groups, seats.ranks, first, second)
     }
   }
 }

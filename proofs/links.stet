@@ -167,15 +167,15 @@ proof fn apart_pays_no_bars(
 // True if no fair swap that keeps the pairs apart would lower the cost.
 spec fn is_best_nearby(
   groups: [Size?],
-  turns: [Size],
+  ranks: [Size],
   links: [List<Link>],
   anchors: [Anchor],
   avoids: [List<Person>],
 ) -> Bool {
-  groups.size == links.size and turns.size == links.size and every first in 0..links.size {
+  groups.size == links.size and ranks.size == links.size and every first in 0..links.size {
     every second in 0..links.size {
       swapped = seating.traded(groups, first, second)
-      if swaps.is_fair_trade(groups, turns, first, second) and apart.separates(swapped, avoids) {
+      if swaps.is_fair_trade(groups, ranks, first, second) and apart.separates(swapped, avoids) {
         swaps.double_total(swapped, links, anchors) >= swaps.double_total(groups, links, anchors)
       }
     }
@@ -184,17 +184,17 @@ spec fn is_best_nearby(
 
 proof fn settled_is_best(
   groups: [Size?],
-  turns: [Size],
+  ranks: [Size],
   links: [List<Link>],
   base: [List<Link>],
   anchors: [Anchor],
   avoids: [List<Person>],
   cost: Int,
 ) {
-  require swaps.is_settled(groups, turns, links, anchors),
+  require swaps.is_settled(groups, ranks, links, anchors),
     are_barred(links, base, avoids, cost),
     apart.separates(groups, avoids)
-  claim is_best_nearby(groups, turns, base, anchors, avoids)
+  claim is_best_nearby(groups, ranks, base, anchors, avoids)
 
   apart_pays_no_bars(groups, links, base, avoids, cost)
 }

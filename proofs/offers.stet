@@ -62,8 +62,8 @@ proof fn ranks_put_offers_first(
   links: [List<Link>],
   avoids: [List<Person>],
 ) {
-  require offering.are_ranks(seats.turns, turns, offered)
-  require is_best_nearby(seats.groups(), seats.turns, links, [], avoids)
+  require offering.are_ranks(seats.ranks, turns, offered)
+  require is_best_nearby(seats.groups(), seats.ranks, links, [], avoids)
   claim passes_over_no_offer(seats.groups(), turns, offered)
   claim is_best_for_offers(seats.groups(), turns, offered, links, avoids)
 }

@@ -8,15 +8,15 @@ spec fn waiting_for_bench(duties: [Duty], place_of: [Size?]) -> Int {
     .count(person => place_of[person] is none and duties[person] is not :must_play)
 }
 
-// True if these duties fill a bench of this size with those who have had the fewest turns.
-spec fn are_duties(duties: [Duty], turns: [Size], sitting_out: Int) -> Bool {
-  duties.size == turns.size
+// True if these duties fill a bench of this size with those who have the lowest ranks.
+spec fn are_duties(duties: [Duty], ranks: [Size], sitting_out: Int) -> Bool {
+  duties.size == ranks.size
     and duties.count(duty => duty is :must_sit_out) <= sitting_out
     and sitting_out <= duties.count(duty => duty is not :must_play)
     and every first, duty in duties {
       every second, other in duties {
-        (if allows(duty, true) and allows(other, false) { turns[first] <= turns[second] })
-          and (if turns[first] == turns[second] { duty == other })
+        (if allows(duty, true) and allows(other, false) { ranks[first] <= ranks[second] })
+          and (if ranks[first] == ranks[second] { duty == other })
       }
     }
 }
@@ -30,7 +30,7 @@ spec fn Partial.is_like(self, other: Partial) -> Bool {
 spec fn Partial.is_for(self, start: Seating) -> Bool {
   @bench == start.layout.group_count
     and are_sizes(@sizes, start.layout)
-    and are_duties(@duties, start.turns, start.layout.sitting_out)
+    and are_duties(@duties, start.ranks, start.layout.sitting_out)
 }
 
 // True if these people have places, and so have all who must sit out.
@@ -96,22 +96,22 @@ proof fn count_by_seat<T: Exact>(seating: Seating, values: [T], test: fn(T) -> B
 proof fn cutoff_is_right(seating: Seating, cutoff: Size?) {
   require (cutoff is none) == (seating.layout.sitting_out == 0)
   require if cutoff is some(most) {
-    (every seat in 0..seating.layout.sitting_out { seating.turns[seating.order[seat]] <= most })
-      and any seat in 0..seating.layout.sitting_out { seating.turns[seating.order[seat]] == most }
+    (every seat in 0..seating.layout.sitting_out { seating.ranks[seating.order[seat]] <= most })
+      and any seat in 0..seating.layout.sitting_out { seating.ranks[seating.order[seat]] == most }
   }
 
   claim if cutoff is some(most) {
-    seating.turns.count(turns => turns < most) < seating.layout.sitting_out
-      and seating.layout.sitting_out <= seating.turns.count(turns => turns <= most)
+    seating.ranks.count(rank => rank < most) < seating.layout.sitting_out
+      and seating.layout.sitting_out <= seating.ranks.count(rank => rank <= most)
   }
 
   if cutoff is some(most) {
-    count_by_seat(seating, seating.turns, turns => turns < most)
-    count_by_seat(seating, seating.turns, turns => turns <= most)
-    seated = seating.order.map(person => seating.turns[person])
+    count_by_seat(seating, seating.ranks, rank => rank < most)
+    count_by_seat(seating, seating.ranks, rank => rank <= most)
+    seated = seating.order.map(person => seating.ranks[person])
     benched = seating.layout.sitting_out
-    prove seated[benched..].count(turns => turns < most) == 0
-    prove seated[..benched].count(turns => turns <= most) == benched
+    prove seated[benched..].count(rank => rank < most) == 0
+    prove seated[..benched].count(rank => rank <= most) == benched
   }
 }
 

@@ -245,7 +245,7 @@ proof fn step_skips_nothing(
 
 // Every fair answer gives each person what their duty allows.
 proof fn answer_is_plan(partial: Partial, start: Seating, avoids: [List<Person>], places: [Size]) {
-  require partial.is_for(start), is_answer(places, start.layout, start.turns, avoids)
+  require partial.is_for(start), is_answer(places, start.layout, start.ranks, avoids)
   claim is_plan(partial.task(avoids), places)
 
   bench = partial.bench
@@ -264,10 +264,10 @@ proof fn answer_is_plan(partial: Partial, start: Seating, avoids: [List<Person>]
 proof fn no_plan_is_no_answer(partial: Partial, start: Seating, avoids: [List<Person>]) {
   require partial.is_for(start),
     every places: List<Size> { not is_plan(partial.task(avoids), places) }
-  claim is_impossible(start.layout, start.turns, avoids)
+  claim is_impossible(start.layout, start.ranks, avoids)
 
   prove every places: List<Size> {
-    if is_answer(places, start.layout, start.turns, avoids) {
+    if is_answer(places, start.layout, start.ranks, avoids) {
       is_plan(partial.task(avoids), places)
     }
   } by {

@@ -318,7 +318,7 @@ spec fn Scored.is_no_better(
   require @is_right(links), person < links.size, other < links.size
 
   @group_of[person] == @group_of[other]
-    or not is_fair_trade(@group_of, @seating.turns, person, other)
+    or not is_fair_trade(@group_of, @seating.ranks, person, other)
     or (best is some(swap)
       and double_total(traded(@group_of, person, other), links, @anchors)
         >= 2 * (@total.widened() + swap.change.widened()))
@@ -341,7 +341,7 @@ spec fn Scored.has_no_gain_before(self, end: Int, links: [List<Link>]) -> Bool {
 proof fn no_gain_is_settled<N: Number + Total>(scored: Scored<N>, links: [List<Link>]) {
   require are_balanced(links), scored.is_right(links)
   claim if scored.has_no_gain_before(links.size, links) {
-    is_settled(scored.group_of, scored.seating.turns, links, scored.anchors)
+    is_settled(scored.group_of, scored.seating.ranks, links, scored.anchors)
   }
 
   groups = scored.group_of
@@ -349,7 +349,7 @@ proof fn no_gain_is_settled<N: Number + Total>(scored: Scored<N>, links: [List<L
   if scored.has_no_gain_before(links.size, links) {
     prove every person in 0..links.size {
       every other in 0..links.size {
-        if is_fair_trade(groups, seats.turns, person, other) {
+        if is_fair_trade(groups, seats.ranks, person, other) {
           double_total(traded(groups, person, other), links, scored.anchors)
             >= double_total(groups, links, scored.anchors)
         }
