@@ -3,7 +3,7 @@
 // out by arithmetic how many each camp has.
 
 import random
-import ./exhaustive
+import ./duty
 import ./layout { Layout }
 import ./seating { Person, Seating }
 
@@ -28,7 +28,7 @@ pub fn share_out(start: Seating, avoids: [List<Person>]) -> List<Share>? {
   camps = split(avoids)
   if camps.size == 1 { return none }
 
-  duties = exhaustive.duties(start)
+  duties = duty.duties(start)
   var shares = List<Share>()
   for people in camps {
     share = try share_of(people, start.layout)

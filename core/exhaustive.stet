@@ -4,13 +4,11 @@
 part proofs/exhaustive, proofs/impossible
 
 import ./apart { are_mutual, separates }
+import ./duty { Duty, allows, are_duties, duties }
 import ./layout { Layout }
-import ./seating { Person, Seating }
+import ./seating { Person, Seating, count_by_seat }
 
 pub type Outcome = found(Seating) | impossible | out_of_steps
-
-// What fairness allows a person this round.
-pub type Duty = must_sit_out | may_sit_out | must_play
 
 // A seating that's partly filled in. A place is a group's number, or `bench`, which follows them.
 // `optional_players` is how many more of those who may sit out can be spared for the groups.
@@ -31,10 +29,6 @@ type Partial {
   claim every place, size in @sizes { @room[place] + @place_of.count(at => at == place) == size }
   claim @room.sum() == @place_of.count(at => at is none)
   claim @optional_players + @room[@bench] == waiting_for_bench(@duties, @place_of)
-
-spec fn allows(duty: Duty, sits_out: Bool) -> Bool {
-  if sits_out { duty is not :must_play } else { duty is not :must_sit_out }
-}
 
 // True if every way to fill this layout either benches someone ahead of their turn or puts a
 // forbidden pair together. `places` has each person's group, or the next number for the bench.
@@ -176,20 +170,6 @@ fn Partial.ways_to_place(self, person: Person, avoids: [Person]) -> List<Partial
   }
 
   ways
-}
-
-// Returns what fairness allows each person, given any one fair seating.
-pub fn duties(seating: Seating) -> List<Duty> {
-  claim never panics
-  claim are_duties(result, seating.ranks, seating.layout.sitting_out)
-
-  cutoff = seating.order[..seating.layout.sitting_out].map(person => seating.ranks[person]).max()
-  proof cutoff_is_right(seating, cutoff)
-  seating.ranks.map(rank => match cutoff {
-    some(most) if rank < most => Duty.must_sit_out
-    some(most) if rank == most => Duty.may_sit_out
-    else => Duty.must_play
-  })
 }
 
 // Starts with only those who must sit out.

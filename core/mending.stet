@@ -6,7 +6,7 @@ import ./apart
 import ./camps { Share }
 import ./changes { Place }
 import ./closing { Stayers }
-import ./exhaustive { Duty }
+import ./duty { Duty }
 import ./seating { Person, Seating }
 import ./swaps { Link }
 import ./tables { Tables }
@@ -43,7 +43,7 @@ pub fn propose(task: Task, tables: Tables, max_steps: Size, edit rng: random.Rng
   proved require task.is_sound()
   claim result.seating.rearranges(task.start) and result.tables.rearranges(tables)
 
-  duties = exhaustive.duties(task.start)
+  duties = duty.duties(task.start)
   first = match camps.share_out(task.start, task.avoids) {
     some(shares) => Opening.by_camp(shares)
     none => Opening.choose

@@ -68,6 +68,12 @@ pub proof fn has_every_number(order: [Size], number: Int) {
   if 0 <= number < order.size { prove range_list(0, order.size)[number] == number }
 }
 
+// Counting people seat by seat gives the same answer as counting them in the roster's order.
+pub proof fn count_by_seat<T: Exact>(seating: Seating, values: [T], test: fn(T) -> Bool) {
+  require values.size == seating.order.size
+  claim seating.order.map(person => values[person]).count(test) == values.count(test)
+}
+
 // The seat that a person has.
 pub spec fn Seating.seat_of(self, person: Int) -> Int {
   opaque

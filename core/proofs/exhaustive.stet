@@ -8,19 +8,6 @@ spec fn waiting_for_bench(duties: [Duty], place_of: [Size?]) -> Int {
     .count(person => place_of[person] is none and duties[person] is not :must_play)
 }
 
-// True if these duties fill a bench of this size with those who have the lowest ranks.
-spec fn are_duties(duties: [Duty], ranks: [Size], sitting_out: Int) -> Bool {
-  duties.size == ranks.size
-    and duties.count(duty => duty is :must_sit_out) <= sitting_out
-    and sitting_out <= duties.count(duty => duty is not :must_play)
-    and every first, duty in duties {
-      every second, other in duties {
-        (if allows(duty, true) and allows(other, false) { ranks[first] <= ranks[second] })
-          and (if ranks[first] == ranks[second] { duty == other })
-      }
-    }
-}
-
 // True if two Partials differ only in who has been placed.
 spec fn Partial.is_like(self, other: Partial) -> Bool {
   @duties == other.duties and @sizes == other.sizes and @bench == other.bench
@@ -85,34 +72,6 @@ proof fn sizes_add_up(layout: Layout, sizes: [Size], groups: Int) {
   claim layout.sitting_out + sizes[..groups].sum() == layout.seats_before(groups)
 
   if groups > 0 { sizes_add_up(layout, sizes, groups - 1) }
-}
-
-// Counting people seat by seat gives the same answer as counting them in the roster's order.
-proof fn count_by_seat<T: Exact>(seating: Seating, values: [T], test: fn(T) -> Bool) {
-  require values.size == seating.order.size
-  claim seating.order.map(person => values[person]).count(test) == values.count(test)
-}
-
-proof fn cutoff_is_right(seating: Seating, cutoff: Size?) {
-  require (cutoff is none) == (seating.layout.sitting_out == 0)
-  require if cutoff is some(most) {
-    (every seat in 0..seating.layout.sitting_out { seating.ranks[seating.order[seat]] <= most })
-      and any seat in 0..seating.layout.sitting_out { seating.ranks[seating.order[seat]] == most }
-  }
-
-  claim if cutoff is some(most) {
-    seating.ranks.count(rank => rank < most) < seating.layout.sitting_out
-      and seating.layout.sitting_out <= seating.ranks.count(rank => rank <= most)
-  }
-
-  if cutoff is some(most) {
-    count_by_seat(seating, seating.ranks, rank => rank < most)
-    count_by_seat(seating, seating.ranks, rank => rank <= most)
-    seated = seating.order.map(person => seating.ranks[person])
-    benched = seating.layout.sitting_out
-    prove seated[benched..].count(rank => rank < most) == 0
-    prove seated[..benched].count(rank => rank <= most) == benched
-  }
 }
 
 proof fn one_is_placed(duties: [Duty], place_of: [Size?], person: Person, place: Size) {
