@@ -145,12 +145,6 @@ pub fn amend(
   }
 }
 
-// True if a round has as many groups, and as many sitting out, as a draw would give.
-spec fn is_sized(round: Round, roster: [Text], size: GroupSize, leftovers: Leftovers) -> Bool {
-  round.groups.size == layout.groups_needed(roster.size, size, leftovers)
-    and round.sitting_out.size == layout.fewest_sitting_out(roster.size, size, leftovers)
-}
-
 // True if no swap that keeps the rules would move fewer people, or as few and be fresher.
 spec fn has_no_better_swap(
   round: Round,
@@ -264,7 +258,7 @@ fn revise(
   round = changes.stayers_first(announced, seated.reordered(order), closed, roster)
   proof seated_keeps_rules(seated, seats, turns, avoids, roster, keep_apart, earlier)
   proof rearranged_keeps_rules(round, seated, order, shape, roster, keep_apart, earlier)
-  proof best_by_name(
+  proof closest_by_name(
     round,
     seated,
     seats,

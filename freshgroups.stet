@@ -285,7 +285,7 @@ pub fn draw_with_offers(
   proof seated_keeps_rules(round, seats, turns, avoids, roster, keep_apart, history)
   apart.confirm(round, keep_apart)
 
-  proof freshest_by_name(
+  proof best_for_offers_by_name(
     round,
     seats.groups(),
     turns,
@@ -434,6 +434,12 @@ fn read_request(
 
   shape = plan(roster.size, size, leftovers) else fail :too_few_people
   (people, shape)
+}
+
+// True if a round has as many groups, and as many sitting out, as a draw would give.
+spec fn is_sized(round: Round, roster: [Text], size: GroupSize, leftovers: Leftovers) -> Bool {
+  round.groups.size == layout.groups_needed(roster.size, size, leftovers)
+    and round.sitting_out.size == layout.fewest_sitting_out(roster.size, size, leftovers)
 }
 
 // True if a round places everyone once, in even groups, with the pairs apart and a fair bench.

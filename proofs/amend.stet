@@ -2,15 +2,6 @@
 
 part of freshgroups
 
-// True if a round has this layout, whichever of its groups are the larger ones.
-spec fn fits(round: Round, shape: Layout) -> Bool {
-  round.groups.size == shape.group_count
-    and round.sitting_out.size == shape.sitting_out
-    and every group in round.groups {
-      shape.base_size <= group.size <= shape.base_size + Int(shape.larger_count > 0)
-    }
-}
-
 proof fn even_round_fits(
   round: Round,
   shape: Layout,
@@ -35,26 +26,6 @@ proof fn even_round_fits(
     places_match_lists(groups + [round.sitting_out], roster)
     even_sizes_match(groups, shape)
   }
-}
-
-proof fn seated_keeps_rules(
-  round: Round,
-  seats: Seating,
-  turns: [Size],
-  avoids: [List<Person>],
-  roster: [Text],
-  keep_apart: [Pair],
-  history: History,
-) {
-  require is_by_position(turns, avoids, roster, keep_apart, history),
-    respects_turns(seats.ranks, turns)
-  require seating.is_named(round, seats.groups(), roster), apart.separates(seats.groups(), avoids)
-  require fits(round, seats.layout),
-    every name: Text { round.places_of(name) == roster.count_of(name) }
-  require every seat, name in round.sitting_out { name == roster[seats.order[seat]] }
-  claim keeps_rules(round, roster, keep_apart, history)
-
-  apart.apart_by_name(round, seats.groups(), avoids, keep_apart, roster)
 }
 
 // True if `round` is `seated` with its groups in this order, and the names in each in any order.
@@ -251,7 +222,7 @@ proof fn moves_by_name(
   }
 }
 
-proof fn best_by_name(
+proof fn closest_by_name(
   round: Round,
   seated: Round,
   seats: Seating,

@@ -159,7 +159,7 @@ proof fn taken_by_name(
   claim offers_taken(round, offers, roster) == taken_at(groups, offered)
 }
 
-proof fn freshest_by_name(
+proof fn best_for_offers_by_name(
   round: Round,
   groups: [Size?],
   turns: [Size],

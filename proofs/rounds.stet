@@ -124,6 +124,35 @@ spec fn is_by_position(
     and apart.says_same(avoids, keep_apart, roster)
 }
 
+// True if a round has this layout, whichever of its groups are the larger ones.
+spec fn fits(round: Round, shape: Layout) -> Bool {
+  round.groups.size == shape.group_count
+    and round.sitting_out.size == shape.sitting_out
+    and every group in round.groups {
+      shape.base_size <= group.size <= shape.base_size + Int(shape.larger_count > 0)
+    }
+}
+
+proof fn seated_keeps_rules(
+  round: Round,
+  seats: Seating,
+  turns: [Size],
+  avoids: [List<Person>],
+  roster: [Text],
+  keep_apart: [Pair],
+  history: History,
+) {
+  require is_by_position(turns, avoids, roster, keep_apart, history),
+    respects_turns(seats.ranks, turns)
+  require seating.is_named(round, seats.groups(), roster), apart.separates(seats.groups(), avoids)
+  require fits(round, seats.layout),
+    every name: Text { round.places_of(name) == roster.count_of(name) }
+  require every seat, name in round.sitting_out { name == roster[seats.order[seat]] }
+  claim keeps_rules(round, roster, keep_apart, history)
+
+  apart.apart_by_name(round, seats.groups(), avoids, keep_apart, roster)
+}
+
 // Any round that keeps the rules would be an answer for the exhaustive search.
 proof fn round_is_answer(
   round: Round,
