@@ -346,7 +346,7 @@ fn mend(
   // to it, whatever the moves.
   links = with_bars(base, avoids, 10 * move_cost)
   proof bars_are_right(links, penalties(known), avoids, 10 * move_cost)
-  task = mending.Task { start, homes, avoids, links, move_cost }
+  task = Task { start, duties: duty.duties(start), homes, avoids, links, move_cost }
   best = if homes.size <= small.most_people {
     small.best_plan(task, tables, edit rng)
   } else {

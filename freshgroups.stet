@@ -11,16 +11,18 @@ import random
 import ./core/apart
 import ./core/camps
 import ./core/changes { Revision, place_in }
+import ./core/duty
 import ./core/exhaustive
 import ./core/history as records
 import ./core/layout { GroupSize, Layout, plan }
 import ./core/meetings { Acquaintance }
-import ./core/mending { Plan }
+import ./core/mending
 import ./core/offers as offering
 import ./core/seating { Person, Seating }
 import ./core/small
 import ./core/swaps { Anchor, Link }
 import ./core/tables { Tables }
+import ./core/task { Plan, Task }
 
 pub type History = records.History
 pub type Round = records.Round

@@ -3,10 +3,10 @@
 import graph
 import random
 import ./exhaustive
-import ./mending { Plan, Task }
 import ./seating { Seating }
 import ./swaps
 import ./tables { Tables }
+import ./task { Plan, Task }
 
 // Ten people have 6,300 seatings at most, and eleven have up to 17,325.
 pub const most_people = 10
