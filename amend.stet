@@ -305,6 +305,10 @@ fn still_stands(
   }
 }
 
+// How many moves a proposal will make to split one forbidden pair. If that's not enough, `separate`
+// sees to it, whatever the moves. A change to this changes the answer that a seed gives.
+const moves_per_forbidden_pair = 10
+
 // Finds a seating that keeps the pairs apart, with the fewest moves from `homes` that it can, and
 // then the fewest repeats.
 fn mend(
@@ -342,10 +346,9 @@ fn mend(
   move_cost = swaps.cost_of_all(base) + 1
   proof swaps.cost_is_bounded(start.groups(), base)
 
-  // A proposal gives several moves to split a forbidden pair. If that's not enough, `separate` sees
-  // to it, whatever the moves.
-  links = with_bars(base, avoids, 10 * move_cost)
-  proof bars_are_right(links, penalties(known), avoids, 10 * move_cost)
+  pair_cost = moves_per_forbidden_pair * move_cost
+  links = with_bars(base, avoids, pair_cost)
+  proof bars_are_right(links, penalties(known), avoids, pair_cost)
   task = Task { start, duties: duty.duties(start), homes, avoids, links, move_cost }
   best = if homes.size <= small.most_people {
     small.best_plan(task, tables, edit rng)
