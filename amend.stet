@@ -45,18 +45,10 @@ pub fn amend(
 
   // The round keeps every rule of a drawn one, and only the earlier rounds count for turns.
   claim if succeeds {
-    group_size >= 2
-      and is_sized(result.round, roster, group_size, leftovers)
-      and keeps_rules(result.round, roster, keep_apart, earlier)
-      and every group in result.round.groups {
-        layout.allows_size(leftovers, group_size, group.size)
-      }
+    is_valid(result.round, roster, group_size, keep_apart, earlier, leftovers)
   }
 
-  claim if succeeds {
-    meetings.are_repeats(result.repeats, result.round, roster, earlier)
-      and meetings.are_in_order(result.repeats, roster)
-  }
+  claim if succeeds { lists_repeats(result.repeats, result.round, roster, earlier) }
 
   // The history loses only the round that's replaced.
   claim if succeeds {
@@ -70,16 +62,10 @@ pub fn amend(
 
   // Nobody is told to go anywhere if there's no need, whatever the effort.
   spec has_round = history.rounds.size > 0 and every name: Text { announced.places_of(name) <= 1 }
-  spec fewest_people = if leftovers is :smaller_groups { 2 } else { group_size }
-  spec makes_sense = has_round
-    and group_size >= 2
-    and roster.size >= fewest_people
-    and (every name: Text { roster.count_of(name) <= 1 })
-    and (every pair in keep_apart { pair.0 != pair.1 })
-
+  spec is_sensible = has_round and makes_sense(roster, group_size, keep_apart, leftovers)
   spec remains = changes.what_remains(announced, roster)
 
-  claim if makes_sense
+  claim if is_sensible
       and is_sized(remains, roster, group_size, leftovers)
       and keeps_rules(remains, roster, keep_apart, earlier) {
     succeeds
@@ -92,25 +78,14 @@ pub fn amend(
   }
 
   // The failures mean what they do for a draw.
-  claim makes_sense == (succeeds or fails :impossible or fails :gave_up)
-  claim if makes_sense
-      and every pair in keep_apart { not (roster.has(pair.0) and roster.has(pair.1)) } {
-    succeeds
+  claim is_sensible == (succeeds or fails :impossible or fails :gave_up)
+  claim if is_sensible and has_no_pair_here(roster, keep_apart) { succeeds }
+  claim if fails Problem(problem) {
+    is_true_reason(problem, roster, group_size, keep_apart, earlier, leftovers)
   }
 
   claim if fails :nothing_to_amend { history.rounds.size == 0 }
   claim if fails :announced_twice(name) { announced.places_of(name) > 1 }
-  claim if fails :group_size_below_two { group_size < 2 }
-  claim if fails :listed_twice(name) { roster.count_of(name) > 1 }
-  claim if fails :apart_from_self(name) { keep_apart.has((name, name)) }
-  claim if fails :too_few_people { roster.size < fewest_people }
-  claim if fails :impossible {
-    every round: Round {
-      if is_sized(round, roster, group_size, leftovers) {
-        not keeps_rules(round, roster, keep_apart, earlier)
-      }
-    }
-  }
 
   last = history.rounds.last() else fail HistoryProblem.nothing_to_amend
   _ = positions(last.everyone()) catch :listed_twice(name) {
@@ -143,48 +118,6 @@ pub fn amend(
     closed,
     changes: listed,
   }
-}
-
-// True if no swap that keeps the rules would move fewer people, or as few and be fresher.
-spec fn has_no_better_swap(
-  round: Round,
-  closed: [Size],
-  announced: Round,
-  roster: [Text],
-  keep_apart: [Pair],
-  earlier: History,
-) -> Bool {
-  every first in roster {
-    every second in roster {
-      is_no_better(
-        round.with_swap(first, second),
-        round,
-        closed,
-        announced,
-        roster,
-        keep_apart,
-        earlier,
-      )
-    }
-  }
-}
-
-// True if `other` breaks a rule, or moves more people than `round`, or as many and is no fresher.
-spec fn is_no_better(
-  other: Round,
-  round: Round,
-  closed: [Size],
-  announced: Round,
-  roster: [Text],
-  keep_apart: [Pair],
-  earlier: History,
-) -> Bool {
-  extra_moves = changes.moves(announced, other, closed, roster)
-    - changes.moves(announced, round, closed, roster)
-  not keeps_rules(other, roster, keep_apart, earlier)
-    or extra_moves > 0
-    or (extra_moves == 0
-      and meetings.staleness(other, roster, earlier) >= meetings.staleness(round, roster, earlier))
 }
 
 // Returns what's left of the announced round if that will do, and otherwise one that's close to it.

@@ -5,7 +5,7 @@
 
 pub module
 
-part amend, proofs/amend, proofs/links, proofs/offers, proofs/rounds
+part amend, promises, proofs/amend, proofs/links, proofs/offers, proofs/rounds
 
 import random
 import ./core/apart
@@ -77,37 +77,11 @@ pub fn draw(
   max_steps: Size = 20_000_000,
 ) -> Draw fails Problem {
   claim terminates
-
-  // Everyone present has exactly one place, and nobody else has any.
   claim if succeeds {
-    every name: Text { result.round.places_of(name) == Int(roster.has(name)) }
+    is_valid(result.round, roster, group_size, keep_apart, history, leftovers)
   }
 
-  // Groups are even, and of the size that was asked for.
-  claim if succeeds {
-    every group in result.round.groups {
-      layout.allows_size(leftovers, group_size, group.size)
-        and every other in result.round.groups { group.size <= other.size + 1 }
-    }
-  }
-
-  claim if succeeds { apart.are_kept_apart(result.round.groups, keep_apart) }
-
-  // No more people sit out than have to, and nobody does so ahead of their turn.
-  claim if succeeds {
-    group_size >= 2
-      and result.round.sitting_out.size
-        == layout.fewest_sitting_out(roster.size, group_size, leftovers)
-  }
-
-  claim if succeeds {
-    every benched in result.round.sitting_out {
-      every name in roster {
-        result.round.sitting_out.has(name) or history.turns_of(benched) <= history.turns_of(name)
-      }
-    }
-  }
-
+  claim if succeeds { lists_repeats(result.repeats, result.round, roster, history) }
   claim if succeeds { result.history.rounds == history.rounds + [result.round] }
 
   // Nobody's turns are forgotten, even if they're away, and sitting out is always credited.
@@ -117,14 +91,6 @@ pub fn draw(
         == history.turns_of(name) + Int(result.round.sitting_out.has(name))
     }
   }
-
-  // The host is told of every pair who meet again, and of no others.
-  claim if succeeds {
-    meetings.are_repeats(result.repeats, result.round, roster, history)
-  }
-
-  // No pair is listed twice, either way round, so the number of repeats can be trusted.
-  claim if succeeds { meetings.are_in_order(result.repeats, roster) }
 
   // No swap of two people that keeps the rules would have made the round fresher.
   claim if succeeds {
@@ -140,38 +106,12 @@ pub fn draw(
   }
 
   // A request that makes sense is only ever refused because of forbidden pairs who are both here.
-  spec fewest_people = if leftovers is :smaller_groups { 2 } else { group_size }
-  spec makes_sense = group_size >= 2
-    and roster.size >= fewest_people
-    and (every name: Text { roster.count_of(name) <= 1 })
-    and (every pair in keep_apart { pair.0 != pair.1 })
+  spec is_sensible = makes_sense(roster, group_size, keep_apart, leftovers)
 
-  claim makes_sense == (succeeds or fails :impossible or fails :gave_up)
-  claim if makes_sense
-      and every pair in keep_apart { not (roster.has(pair.0) and roster.has(pair.1)) } {
-    succeeds
-  }
-
-  // A refusal names a mistake that the request really has.
-  claim if fails :group_size_below_two { group_size < 2 }
-  claim if fails :listed_twice(name) { roster.count_of(name) > 1 }
-  claim if fails :apart_from_self(name) { keep_apart.has((name, name)) }
-  claim if fails :too_few_people { roster.size < fewest_people }
-
-  // A round is only called impossible if every one with this many groups would break a rule.
-  claim if succeeds {
-    result.round.groups.size == layout.groups_needed(roster.size, group_size, leftovers)
-      and keeps_rules(result.round, roster, keep_apart, history)
-  }
-
-  claim if fails :impossible {
-    every round: Round {
-      if round.groups.size == layout.groups_needed(roster.size, group_size, leftovers)
-          and round.sitting_out.size
-            == layout.fewest_sitting_out(roster.size, group_size, leftovers) {
-        not keeps_rules(round, roster, keep_apart, history)
-      }
-    }
+  claim is_sensible == (succeeds or fails :impossible or fails :gave_up)
+  claim if is_sensible and has_no_pair_here(roster, keep_apart) { succeeds }
+  claim if fails problem {
+    is_true_reason(problem, roster, group_size, keep_apart, history, leftovers)
   }
 
   drawn = draw_with_offers(roster, group_size, keep_apart, history, seed, [], leftovers, max_steps)
@@ -191,16 +131,11 @@ pub fn draw_with_offers(
   max_steps: Size = 20_000_000,
 ) -> DrawWithOffers fails Problem {
   claim terminates
-
-  // No offer bends a rule, so nobody sits out ahead of their turn.
   claim if succeeds {
-    group_size >= 2
-      and is_sized(result.round, roster, group_size, leftovers)
-      and keeps_rules(result.round, roster, keep_apart, history)
-      and every group in result.round.groups {
-        layout.allows_size(leftovers, group_size, group.size)
-      }
+    is_valid(result.round, roster, group_size, keep_apart, history, leftovers)
   }
+
+  claim if succeeds { lists_repeats(result.repeats, result.round, roster, history) }
 
   // Each group's size comes from a plan that knows nothing of the offers.
   claim if succeeds {
@@ -211,10 +146,6 @@ pub fn draw_with_offers(
 
   // The history gains the round, and nothing about the offers.
   claim if succeeds { result.history.rounds == history.rounds + [result.round] }
-  claim if succeeds {
-    meetings.are_repeats(result.repeats, result.round, roster, history)
-      and meetings.are_in_order(result.repeats, roster)
-  }
 
   claim if succeeds {
     result.offers_not_taken == roster.filter(
@@ -223,11 +154,9 @@ pub fn draw_with_offers(
   }
 
   // Unless a pair has to be kept apart, an offer only gives way to another offer, or to a turn.
-  spec has_no_pair_here = every pair in keep_apart {
-    not (roster.has(pair.0) and roster.has(pair.1))
+  claim if succeeds and has_no_pair_here(roster, keep_apart) {
+    offers_go_first(result.round, offers, roster, history)
   }
-
-  claim if succeeds and has_no_pair_here { offers_go_first(result.round, offers, roster, history) }
 
   // No swap that keeps the rules would take more offers, or as many and be fresher.
   claim if succeeds {
@@ -242,24 +171,12 @@ pub fn draw_with_offers(
   }
 
   // The failures mean what they do for `draw`, whatever the offers.
-  spec fewest_people = if leftovers is :smaller_groups { 2 } else { group_size }
-  spec makes_sense = group_size >= 2
-    and roster.size >= fewest_people
-    and (every name: Text { roster.count_of(name) <= 1 })
-    and (every pair in keep_apart { pair.0 != pair.1 })
+  spec is_sensible = makes_sense(roster, group_size, keep_apart, leftovers)
 
-  claim makes_sense == (succeeds or fails :impossible or fails :gave_up)
-  claim if makes_sense and has_no_pair_here { succeeds }
-  claim if fails :group_size_below_two { group_size < 2 }
-  claim if fails :listed_twice(name) { roster.count_of(name) > 1 }
-  claim if fails :apart_from_self(name) { keep_apart.has((name, name)) }
-  claim if fails :too_few_people { roster.size < fewest_people }
-  claim if fails :impossible {
-    every round: Round {
-      if is_sized(round, roster, group_size, leftovers) {
-        not keeps_rules(round, roster, keep_apart, history)
-      }
-    }
+  claim is_sensible == (succeeds or fails :impossible or fails :gave_up)
+  claim if is_sensible and has_no_pair_here(roster, keep_apart) { succeeds }
+  claim if fails problem {
+    is_true_reason(problem, roster, group_size, keep_apart, history, leftovers)
   }
 
   (people, shape) = read_request(roster, group_size, keep_apart, leftovers)
@@ -308,37 +225,6 @@ pub fn draw_with_offers(
     history: History { rounds: history.rounds + [round] },
     offers_not_taken: offering.not_taken(offers, round, roster),
   }
-}
-
-// True if anyone who sits out without offering has had fewer turns than each who offered and plays.
-spec fn offers_go_first(round: Round, offers: [Text], roster: [Text], history: History) -> Bool {
-  every benched in roster {
-    every name in roster {
-      if round.sitting_out.has(benched) and not offers.has(benched) and offers.has(name) {
-        round.sitting_out.has(name) or history.turns_of(benched) < history.turns_of(name)
-      }
-    }
-  }
-}
-
-spec fn offers_taken(round: Round, offers: [Text], roster: [Text]) -> Int {
-  claim if offers.is_empty() { result == 0 }
-
-  roster.count(name => offers.has(name) and round.sitting_out.has(name))
-}
-
-// True if `other` takes fewer offers than `round`, or as many and is no fresher.
-spec fn serves_no_better(
-  other: Round,
-  round: Round,
-  offers: [Text],
-  roster: [Text],
-  history: History,
-) -> Bool {
-  extra_offers = offers_taken(other, offers, roster) - offers_taken(round, offers, roster)
-  extra_offers < 0
-    or (extra_offers == 0
-      and meetings.staleness(other, roster, history) >= meetings.staleness(round, roster, history))
 }
 
 // Finds a seating that takes as many offers as the turns allow. It fails if the pairs prevent that.
@@ -436,26 +322,6 @@ fn read_request(
 
   shape = plan(roster.size, size, leftovers) else fail :too_few_people
   (people, shape)
-}
-
-// True if a round has as many groups, and as many sitting out, as a draw would give.
-spec fn is_sized(round: Round, roster: [Text], size: GroupSize, leftovers: Leftovers) -> Bool {
-  round.groups.size == layout.groups_needed(roster.size, size, leftovers)
-    and round.sitting_out.size == layout.fewest_sitting_out(roster.size, size, leftovers)
-}
-
-// True if a round places everyone once, in even groups, with the pairs apart and a fair bench.
-spec fn keeps_rules(round: Round, roster: [Text], keep_apart: [Pair], history: History) -> Bool {
-  (every name: Text { round.places_of(name) == Int(roster.has(name)) })
-    and (every group in round.groups {
-      every other in round.groups { group.size <= other.size + 1 }
-    })
-    and apart.are_kept_apart(round.groups, keep_apart)
-    and every benched in round.sitting_out {
-      every name in roster {
-        round.sitting_out.has(name) or history.turns_of(benched) <= history.turns_of(name)
-      }
-    }
 }
 
 // Splits up the forbidden pairs. Repeats are left for later, since they'd get in the search's way.
