@@ -2,10 +2,15 @@
 // sharing out fairly the turns at sitting out.
 //
 // People are known by their names, which are compared exactly.
+//
+// This file and amend.stet have the public calls, and promises.stet has the terms that their claims
+// use. The steps that they take are in steps/, and build on the modules in core/.
 
 pub module
 
-part amend, promises, proofs/amend, proofs/links, proofs/offers, proofs/rounds
+part amend, promises
+part steps/offers, steps/request, steps/revise, steps/stages
+part proofs/amend, proofs/links, proofs/offers, proofs/rounds
 
 import random
 import ./core/apart
@@ -225,199 +230,4 @@ pub fn draw_with_offers(
     history: History { rounds: history.rounds + [round] },
     offers_not_taken: offering.not_taken(offers, round, roster),
   }
-}
-
-// Finds a seating that takes as many offers as the turns allow. It fails if the pairs prevent that.
-fn take_every_offer(
-  shape: Layout,
-  turns: [Size],
-  offered: [Bool],
-  known: [List<Acquaintance>],
-  avoids: [List<Person>],
-  max_steps: Size,
-  edit rng: random.Rng,
-) -> Seating fails Problem {
-  proved require shape.people() == turns.size and offered.size == turns.size
-  proved require known.size == turns.size and swaps.are_balanced(penalties(known))
-  proved require avoids.size == turns.size and apart.are_mutual(avoids)
-  claim if succeeds {
-    result.layout == shape
-      and respects_turns(result.ranks, turns)
-      and apart.separates(result.groups(), avoids)
-      and is_best_for_offers(result.groups(), turns, offered, penalties(known), avoids)
-  } else {
-    fails :impossible or fails :gave_up
-  }
-
-  claim if succeeds { passes_over_no_offer(result.groups(), turns, offered) }
-  claim if avoids.all(others => others.is_empty()) { succeeds }
-  claim if fails :impossible and not offered.has(true) {
-    exhaustive.is_impossible(shape, turns, avoids)
-  }
-
-  start = Seating.random(shape, offering.ranks(turns, offered), edit rng)
-  separated = separate(start, avoids, max_steps, edit rng)
-  seats = freshen(separated, known, avoids, [], max_steps, edit rng)
-  proof ranks_put_offers_first(seats, turns, offered, penalties(known), avoids)
-  seats
-}
-
-// Takes what offers it can, when someone who didn't offer may have to sit out to keep a pair apart.
-fn take_some_offers(
-  shape: Layout,
-  turns: [Size],
-  offered: [Bool],
-  known: [List<Acquaintance>],
-  avoids: [List<Person>],
-  max_steps: Size,
-  edit rng: random.Rng,
-) -> Seating fails Problem {
-  proved require shape.people() == turns.size and offered.size == turns.size
-  proved require known.size == turns.size and swaps.are_balanced(penalties(known))
-  proved require avoids.size == turns.size and apart.are_mutual(avoids)
-  claim if succeeds {
-    result.layout == shape
-      and respects_turns(result.ranks, turns)
-      and apart.separates(result.groups(), avoids)
-      and is_best_for_offers(result.groups(), turns, offered, penalties(known), avoids)
-  } else {
-    fails :impossible or fails :gave_up
-  }
-
-  claim if fails :impossible { exhaustive.is_impossible(shape, turns, avoids) }
-
-  start = Seating.random(shape, turns, edit rng)
-  separated = separate(start, avoids, max_steps, edit rng)
-
-  // One offer is worth more than all repeats together.
-  worth = swaps.cost_of_all(links_of(known)) + 1
-  anchors = offering.anchors(offered, worth)
-  seats = freshen(separated, known, avoids, anchors, max_steps, edit rng)
-  proof anchors_put_offers_first(
-    seats.groups(),
-    turns,
-    offered,
-    penalties(known),
-    anchors,
-    avoids,
-    worth,
-  )
-  seats
-}
-
-// Refuses a request that has a mistake in it. Returns each name's position, and the round's layout.
-fn read_request(
-  roster: [Text],
-  group_size: Int,
-  keep_apart: [Pair],
-  leftovers: Leftovers,
-) -> (Map<Text, Person>, Layout) fails Problem {
-  size = GroupSize.of(group_size) else fail :group_size_below_two
-  people = positions(roster)
-
-  // This is likely a slip for someone else's name, and that pair would then go unprotected.
-  if keep_apart.first_where(pair => pair.0 == pair.1) is some(pair) {
-    fail :apart_from_self(pair.0)
-  }
-
-  shape = plan(roster.size, size, leftovers) else fail :too_few_people
-  (people, shape)
-}
-
-// Splits up the forbidden pairs. Repeats are left for later, since they'd get in the search's way.
-fn separate(
-  start: Seating,
-  avoids: [List<Person>],
-  max_steps: Size,
-  edit rng: random.Rng,
-) -> Seating fails Problem {
-  proved require avoids.size == start.order.size and apart.are_mutual(avoids)
-  claim if succeeds { result.rearranges(start) } else { fails :impossible or fails :gave_up }
-  claim if avoids.all(others => others.is_empty()) { succeeds }
-  claim if succeeds { apart.separates(result.groups(), avoids) }
-  claim if fails :impossible { exhaustive.is_impossible(start.layout, start.ranks, avoids) }
-
-  if avoids.all(others => others.is_empty()) { return start }
-  clashes = avoids.map(others => others.map(other => Link { other, cost: 1 }))
-  proof bars_are_right(clashes, no_links(avoids), avoids, 1)
-  seats = swaps.improve(start, clashes, [], max_steps, edit rng)
-  proof cheap_is_apart(seats.groups(), clashes, no_links(avoids), avoids, 1)
-  if swaps.cost(seats, clashes, []) == 0 { return seats }
-  match exhaustive.search(seats, avoids, max_steps) {
-    :found(found) => return found
-    :impossible => fail :impossible
-    :out_of_steps => {}
-  }
-
-  // Once the camps have their own groups, a swap between two camps never gains. So with no steps to
-  // wander in, the swaps are sure to split a pair or two within each camp, if anything could.
-  shares = camps.share_out(start, avoids) else fail :gave_up
-  nearly = swaps.improve(camps.seat(start, shares, edit rng), clashes, [], 0, edit rng)
-  by_camp = swaps.improve(nearly, clashes, [], max_steps, edit rng)
-  if swaps.cost(by_camp, clashes, []) > 0 { fail :gave_up }
-  by_camp
-}
-
-// Lowers the cost of repeats and anchors, in a seating whose forbidden pairs are already apart.
-fn freshen(
-  start: Seating,
-  known: [List<Acquaintance>],
-  avoids: [List<Person>],
-  anchors: [Anchor],
-  max_steps: Size,
-  edit rng: random.Rng,
-) -> Seating {
-  proved require known.size == start.order.size and swaps.are_balanced(penalties(known))
-  proved require avoids.size == start.order.size and apart.are_mutual(avoids)
-  proved require apart.separates(start.groups(), avoids) and anchors.size <= known.size
-  claim result.rearranges(start) and apart.separates(result.groups(), avoids)
-  claim is_best_nearby(result.groups(), result.ranks, penalties(known), anchors, avoids)
-
-  // One forbidden pair costs more than the whole start does, so it's never part of an improvement.
-  // For ten thousand people, that fits in an Int until the history has over 400 billion meetings.
-  base = links_of(known)
-  cost = Int(swaps.cost(start, base, anchors)) + 1
-  links = with_bars(base, avoids, cost)
-  proof bars_are_right(links, penalties(known), avoids, cost)
-  proof apart_pays_no_bars(start.groups(), links, penalties(known), avoids, cost)
-  seats = swaps.improve(start, links, anchors, max_steps, edit rng)
-  proof cheap_is_apart(seats.groups(), links, penalties(known), avoids, cost)
-  proof settled_is_best(seats.groups(), seats.ranks, links, penalties(known), anchors, avoids, cost)
-  seats
-}
-
-fn links_of(known: [List<Acquaintance>]) -> List<List<Link>> {
-  claim result == penalties(known)
-
-  known.map(own => own.map(met => Link { other: met.other, cost: met.penalty }))
-}
-
-// Adds a link of this cost for each forbidden pair.
-fn with_bars(take base: List<List<Link>>, avoids: [List<Person>], cost: Int) -> List<List<Link>> {
-  proved require base.size == avoids.size
-  claim result.size == avoids.size
-    and every person, own in result { own == (old base)[person] + bars(avoids[person], cost) }
-
-  for person, others in avoids {
-    base[person].extend(others.map(other => Link { other, cost }))
-  }
-
-  base
-}
-
-// Returns each name's position in the roster.
-fn positions(roster: [Text]) -> Map<Text, Person> fails Problem {
-  claim succeeds == every name: Text { roster.count_of(name) <= 1 }
-  claim succeeds or (fails :listed_twice(name) and roster.count_of(name) > 1)
-  claim if succeeds { seating.is_index(result, roster) and result.keys() == roster }
-
-  var people = Map<Text, Person>()
-  for at, name in roster {
-    invariant seating.is_index(people, roster[..at]) and people.keys() == roster[..at]
-
-    if people.has(name) { fail :listed_twice(name) }
-    people[name] = at
-  }
-
-  people
 }
