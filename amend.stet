@@ -93,23 +93,16 @@ pub fn amend(
   }
 
   past = History { rounds: history.rounds[..history.rounds.size - 1] }
-  (people, shape) = read_request(roster, group_size, keep_apart, leftovers)
-  avoids = apart.avoided(people, keep_apart)
-  proof apart.avoided_is_right(avoids, people, roster, keep_apart)
-  known = meetings.acquaintances(people, past)
-  proof penalties_are_right(known, roster, past)
-  turns: List<Size> = roster.map(name => past.times_sat_out(name))
-  prove is_by_position(turns, avoids, roster, keep_apart, past)
-  proof impossible_by_name(shape, turns, avoids, roster, keep_apart, past)
-  var rng = random.stream(seed, past.rounds.size)
-  Revision { round, closed } =
-    revise(last, shape, roster, keep_apart, past, turns, avoids, known, max_steps, edit rng)
+  request = Request.new(roster, group_size, keep_apart, past, leftovers)
+  proof impossible_by_name(request)
+  var rng = request.stream(seed)
+  Revision { round, closed } = revise(request, last, max_steps, edit rng)
   apart.confirm(round, keep_apart)
 
   group_of = changes.groups_of(round, roster)
   proof changes.groups_are_named(round, roster)
-  repeats = meetings.repeats(group_of, known, roster)
-  proof meetings.repeats_by_name(repeats, group_of, known, round, roster, past)
+  repeats = meetings.repeats(group_of, request.crowd.known, roster)
+  proof meetings.repeats_by_name(repeats, group_of, request.crowd.known, round, roster, past)
   listed = changes.list(last, round, closed, roster)
   Amendment {
     round,

@@ -184,46 +184,33 @@ pub fn draw_with_offers(
     is_true_reason(problem, roster, group_size, keep_apart, history, leftovers)
   }
 
-  (people, shape) = read_request(roster, group_size, keep_apart, leftovers)
-  avoids = apart.avoided(people, keep_apart)
-  proof apart.avoided_is_right(avoids, people, roster, keep_apart)
-  known = meetings.acquaintances(people, history)
-
-  proof penalties_are_right(known, roster, history)
-  turns: List<Size> = roster.map(name => history.times_sat_out(name))
-  prove is_by_position(turns, avoids, roster, keep_apart, history)
-  proof impossible_by_name(shape, turns, avoids, roster, keep_apart, history)
+  request = Request.new(roster, group_size, keep_apart, history, leftovers)
+  proof impossible_by_name(request)
   offered = offering.by_person(offers, roster)
-
-  // Each round has its own stream, so a host who keeps to one seed still gets a new shuffle.
-  var rng = random.stream(seed, history.rounds.size)
-  seats = take_every_offer(shape, turns, offered, known, avoids, max_steps, edit rng) catch e {
+  var rng = request.stream(seed)
+  seats = take_every_offer(request.crowd, offered, max_steps, edit rng) catch e {
     if not offered.has(true) { fail e }
 
     // With the stream started again, this finds a round whenever a draw with no offers would.
-    rng = random.stream(seed, history.rounds.size)
-    take_some_offers(shape, turns, offered, known, avoids, max_steps, edit rng)
+    rng = request.stream(seed)
+    take_some_offers(request.crowd, offered, max_steps, edit rng)
   }
 
   round = seats.round(roster)
-  proof seated_keeps_rules(round, seats, turns, avoids, roster, keep_apart, history)
+  proof seated_keeps_rules(round, seats, request)
   apart.confirm(round, keep_apart)
 
-  proof best_for_offers_by_name(
-    round,
+  proof best_for_offers_by_name(round, seats.groups(), offered, offers, request)
+  proof offers_go_first_by_name(round, seats.groups(), offered, offers, request)
+  repeats = meetings.repeats(seats.group_of_each(), request.crowd.known, roster)
+  proof meetings.repeats_by_name(
+    repeats,
     seats.groups(),
-    turns,
-    offered,
-    penalties(known),
-    avoids,
-    offers,
+    request.crowd.known,
+    round,
     roster,
-    keep_apart,
     history,
   )
-  proof offers_go_first_by_name(round, seats.groups(), turns, offered, offers, roster, history)
-  repeats = meetings.repeats(seats.group_of_each(), known, roster)
-  proof meetings.repeats_by_name(repeats, seats.groups(), known, round, roster, history)
   DrawWithOffers {
     round,
     repeats,

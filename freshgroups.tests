@@ -12,24 +12,21 @@ test "costs as large as a vast crowd's get the answers that small ones do" (seed
   roster = people(rng.between(20, 40))
   size = rng.between(4, roster.size / 2)
   pairs = random_pairs(roster.size, each(0.05, 1.0), size, edit rng)
-  (index, shape) = read_request(roster, size, pairs, :sit_out)
-  avoids = apart.avoided(index, pairs)
   past = List.filled_by(3, _ => only_groups([rng.sample(roster, roster.size / 2)]))
-  known = meetings.acquaintances(index, History { rounds: past })
-  turns = List.filled(roster.size, Size(0))
+  history = History { rounds: past }
+  crowd = Request.new(roster, size, pairs, history, :sit_out).crowd
   offered = roster.map(_ => rng.chance(0.9))
   homes = roster.map(_ => if rng.chance(0.3) { Place.bench } else { Place.group(rng.below(2)) })
-  start = Seating.random(shape, turns, edit rng)
-  tables = Tables.new(2, shape.group_count)
+  tables = Tables.new(2, crowd.shape.group_count)
 
   // At this scale, what a single forbidden pair costs only just fits in an Int.
-  largest = Int.max_value() / (roster.size + 1) / swaps.cost_of_all(links_of(known))
+  largest = Int.max_value() / (roster.size + 1) / swaps.cost_of_all(links_of(crowd.known))
   var answers = List<(List<Person>, List<Person>)>()
   for factor in [1_000_000, largest] {
-    costly = scaled(known, factor)
+    costly = Crowd { ..crowd, known: scaled(crowd.known, factor) }
     rng = random.new(seed)
-    drawn = take_some_offers(shape, turns, offered, costly, avoids, 50_000, edit rng)
-    mended = mend(start, tables, homes, costly, avoids, 50_000, edit rng)
+    drawn = take_some_offers(costly, offered, 50_000, edit rng)
+    mended = mend(costly, tables, homes, 50_000, edit rng)
     answers.push((copy drawn.order, copy mended.seating.order))
   }
 

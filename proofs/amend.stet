@@ -2,28 +2,15 @@
 
 part of freshgroups
 
-proof fn even_round_fits(
-  round: Round,
-  shape: Layout,
-  roster: [Text],
-  keep_apart: [Pair],
-  history: History,
-) {
-  require shape.people() == roster.size,
-    roster.size <= 1 << 48,
-    every name: Text { roster.count_of(name) <= 1 }
-  require every name in roster { name.size <= 1 << 48 }
-  claim if round.groups.size == shape.group_count
-      and round.sitting_out.size == shape.sitting_out
-      and keeps_rules(round, roster, keep_apart, history) {
-    fits(round, shape)
+proof fn even_round_fits(round: Round, request: Request) {
+  claim if has_counts(round, request.crowd.shape) and request.allows(round) {
+    fits(round, request.crowd.shape)
   }
 
-  if round.groups.size == shape.group_count
-      and round.sitting_out.size == shape.sitting_out
-      and keeps_rules(round, roster, keep_apart, history) {
+  shape = request.crowd.shape
+  if has_counts(round, shape) and request.allows(round) {
     groups = round.groups.sorted_by(group => -group.size)
-    places_match_lists(groups + [round.sitting_out], roster)
+    places_match_lists(groups + [round.sitting_out], request.roster)
     even_sizes_match(groups, shape)
   }
 }
@@ -39,19 +26,11 @@ spec fn is_rearranged(round: Round, seated: Round, order: [Size]) -> Bool {
     }
 }
 
-proof fn rearranged_keeps_rules(
-  round: Round,
-  seated: Round,
-  order: [Size],
-  shape: Layout,
-  roster: [Text],
-  keep_apart: [Pair],
-  history: History,
-) {
+proof fn rearranged_keeps_rules(round: Round, seated: Round, order: [Size], request: Request) {
   require is_rearranged(round, seated, order),
-    fits(seated, shape),
-    keeps_rules(seated, roster, keep_apart, history)
-  claim fits(round, shape) and keeps_rules(round, roster, keep_apart, history)
+    fits(seated, request.crowd.shape),
+    request.allows(seated)
+  claim fits(round, request.crowd.shape) and request.allows(round)
 }
 
 // Counts those whom a seating's groups take from their homes.
@@ -231,21 +210,30 @@ proof fn closest_by_name(
   closed: [Size],
   announced: Round,
   homes: [Place],
-  links: [List<Link>],
-  avoids: [List<Person>],
-  roster: [Text],
-  keep_apart: [Pair],
-  history: History,
+  request: Request,
 ) {
-  require is_by_position(seats.ranks, avoids, roster, keep_apart, history),
-    are_penalties(links, roster, history)
-  require is_rearranged(round, seated, order), seating.is_named(seated, seats.groups(), roster)
+  require seats.ranks == request.crowd.turns
+  require is_rearranged(round, seated, order),
+    seating.is_named(seated, seats.groups(), request.roster)
   require tables.is_table_order(order), is_permutation(closed, tables.order[tables.open_count..])
-  require are_homes(homes, announced, roster, tables),
-    keeps_rules(round, roster, keep_apart, history)
-  require is_closest_nearby(seats.groups(), seats.ranks, links, avoids, tables, homes)
-  claim has_no_better_swap(round, closed, announced, roster, keep_apart, history)
+  require are_homes(homes, announced, request.roster, tables), request.allows(round)
+  require is_closest_nearby(
+    seats.groups(),
+    seats.ranks,
+    penalties(request.crowd.known),
+    request.crowd.avoids,
+    tables,
+    homes,
+  )
+  claim has_no_better_swap(
+    round, closed, announced, request.roster, request.keep_apart, request.history,
+  )
 
+  links = penalties(request.crowd.known)
+  avoids = request.crowd.avoids
+  roster = request.roster
+  keep_apart = request.keep_apart
+  history = request.history
   groups = seats.groups()
   numbered = changes.groups_in(round, roster)
   changes.groups_are_named(round, roster)
@@ -272,7 +260,7 @@ proof fn closest_by_name(
     cost_by_name(swapped, after, links, roster, history)
     moves_by_name(swapped, after, traded, tables, order, closed, announced, homes, roster)
     apart.apart_by_name(swapped, after, avoids, keep_apart, roster)
-    if keeps_rules(swapped, roster, keep_apart, history) {
+    if request.allows(swapped) {
       prove swaps.is_fair_trade(numbered, seats.ranks, first, second)
       prove swaps.is_fair_trade(groups, seats.ranks, first, second)
     }
@@ -280,27 +268,19 @@ proof fn closest_by_name(
 }
 
 // If nobody has moved, a swap either moves someone or changes nothing.
-proof fn unmoved_is_best(
-  round: Round,
-  closed: [Size],
-  announced: Round,
-  links: [List<Link>],
-  roster: [Text],
-  keep_apart: [Pair],
-  history: History,
-) {
-  require every name: Text { round.places_of(name) == Int(roster.has(name)) }
-  require roster.all_distinct(name => name),
-    roster.size <= 1 << 48,
-    every name in roster { name.size <= 1 << 48 }
-  require are_penalties(links, roster, history)
-  require every name in roster {
+proof fn unmoved_is_best(round: Round, closed: [Size], announced: Round, request: Request) {
+  require every name: Text { round.places_of(name) == Int(request.roster.has(name)) }
+  require every name in request.roster {
     changes.is_same_place(place_in(announced, name), place_in(round, name), closed)
   }
 
-  claim changes.moves(announced, round, closed, roster) == 0
-  claim has_no_better_swap(round, closed, announced, roster, keep_apart, history)
+  claim changes.moves(announced, round, closed, request.roster) == 0
+  claim has_no_better_swap(
+    round, closed, announced, request.roster, request.keep_apart, request.history,
+  )
 
+  roster = request.roster
+  history = request.history
   groups = changes.groups_in(round, roster)
   changes.groups_are_named(round, roster)
   prove changes.moves(announced, round, closed, roster) == 0
@@ -312,7 +292,7 @@ proof fn unmoved_is_best(
         closed,
         announced,
         roster,
-        keep_apart,
+        request.keep_apart,
         history,
       )
     }
@@ -322,7 +302,7 @@ proof fn unmoved_is_best(
     swap_by_name(round, groups, roster, first, second)
     changes.places_by_name(swapped, after, roster)
     if groups[first] == groups[second] {
-      cost_by_name(swapped, groups, links, roster, history)
+      cost_by_name(swapped, groups, penalties(request.crowd.known), roster, history)
     } else {
       prove changes.moves(announced, swapped, closed, roster) > 0
     }

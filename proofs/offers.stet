@@ -112,17 +112,14 @@ spec fn are_offered(offered: [Bool], offers: [Text], roster: [Text]) -> Bool {
 proof fn offers_go_first_by_name(
   round: Round,
   groups: [Size?],
-  turns: [Size],
   offered: [Bool],
   offers: [Text],
-  roster: [Text],
-  history: History,
+  request: Request,
 ) {
-  require seating.is_named(round, groups, roster), are_offered(offered, offers, roster)
-  require turns.size == roster.size,
-    every person, name in roster { turns[person] == history.turns_of(name) }
-  claim if passes_over_no_offer(groups, turns, offered) {
-    offers_go_first(round, offers, roster, history)
+  require seating.is_named(round, groups, request.roster),
+    are_offered(offered, offers, request.roster)
+  claim if passes_over_no_offer(groups, request.crowd.turns, offered) {
+    offers_go_first(round, offers, request.roster, request.history)
   }
 }
 
@@ -162,34 +159,37 @@ proof fn taken_by_name(
 proof fn best_for_offers_by_name(
   round: Round,
   groups: [Size?],
-  turns: [Size],
   offered: [Bool],
-  links: [List<Link>],
-  avoids: [List<Person>],
   offers: [Text],
-  roster: [Text],
-  keep_apart: [Pair],
-  history: History,
+  request: Request,
 ) {
-  require is_by_position(turns, avoids, roster, keep_apart, history),
-    are_penalties(links, roster, history)
-  require seating.is_named(round, groups, roster), are_offered(offered, offers, roster)
-  require is_best_for_offers(groups, turns, offered, links, avoids)
-  require keeps_rules(round, roster, keep_apart, history)
-  claim every first in roster {
-    every second in roster {
+  require seating.is_named(round, groups, request.roster),
+    are_offered(offered, offers, request.roster)
+  require is_best_for_offers(
+    groups,
+    request.crowd.turns,
+    offered,
+    penalties(request.crowd.known),
+    request.crowd.avoids,
+  )
+  require request.allows(round)
+  claim every first in request.roster {
+    every second in request.roster {
       swapped = round.with_swap(first, second)
-      if keeps_rules(swapped, roster, keep_apart, history) {
-        serves_no_better(swapped, round, offers, roster, history)
+      if request.allows(swapped) {
+        serves_no_better(swapped, round, offers, request.roster, request.history)
       }
     }
   }
 
+  links = penalties(request.crowd.known)
+  roster = request.roster
+  history = request.history
   cost_by_name(round, groups, links, roster, history)
   taken_by_name(round, groups, offered, offers, roster)
   prove every first in 0..roster.size {
     every second in 0..roster.size {
-      if keeps_rules(round.with_swap(roster[first], roster[second]), roster, keep_apart, history) {
+      if request.allows(round.with_swap(roster[first], roster[second])) {
         serves_no_better(
           round.with_swap(roster[first], roster[second]),
           round,
@@ -203,8 +203,8 @@ proof fn best_for_offers_by_name(
     swapped = round.with_swap(roster[first], roster[second])
     after = seating.traded(groups, first, second)
     swap_by_name(round, groups, roster, first, second)
-    apart.apart_by_name(swapped, after, avoids, keep_apart, roster)
-    prove swaps.is_fair_trade(groups, turns, first, second)
+    apart.apart_by_name(swapped, after, request.crowd.avoids, request.keep_apart, roster)
+    prove swaps.is_fair_trade(groups, request.crowd.turns, first, second)
     cost_by_name(swapped, after, links, roster, history)
     taken_by_name(swapped, after, offered, offers, roster)
     move_changes_taken(groups, offered, first, groups[second])

@@ -124,50 +124,44 @@ spec fn is_by_position(
     and apart.says_same(avoids, keep_apart, roster)
 }
 
-// True if a round has this layout, whichever of its groups are the larger ones.
-spec fn fits(round: Round, shape: Layout) -> Bool {
-  round.groups.size == shape.group_count
-    and round.sitting_out.size == shape.sitting_out
-    and every group in round.groups {
-      shape.base_size <= group.size <= shape.base_size + Int(shape.larger_count > 0)
-    }
+// True if a round has as many groups, and as many sitting out, as this layout.
+spec fn has_counts(round: Round, shape: Layout) -> Bool {
+  round.groups.size == shape.group_count and round.sitting_out.size == shape.sitting_out
 }
 
-proof fn seated_keeps_rules(
-  round: Round,
-  seats: Seating,
-  turns: [Size],
-  avoids: [List<Person>],
-  roster: [Text],
-  keep_apart: [Pair],
-  history: History,
-) {
-  require is_by_position(turns, avoids, roster, keep_apart, history),
-    respects_turns(seats.ranks, turns)
-  require seating.is_named(round, seats.groups(), roster), apart.separates(seats.groups(), avoids)
-  require fits(round, seats.layout),
-    every name: Text { round.places_of(name) == roster.count_of(name) }
-  require every seat, name in round.sitting_out { name == roster[seats.order[seat]] }
-  claim keeps_rules(round, roster, keep_apart, history)
+// True if a round has this layout, whichever of its groups are the larger ones.
+spec fn fits(round: Round, shape: Layout) -> Bool {
+  has_counts(round, shape) and every group in round.groups {
+    shape.base_size <= group.size <= shape.base_size + Int(shape.larger_count > 0)
+  }
+}
 
-  apart.apart_by_name(round, seats.groups(), avoids, keep_apart, roster)
+proof fn seated_keeps_rules(round: Round, seats: Seating, request: Request) {
+  require respects_turns(seats.ranks, request.crowd.turns)
+  require seating.is_named(round, seats.groups(), request.roster),
+    apart.separates(seats.groups(), request.crowd.avoids)
+  require fits(round, seats.layout),
+    every name: Text { round.places_of(name) == request.roster.count_of(name) }
+  require every seat, name in round.sitting_out { name == request.roster[seats.order[seat]] }
+  claim request.allows(round)
+
+  apart.apart_by_name(
+    round,
+    seats.groups(),
+    request.crowd.avoids,
+    request.keep_apart,
+    request.roster,
+  )
 }
 
 // Any round that keeps the rules would be an answer for the exhaustive search.
-proof fn round_is_answer(
-  round: Round,
-  shape: Layout,
-  turns: [Size],
-  avoids: [List<Person>],
-  roster: [Text],
-  keep_apart: [Pair],
-  history: History,
-) {
-  require shape.people() == roster.size, is_by_position(turns, avoids, roster, keep_apart, history)
-  require round.groups.size == shape.group_count, round.sitting_out.size == shape.sitting_out
-  require keeps_rules(round, roster, keep_apart, history)
-  claim not exhaustive.is_impossible(shape, turns, avoids)
+proof fn round_is_answer(round: Round, request: Request) {
+  require has_counts(round, request.crowd.shape)
+  require request.allows(round)
+  claim not request.crowd.is_impossible()
 
+  shape = request.crowd.shape
+  roster = request.roster
   groups = round.groups.sorted_by(group => -group.size)
   lists = groups + [round.sitting_out]
 
@@ -185,28 +179,16 @@ proof fn round_is_answer(
   }
 
   prove places.count(place => place == shape.group_count) == lists[shape.group_count].size
-  prove exhaustive.is_answer(places, shape, turns, avoids)
+  prove exhaustive.is_answer(places, shape, request.crowd.turns, request.crowd.avoids)
 }
 
-proof fn impossible_by_name(
-  shape: Layout,
-  turns: [Size],
-  avoids: [List<Person>],
-  roster: [Text],
-  keep_apart: [Pair],
-  history: History,
-) {
-  require shape.people() == roster.size, is_by_position(turns, avoids, roster, keep_apart, history)
+proof fn impossible_by_name(request: Request) {
   claim every round: Round {
-    if exhaustive.is_impossible(shape, turns, avoids)
-        and round.groups.size == shape.group_count
-        and round.sitting_out.size == shape.sitting_out {
-      not keeps_rules(round, roster, keep_apart, history)
+    if request.crowd.is_impossible() and has_counts(round, request.crowd.shape) {
+      not request.allows(round)
     }
   } by {
-    if keeps_rules(round, roster, keep_apart, history) {
-      round_is_answer(round, shape, turns, avoids, roster, keep_apart, history)
-    }
+    if request.allows(round) { round_is_answer(round, request) }
   }
 }
 

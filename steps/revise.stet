@@ -3,105 +3,54 @@
 part of freshgroups
 
 // Returns what's left of the announced round if that will do, and otherwise one that's close to it.
-fn revise(
-  announced: Round,
-  shape: Layout,
-  roster: [Text],
-  keep_apart: [Pair],
-  earlier: History,
-  turns: [Size],
-  avoids: [List<Person>],
-  known: [List<Acquaintance>],
-  max_steps: Size,
-  edit rng: random.Rng,
-) -> Revision fails Problem {
-  proved require shape.people() == roster.size
-    and every name: Text { announced.places_of(name) <= 1 }
-  proved require is_by_position(turns, avoids, roster, keep_apart, earlier)
-  proved require are_penalties(penalties(known), roster, earlier)
-    and swaps.are_balanced(penalties(known))
-  claim succeeds
-    or fails :gave_up
-    or (fails :impossible and exhaustive.is_impossible(shape, turns, avoids))
-  claim if avoids.all(others => others.is_empty()) { succeeds }
+fn revise(request: Request, announced: Round, max_steps: Size, edit rng: random.Rng) -> Revision
+    fails Problem {
+  proved require every name: Text { announced.places_of(name) <= 1 }
+  claim succeeds or fails :gave_up or (fails :impossible and request.crowd.is_impossible())
+  claim if request.crowd.has_no_pairs() { succeeds }
   claim if succeeds {
-    fits(result.round, shape)
-      and keeps_rules(result.round, roster, keep_apart, earlier)
-      and changes.are_closed(result.closed, announced.groups.size, shape.group_count)
-      and has_no_better_swap(result.round, result.closed, announced, roster, keep_apart, earlier)
+    fits(result.round, request.crowd.shape)
+      and request.allows(result.round)
+      and changes.are_closed(result.closed, announced.groups.size, request.crowd.shape.group_count)
+      and has_no_better_swap(
+        result.round, result.closed, announced, request.roster, request.keep_apart, request.history,
+      )
   }
 
-  spec remains = changes.what_remains(announced, roster)
+  spec remains = changes.what_remains(announced, request.roster)
 
-  claim if remains.groups.size == shape.group_count
-      and remains.sitting_out.size == shape.sitting_out
-      and keeps_rules(remains, roster, keep_apart, earlier) {
+  claim if has_counts(remains, request.crowd.shape) and request.allows(remains) {
     succeeds
       and result.round == remains
-      and changes.moves(announced, result.round, result.closed, roster) == 0
+      and changes.moves(announced, result.round, result.closed, request.roster) == 0
   }
 
-  kept = changes.without_leavers(announced, roster)
-  proof even_round_fits(kept.round, shape, roster, keep_apart, earlier)
-  if still_stands(kept.round, shape, roster, keep_apart, earlier) {
-    proof unmoved_is_best(
-      kept.round,
-      kept.closed,
-      announced,
-      penalties(known),
-      roster,
-      keep_apart,
-      earlier,
-    )
+  kept = changes.without_leavers(announced, request.roster)
+  proof even_round_fits(kept.round, request)
+  if still_stands(kept.round, request) {
+    proof unmoved_is_best(kept.round, kept.closed, announced, request)
     return kept
   }
 
-  start = Seating.random(shape, turns, edit rng)
-  homes = changes.places(announced, roster)
-  Plan { seating: seats, tables } = mend(
-    start,
-    Tables.new(announced.groups.size, shape.group_count),
-    homes,
-    known,
-    avoids,
-    max_steps,
-    edit rng,
-  )
+  homes = changes.places(announced, request.roster)
+  all_tables = Tables.new(announced.groups.size, request.crowd.shape.group_count)
+  Plan { seating: seats, tables } = mend(request.crowd, all_tables, homes, max_steps, edit rng)
   closed = tables.closed()
   order = tables.groups_in_order()
-  seated = seats.round(roster)
-  round = changes.stayers_first(announced, seated.reordered(order), closed, roster)
-  proof seated_keeps_rules(seated, seats, turns, avoids, roster, keep_apart, earlier)
-  proof rearranged_keeps_rules(round, seated, order, shape, roster, keep_apart, earlier)
-  proof closest_by_name(
-    round,
-    seated,
-    seats,
-    tables,
-    order,
-    closed,
-    announced,
-    homes,
-    penalties(known),
-    avoids,
-    roster,
-    keep_apart,
-    earlier,
-  )
+  seated = seats.round(request.roster)
+  round = changes.stayers_first(announced, seated.reordered(order), closed, request.roster)
+  proof seated_keeps_rules(seated, seats, request)
+  proof rearranged_keeps_rules(round, seated, order, request)
+  proof closest_by_name(round, seated, seats, tables, order, closed, announced, homes, request)
   Revision { round, closed }
 }
 
 // Says whether what's left of the announced round keeps the rules, and so needs no amending.
-fn still_stands(
-  round: Round,
-  shape: Layout,
-  roster: [Text],
-  keep_apart: [Pair],
-  earlier: History,
-) -> Bool {
-  proved require every name: Text { round.places_of(name) <= Int(roster.has(name)) }
-  claim result == (fits(round, shape) and keeps_rules(round, roster, keep_apart, earlier))
+fn still_stands(round: Round, request: Request) -> Bool {
+  proved require every name: Text { round.places_of(name) <= Int(request.roster.has(name)) }
+  claim result == (fits(round, request.crowd.shape) and request.allows(round))
 
+  Request { roster, keep_apart, history, crowd: Crowd { shape, .. } } = request
   largest = shape.size_of(0)
   has_shape = round.groups.size == shape.group_count
     and round.sitting_out.size == shape.sitting_out
@@ -114,9 +63,9 @@ fn still_stands(
     return false
   }
 
-  most_turns = round.sitting_out.map(name => earlier.times_sat_out(name)).max() else return true
+  most_turns = round.sitting_out.map(name => history.times_sat_out(name)).max() else return true
   every person, name in roster {
-    places[person] is :bench or earlier.times_sat_out(name) >= most_turns
+    places[person] is :bench or history.times_sat_out(name) >= most_turns
   }
 }
 
@@ -126,35 +75,30 @@ const moves_per_forbidden_pair = 10
 
 // Finds a seating that keeps the pairs apart, with the fewest moves from `homes` that it can, and
 // then the fewest repeats.
-fn mend(
-  start: Seating,
-  tables: Tables,
-  homes: [Place],
-  known: [List<Acquaintance>],
-  avoids: [List<Person>],
-  max_steps: Size,
-  edit rng: random.Rng,
-) -> Plan fails Problem {
-  proved require known.size == start.order.size and swaps.are_balanced(penalties(known))
-  proved require avoids.size == start.order.size and apart.are_mutual(avoids)
-  proved require homes.size == start.order.size and tables.open_count == start.layout.group_count
-  claim succeeds
-    or fails :gave_up
-    or (fails :impossible and exhaustive.is_impossible(start.layout, start.ranks, avoids))
-  claim if avoids.all(others => others.is_empty()) { succeeds }
+fn mend(crowd: Crowd, tables: Tables, homes: [Place], max_steps: Size, edit rng: random.Rng) -> Plan
+    fails Problem {
+  proved require homes.size == crowd.turns.size and tables.open_count == crowd.shape.group_count
+  claim succeeds or fails :gave_up or (fails :impossible and crowd.is_impossible())
+  claim if crowd.has_no_pairs() { succeeds }
   claim if succeeds {
-    result.seating.rearranges(start)
+    result.seating.layout == crowd.shape
+      and result.seating.ranks == crowd.turns
       and result.tables.rearranges(tables)
-      and apart.separates(result.seating.groups(), avoids)
+      and apart.separates(result.seating.groups(), crowd.avoids)
       and is_closest_nearby(
         result.seating.groups(),
-        start.ranks,
-        penalties(known),
-        avoids,
+        crowd.turns,
+        penalties(crowd.known),
+        crowd.avoids,
         result.tables,
         homes,
       )
   }
+
+  Crowd { shape, turns, avoids, known } = crowd
+
+  // Nobody offers in an amendment, so the turns alone rank people for the bench.
+  start = Seating.random(shape, turns, edit rng)
 
   // One move costs more than all repeats together, so nobody is moved for freshness.
   base = links_of(known)
@@ -174,7 +118,7 @@ fn mend(
   proposed = best else mending.propose(task, tables, max_steps, edit rng)
   separated = separate(proposed.seating, avoids, max_steps, edit rng)
   anchors = proposed.tables.anchors(homes, move_cost)
-  seats = freshen(separated, known, avoids, anchors, max_steps, edit rng)
+  seats = freshen(separated, crowd, anchors, max_steps, edit rng)
   proof moves_come_first(
     seats.groups(),
     seats.ranks,

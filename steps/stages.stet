@@ -40,28 +40,34 @@ fn separate(
 // Lowers the cost of repeats and anchors, in a seating whose forbidden pairs are already apart.
 fn freshen(
   start: Seating,
-  known: [List<Acquaintance>],
-  avoids: [List<Person>],
+  crowd: Crowd,
   anchors: [Anchor],
   max_steps: Size,
   edit rng: random.Rng,
 ) -> Seating {
-  proved require known.size == start.order.size and swaps.are_balanced(penalties(known))
-  proved require avoids.size == start.order.size and apart.are_mutual(avoids)
-  proved require apart.separates(start.groups(), avoids) and anchors.size <= known.size
-  claim result.rearranges(start) and apart.separates(result.groups(), avoids)
-  claim is_best_nearby(result.groups(), result.ranks, penalties(known), anchors, avoids)
+  proved require start.order.size == crowd.turns.size and anchors.size <= crowd.turns.size
+  proved require apart.separates(start.groups(), crowd.avoids)
+  claim result.rearranges(start) and apart.separates(result.groups(), crowd.avoids)
+  claim is_best_nearby(result.groups(), result.ranks, penalties(crowd.known), anchors, crowd.avoids)
 
   // One forbidden pair costs more than the whole start does, so it's never part of an improvement.
   // For ten thousand people, that fits in an Int until the history has over 400 billion meetings.
-  base = links_of(known)
+  base = links_of(crowd.known)
   cost = Int(swaps.cost(start, base, anchors)) + 1
-  links = with_bars(base, avoids, cost)
-  proof bars_are_right(links, penalties(known), avoids, cost)
-  proof apart_pays_no_bars(start.groups(), links, penalties(known), avoids, cost)
+  links = with_bars(base, crowd.avoids, cost)
+  proof bars_are_right(links, penalties(crowd.known), crowd.avoids, cost)
+  proof apart_pays_no_bars(start.groups(), links, penalties(crowd.known), crowd.avoids, cost)
   seats = swaps.improve(start, links, anchors, max_steps, edit rng)
-  proof cheap_is_apart(seats.groups(), links, penalties(known), avoids, cost)
-  proof settled_is_best(seats.groups(), seats.ranks, links, penalties(known), anchors, avoids, cost)
+  proof cheap_is_apart(seats.groups(), links, penalties(crowd.known), crowd.avoids, cost)
+  proof settled_is_best(
+    seats.groups(),
+    seats.ranks,
+    links,
+    penalties(crowd.known),
+    anchors,
+    crowd.avoids,
+    cost,
+  )
   seats
 }
 
