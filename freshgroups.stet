@@ -187,15 +187,7 @@ pub fn draw_with_offers(
   request = Request.new(roster, group_size, keep_apart, history, leftovers)
   proof impossible_by_name(request)
   offered = offering.by_person(offers, roster)
-  var rng = request.stream(seed)
-  seats = take_every_offer(request.crowd, offered, max_steps, edit rng) catch e {
-    if not offered.has(true) { fail e }
-
-    // With the stream started again, this finds a round whenever a draw with no offers would.
-    rng = request.stream(seed)
-    take_some_offers(request.crowd, offered, max_steps, edit rng)
-  }
-
+  seats = take_offers(request, offered, seed, max_steps)
   round = seats.round(roster)
   proof seated_keeps_rules(round, seats, request)
   apart.confirm(round, keep_apart)

@@ -25,7 +25,7 @@ test "costs as large as a vast crowd's get the answers that small ones do" (seed
   for factor in [1_000_000, largest] {
     costly = Crowd { ..crowd, known: scaled(crowd.known, factor) }
     rng = random.new(seed)
-    drawn = take_some_offers(costly, offered, 50_000, edit rng)
+    drawn = weigh_offers(costly, offered, 50_000, edit rng)
     mended = mend(costly, tables, homes, 50_000, edit rng)
     answers.push((copy drawn.order, copy mended.seating.order))
   }

@@ -22,26 +22,19 @@ spec fn offers_gained(groups: [Size?], offered: [Bool], first: Int, second: Int)
 }
 
 // True if no fair swap that keeps the pairs apart would take more offers, or as many at less cost.
-spec fn is_best_for_offers(
-  groups: [Size?],
-  turns: [Size],
-  offered: [Bool],
-  links: [List<Link>],
-  avoids: [List<Person>],
-) -> Bool {
-  groups.size == links.size
-    and turns.size == links.size
-    and offered.size == links.size
-    and every first in 0..links.size {
-      every second in 0..links.size {
-        swapped = seating.traded(groups, first, second)
-        if swaps.is_fair_trade(groups, turns, first, second) and apart.separates(swapped, avoids) {
-          offers_gained(groups, offered, first, second) < 0
-            or (offers_gained(groups, offered, first, second) == 0
-              and swaps.double_cost(swapped, links) >= swaps.double_cost(groups, links))
-        }
+spec fn is_best_for_offers(groups: [Size?], offered: [Bool], crowd: Crowd) -> Bool {
+  links = penalties(crowd.known)
+  groups.size == links.size and offered.size == links.size and every first in 0..links.size {
+    every second in 0..links.size {
+      swapped = seating.traded(groups, first, second)
+      if swaps.is_fair_trade(groups, crowd.turns, first, second)
+          and apart.separates(swapped, crowd.avoids) {
+        offers_gained(groups, offered, first, second) < 0
+          or (offers_gained(groups, offered, first, second) == 0
+            and swaps.double_cost(swapped, links) >= swaps.double_cost(groups, links))
       }
     }
+  }
 }
 
 // This is `offers_go_first`, by position.
@@ -55,33 +48,28 @@ spec fn passes_over_no_offer(groups: [Size?], turns: [Size], offered: [Bool]) ->
   }
 }
 
-proof fn ranks_put_offers_first(
-  seats: Seating,
-  turns: [Size],
-  offered: [Bool],
-  links: [List<Link>],
-  avoids: [List<Person>],
-) {
-  require offering.are_ranks(seats.ranks, turns, offered)
-  require is_best_nearby(seats.groups(), seats.ranks, links, [], avoids)
-  claim passes_over_no_offer(seats.groups(), turns, offered)
-  claim is_best_for_offers(seats.groups(), turns, offered, links, avoids)
+proof fn ranks_put_offers_first(seats: Seating, offered: [Bool], crowd: Crowd) {
+  require offering.are_ranks(seats.ranks, crowd.turns, offered)
+  require is_best_nearby(seats.groups(), seats.ranks, penalties(crowd.known), [], crowd.avoids)
+  claim passes_over_no_offer(seats.groups(), crowd.turns, offered)
+  claim is_best_for_offers(seats.groups(), offered, crowd)
 }
 
 // An offer is worth more than any change in the links could save.
 proof fn anchors_put_offers_first(
   groups: [Size?],
-  turns: [Size],
   offered: [Bool],
-  links: [List<Link>],
   anchors: [Anchor],
-  avoids: [List<Person>],
   worth: Int,
+  crowd: Crowd,
 ) {
-  require is_best_nearby(groups, turns, links, anchors, avoids), swaps.are_balanced(links)
+  spec links = penalties(crowd.known)
+
+  require is_best_nearby(groups, crowd.turns, links, anchors, crowd.avoids)
   require worth > swaps.all_links(links), links.size <= 1 << 48
   require offered.size == links.size, offering.are_anchors(anchors, offered, worth)
-  claim is_best_for_offers(groups, turns, offered, links, avoids)
+
+  claim is_best_for_offers(groups, offered, crowd)
 
   swaps.cost_is_bounded(groups, links)
   prove every first in 0..links.size {
@@ -165,14 +153,7 @@ proof fn best_for_offers_by_name(
 ) {
   require seating.is_named(round, groups, request.roster),
     are_offered(offered, offers, request.roster)
-  require is_best_for_offers(
-    groups,
-    request.crowd.turns,
-    offered,
-    penalties(request.crowd.known),
-    request.crowd.avoids,
-  )
-  require request.allows(round)
+  require is_best_for_offers(groups, offered, request.crowd), request.allows(round)
   claim every first in request.roster {
     every second in request.roster {
       swapped = round.with_swap(first, second)

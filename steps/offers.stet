@@ -2,21 +2,29 @@
 
 part of freshgroups
 
-// Finds a seating that takes as many offers as the turns allow. It fails if the pairs prevent that.
-fn take_every_offer(crowd: Crowd, offered: [Bool], max_steps: Size, edit rng: random.Rng) -> Seating
+// There are two ways to favor offers. Ranking them takes every offer that the turns allow, so it's
+// tried first. If the forbidden pairs then can't be split, the offers are weighed instead.
+fn take_offers(request: Request, offered: [Bool], seed: Int, max_steps: Size) -> Seating
+    fails Problem {
+  proved require offered.size == request.crowd.turns.size
+
+  var rng = request.stream(seed)
+  rank_offers(request.crowd, offered, max_steps, edit rng) catch e {
+    if not offered.has(true) { fail e }
+
+    // With the stream started again, this finds a round whenever a draw with no offers would.
+    rng = request.stream(seed)
+    weigh_offers(request.crowd, offered, max_steps, edit rng)
+  }
+}
+
+// Ranks those who offered ahead of their equals, so that no swap can pass an offer over. That makes
+// the offers binding, so if there are any, a failure doesn't show that there's no round.
+fn rank_offers(crowd: Crowd, offered: [Bool], max_steps: Size, edit rng: random.Rng) -> Seating
     fails Problem {
   proved require offered.size == crowd.turns.size
   claim if succeeds {
-    result.layout == crowd.shape
-      and respects_turns(result.ranks, crowd.turns)
-      and apart.separates(result.groups(), crowd.avoids)
-      and is_best_for_offers(
-        result.groups(),
-        crowd.turns,
-        offered,
-        penalties(crowd.known),
-        crowd.avoids,
-      )
+    is_drawn(result, crowd, offered)
   } else {
     fails :impossible or fails :gave_up
   }
@@ -28,25 +36,17 @@ fn take_every_offer(crowd: Crowd, offered: [Bool], max_steps: Size, edit rng: ra
   start = Seating.random(crowd.shape, offering.ranks(crowd.turns, offered), edit rng)
   separated = separate(start, crowd.avoids, max_steps, edit rng)
   seats = freshen(separated, crowd, [], max_steps, edit rng)
-  proof ranks_put_offers_first(seats, crowd.turns, offered, penalties(crowd.known), crowd.avoids)
+  proof ranks_put_offers_first(seats, offered, crowd)
   seats
 }
 
-// Takes what offers it can, when someone who didn't offer may have to sit out to keep a pair apart.
-fn take_some_offers(crowd: Crowd, offered: [Bool], max_steps: Size, edit rng: random.Rng) -> Seating
+// Ranks by turns alone, and makes it costly to pass an offer over. So someone who didn't offer can
+// sit out to keep a pair apart.
+fn weigh_offers(crowd: Crowd, offered: [Bool], max_steps: Size, edit rng: random.Rng) -> Seating
     fails Problem {
   proved require offered.size == crowd.turns.size
   claim if succeeds {
-    result.layout == crowd.shape
-      and respects_turns(result.ranks, crowd.turns)
-      and apart.separates(result.groups(), crowd.avoids)
-      and is_best_for_offers(
-        result.groups(),
-        crowd.turns,
-        offered,
-        penalties(crowd.known),
-        crowd.avoids,
-      )
+    is_drawn(result, crowd, offered)
   } else {
     fails :impossible or fails :gave_up
   }
@@ -60,14 +60,14 @@ fn take_some_offers(crowd: Crowd, offered: [Bool], max_steps: Size, edit rng: ra
   worth = swaps.cost_of_all(links_of(crowd.known)) + 1
   anchors = offering.anchors(offered, worth)
   seats = freshen(separated, crowd, anchors, max_steps, edit rng)
-  proof anchors_put_offers_first(
-    seats.groups(),
-    crowd.turns,
-    offered,
-    penalties(crowd.known),
-    anchors,
-    crowd.avoids,
-    worth,
-  )
+  proof anchors_put_offers_first(seats.groups(), offered, anchors, worth, crowd)
   seats
+}
+
+// True if a seating keeps the rules, and no swap would take more offers, or as many at less cost.
+spec fn is_drawn(seats: Seating, crowd: Crowd, offered: [Bool]) -> Bool {
+  seats.layout == crowd.shape
+    and respects_turns(seats.ranks, crowd.turns)
+    and apart.separates(seats.groups(), crowd.avoids)
+    and is_best_for_offers(seats.groups(), offered, crowd)
 }
