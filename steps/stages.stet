@@ -3,7 +3,8 @@
 
 part of freshgroups
 
-// Splits up the forbidden pairs. Repeats are left for later, since they'd get in the search's way.
+// Splits up the forbidden pairs, by the first of three methods that settles it: swaps, trying every
+// way, or seating camps. Repeats are left for later, since they'd get in the search's way.
 fn separate(
   start: Seating,
   avoids: [List<Person>],
@@ -23,18 +24,37 @@ fn separate(
   proof cheap_is_apart(seats.groups(), clashes, no_links(avoids), avoids, 1)
   if swaps.cost(seats, clashes, []) == 0 { return seats }
   match exhaustive.search(seats, avoids, max_steps) {
-    :found(found) => return found
+    :found(found) => found
     :impossible => fail :impossible
-    :out_of_steps => {}
+    :out_of_steps =>
+      separate_by_camp(start, avoids, clashes, max_steps, edit rng) else fail :gave_up
   }
+}
+
+// Gives each camp groups of its own, and then splits up the pairs within them. Returns none if
+// there are no such camps, or if a pair is still together. `clashes` costs 1 for each forbidden
+// pair.
+fn separate_by_camp(
+  start: Seating,
+  avoids: [List<Person>],
+  clashes: [List<Link>],
+  max_steps: Size,
+  edit rng: random.Rng,
+) -> Seating? {
+  proved require avoids.size == start.order.size and apart.are_mutual(avoids)
+  proved require are_barred(clashes, no_links(avoids), avoids, 1) and swaps.are_balanced(clashes)
+  claim if result is some(seats) {
+    seats.rearranges(start) and apart.separates(seats.groups(), avoids)
+  }
+
+  shares = try camps.share_out(start, avoids)
 
   // Once the camps have their own groups, a swap between two camps never gains. So with no steps to
   // wander in, the swaps are sure to split a pair or two within each camp, if anything could.
-  shares = camps.share_out(start, avoids) else fail :gave_up
   nearly = swaps.improve(camps.seat(start, shares, edit rng), clashes, [], 0, edit rng)
-  by_camp = swaps.improve(nearly, clashes, [], max_steps, edit rng)
-  if swaps.cost(by_camp, clashes, []) > 0 { fail :gave_up }
-  by_camp
+  seats = swaps.improve(nearly, clashes, [], max_steps, edit rng)
+  proof cheap_is_apart(seats.groups(), clashes, no_links(avoids), avoids, 1)
+  if swaps.cost(seats, clashes, []) == 0 { seats } else { none }
 }
 
 // Lowers the cost of repeats and anchors, in a seating whose forbidden pairs are already apart.
