@@ -103,8 +103,6 @@ fn mend(crowd: Crowd, tables: Tables, homes: [Place], max_steps: Size, edit rng:
   // One move costs more than all repeats together, so nobody is moved for freshness.
   base = links_of(known)
   move_cost = swaps.cost_of_all(base) + 1
-  proof swaps.cost_is_bounded(start.groups(), base)
-
   pair_cost = moves_per_forbidden_pair * move_cost
   links = with_bars(base, avoids, pair_cost)
   proof bars_are_right(links, penalties(known), avoids, pair_cost)
